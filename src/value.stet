@@ -1,0 +1,155 @@
+// Resistances and capacitances, held exactly as whole numbers.
+
+pub table Kind | unit: Str {
+  resistor     | "Ω"
+  capacitor    | "F"
+}
+
+// A count of 10^-18 ohms or farads. The top, 10 teraohms, leaves room to apply a tolerance.
+pub type Value = i128 where 0 <= it <= max_value
+
+pub const max_value: i128 = 10_000_000_000_000_000_000_000_000_000_000
+pub const unit_exponent = -18
+
+// A number written as figures × 10^exponent.
+pub data Scientific { figures: i128, exponent: Int }
+
+// Returns figures × 10^exponent ohms or farads, or none if that can't be held exactly.
+pub fn exact(figures: i128, exponent: Int) -> Value? {
+  var count = figures
+  for _ in unit_exponent..exponent {
+    if count > max_value { return none }
+    count *= 10
+  }
+
+  for _ in exponent..unit_exponent {
+    if count % 10 != 0 { return none }
+    count /= 10
+  }
+
+  Value.of(count)
+}
+
+// Returns count × 10^exponent with no zeros at the end of its figures.
+pub fn scientific(count: i128, exponent: Int = unit_exponent) -> Scientific {
+  if count == 0 { return Scientific { figures: 0, exponent: 0 } }
+  var number = Scientific { figures: count, exponent }
+  while number.figures % 10 == 0 {
+    number.figures /= 10
+    number.exponent += 1
+  }
+
+  number
+}
+
+// Writes every figure, as in "0.047" or "4700".
+pub fn Scientific.decimal_text(self) -> Text {
+  if @exponent >= 0 { return "{@figures}" + "0".repeat(@exponent) }
+  digits = "{@figures}".pad_start(1 - @exponent, '0')
+  point = digits.size + @exponent
+  "{digits[..point]}.{digits[point..]}"
+}
+
+data Prefix { letter: Str, exponent: Int }
+
+// Each list goes from small to large.
+const resistor_prefixes: List<Prefix> = [
+  Prefix { letter: "m", exponent: -3 },
+  Prefix { letter: "", exponent: 0 },
+  Prefix { letter: "k", exponent: 3 },
+  Prefix { letter: "M", exponent: 6 },
+  Prefix { letter: "G", exponent: 9 },
+]
+
+const capacitor_prefixes: List<Prefix> = [
+  Prefix { letter: "p", exponent: -12 },
+  Prefix { letter: "n", exponent: -9 },
+  Prefix { letter: "µ", exponent: -6 },
+  Prefix { letter: "", exponent: 0 },
+]
+
+// Writes a number of ohms or farads with a prefix, as in "4.7 kΩ".
+pub fn Scientific.text(self, kind: Kind) -> Text {
+  prefixes = match kind {
+    :resistor => resistor_prefixes[..]
+    :capacitor => capacitor_prefixes[..]
+  }
+
+  magnitude = @exponent + "{@figures}".size - 1
+  prefix = prefixes.last_where(each => each.exponent <= magnitude) else prefixes[0]
+  scaled = Scientific { figures: @figures, exponent: @exponent - prefix.exponent }
+  "{scaled.decimal_text()} {prefix.letter}{kind.unit}"
+}
+
+pub fn text(kind: Kind, value: Value) -> Text { scientific(value).text(kind) }
+
+// Reads a plain decimal number, such as "47", "4.70" or ".5".
+pub fn parse_number(written: Str) -> Scientific? {
+  (whole, after_point) = written.cut('.')
+  fraction = after_point else ""
+  digits = whole + fraction
+  if digits.is_empty() or not digits.bytes.all(byte => byte.is_digit()) { return none }
+
+  var significant = digits.size
+  while significant > 0 and digits[significant - 1] == '0' { significant -= 1 }
+  var figures: i128 = 0
+  for digit in digits.bytes[..significant] {
+    if figures > max_value { return none }
+    figures = figures * 10 + (digit - '0')
+  }
+
+  Scientific { figures, exponent: whole.size - significant }
+}
+
+// The letters that may follow a number or stand for its point. A capacitance always needs one,
+// since a bare number might be in picofarads or in microfarads.
+table letter_exponent(kind: Kind, letter: Str) -> Int? {
+  :resistor  | "m"                  => -3
+  :resistor  | "" or "R" or "r"     => 0
+  :resistor  | "k" or "K"           => 3
+  :resistor  | "M"                  => 6
+  :resistor  | "G"                  => 9
+  :capacitor | "p" or "pF"          => -12
+  :capacitor | "n" or "nF"          => -9
+  :capacitor | "u" or "µ" or "μ"    => -6
+  :capacitor | "uF" or "µF" or "μF" => -6
+  :capacitor | "m" or "mF"          => -3
+  :capacitor | "F"                  => 0
+  _          | _                    => none
+}
+
+// The ohm has two signs in Unicode, which look the same.
+const ohm_names: List<Text> = ["\u{3a9}", "\u{2126}", "ohm", "ohms"]
+const digit_set = ascii_set("0123456789")
+const number_set = ascii_set("0123456789.")
+
+fn without_ohms(letters: Str) -> Str {
+  for name in ohm_names {
+    if letters.strip_suffix(name) is some(prefix) { return prefix }
+  }
+
+  letters
+}
+
+// Reads a value as a parts list gives it, such as "470", "4.7 kΩ", "4k7" or "100nF". Returns none
+// for anything else, and for a value that can't be held exactly.
+pub fn parse(kind: Kind, written: Str) -> Value? {
+  head = written[..written.skip(0, number_set)]
+  tail = written[head.size..]
+  letters = tail[..tail.find_in(digit_set) else tail.size]
+  after_letters = tail[letters.size..]
+  if after_letters.is_empty() {
+    prefix = if kind == :resistor { without_ohms(letters) } else { letters }
+    return scaled(try parse_number(head), kind, prefix.trim_start())
+  }
+
+  // The letter stands for the point.
+  fraction = after_letters[..after_letters.skip(0, digit_set)]
+  unit = after_letters[fraction.size..]
+  if unit != "" and unit != kind.unit { return none }
+  scaled(try parse_number("{head}.{fraction}"), kind, letters)
+}
+
+fn scaled(number: Scientific, kind: Kind, letter: Str) -> Value? {
+  exact(number.figures, number.exponent + try letter_exponent(kind, letter))
+}
