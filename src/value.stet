@@ -14,20 +14,26 @@ pub const unit_exponent = -18
 // A number written as figures × 10^exponent.
 pub data Scientific { figures: i128, exponent: Int }
 
-// Returns figures × 10^exponent ohms or farads, or none if that can't be held exactly.
-pub fn exact(figures: i128, exponent: Int) -> Value? {
-  var count = figures
-  for _ in unit_exponent..exponent {
+// Returns how many times 10^unit goes into the number, or none if it doesn't go exactly, or if
+// that's more than a Value can hold.
+pub fn Scientific.count_of(self, unit: Int) -> Value? {
+  var count = @figures
+  for _ in unit..@exponent {
     if count > max_value { return none }
     count *= 10
   }
 
-  for _ in exponent..unit_exponent {
+  for _ in @exponent..unit {
     if count % 10 != 0 { return none }
     count /= 10
   }
 
   Value.of(count)
+}
+
+// Returns figures × 10^exponent ohms or farads, or none if that can't be held exactly.
+pub fn exact(figures: i128, exponent: Int) -> Value? {
+  Scientific { figures, exponent }.count_of(unit_exponent)
 }
 
 // Returns count × 10^exponent with no zeros at the end of its figures.

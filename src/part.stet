@@ -1,0 +1,92 @@
+// A part's value and tolerance, and the rule for when one part can replace another.
+import ./value { Kind, Value }
+
+const million = 1_000_000
+
+// A share of a value, in parts per million. Old electrolytics may be well over 100% high.
+pub type Below = Int where 0 <= it <= million
+pub type Above = Int where 0 <= it <= 10 * million
+
+pub type Tolerance = relative(below: Below, above: Above) | absolute(Value)
+
+// The tolerance is none if nothing says what it is.
+pub data Part { value: Value, tolerance: Tolerance? }
+
+// Both ends count millionths of a Value's unit, so that no tolerance needs rounding.
+pub data Range { low: i128, high: i128 }
+
+pub fn plus_or_minus(share: Below) -> Tolerance { :relative(share, share) }
+
+// A jumper is a plain link, which is 0 Ω whatever tolerance is written on it.
+pub fn Part.new(value: Value, tolerance: Tolerance?) -> Part {
+  Part { value, tolerance: if value == 0 { plus_or_minus(0) } else { tolerance } }
+}
+
+// Returns the values that the part may really have, or none if its tolerance is unknown.
+pub fn Part.range(self) -> Range? {
+  match try @tolerance {
+    :relative(below, above) => Range {
+      low: @value * (million - below),
+      high: @value * (million + above),
+    }
+    // No resistance or capacitance is below zero, however wide its tolerance.
+    :absolute(amount) => Range {
+      low: max(@value - amount, 0) * million,
+      high: (@value + amount) * million,
+    }
+  }
+}
+
+pub fn Part.can_replace(self, original: Part) -> Bool {
+  inner = @range() else return false
+  outer = original.range() else return false
+  outer.low <= inner.low and inner.high <= outer.high
+}
+
+fn percent_text(share: Int) -> Text { value.scientific(share, -4).decimal_text() }
+
+pub fn Tolerance.text(self, kind: Kind) -> Text {
+  match self {
+    :relative(below, above) if below == above => "±{percent_text(above)}%"
+    :relative(below, above) => "-{percent_text(below)}/+{percent_text(above)}%"
+    :absolute(amount) => "±{value.text(kind, amount)}"
+  }
+}
+
+pub fn Range.text(self, kind: Kind) -> Text {
+  low = value.scientific(@low, value.unit_exponent - 6)
+  high = value.scientific(@high, value.unit_exponent - 6)
+  "{low.text(kind)} to {high.text(kind)}"
+}
+
+pub fn Part.text(self, kind: Kind) -> Text {
+  nominal = value.text(kind, @value)
+  if @value == 0 { return "{nominal} jumper" }
+  tolerance = @tolerance else return "{nominal}, tolerance unknown"
+  "{nominal} {tolerance.text(kind)}"
+}
+
+// Reads a percentage, with or without its sign, as parts per million.
+fn parse_share(written: Str) -> Int? {
+  number = try value.parse_number(written.trim().trim_suffix("%").trim_end())
+  Int.of(try number.count_of(-4))
+}
+
+// Reads "5%", "±0.25pF", "-20/+80%" or "+80/-20%". Returns none for anything else, and for a
+// tolerance that can't be held exactly.
+pub fn parse_tolerance(kind: Kind, written: Str) -> Tolerance? {
+  if written.cut('/') is (first, some(second)) and not written.starts_with("+/-") {
+    if not written.ends_with("%") { return none }
+    (minus, plus) = if first.starts_with("-") { (first, second) } else { (second, first) }
+    below = try Below.of(try parse_share(try minus.trim().strip_prefix("-")))
+    above = try Above.of(try parse_share(try plus.trim().strip_prefix("+")))
+    return :relative(below, above)
+  }
+
+  amount = written.strip_prefix("±") else written.trim_prefix("+/-")
+  if amount.ends_with("%") { return plus_or_minus(try Below.of(try parse_share(amount))) }
+
+  // A bare 5 is more likely to mean 5% than 5 Ω, so it's taken for neither.
+  if value.parse_number(amount.trim()) is not none { return none }
+  :absolute(try value.parse(kind, amount.trim()))
+}
