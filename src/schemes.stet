@@ -1,0 +1,98 @@
+// The marking schemes for each kind of part, as lists of layouts.
+import ./layout { Layout, Place, Sign }
+import ./value { Kind }
+
+pub table Scheme   | title: Str {
+  three_digit      | "three-digit code"
+  four_digit       | "four-digit code"
+  number           | "plain number"
+  microfarad       | "microfarad code"
+}
+
+pub data Form { scheme: Scheme, layout: Layout }
+
+const pico = -12
+const micro = -6
+
+fn digit_place(low: Int, high: Int) -> Place {
+  List.filled_by(high - low + 1, at => Sign {
+    symbol: :character(u8('0' + low + at)),
+    meaning: :digit(low + at),
+  })
+}
+
+// Each of the characters stands for the power of ten at the same position.
+fn power_place(characters: Str, powers: [Int]) -> Place {
+  require characters.size == powers.size
+
+  List.filled_by(powers.size, at => Sign {
+    symbol: :character(characters[at]),
+    meaning: :power(powers[at]),
+  })
+}
+
+// Builds a layout from a template, which has a character for each place:
+//   N  a digit from 1 to 9          .  a point
+//   D  any digit                    P  one of `powers`, which also stands for the point
+//   0  a zero                       X  one of `powers`, as a multiplier
+fn from_template(template: Str, powers: Place, exponent: Int) -> Layout {
+  var layout = Layout { places: [], exponent }, is_fraction = false
+  for c in template.bytes {
+    layout.places.push(match c {
+      'N' => digit_place(1, 9)
+      'D' => digit_place(0, 9)
+      '0' => digit_place(0, 0)
+      '.' => [Sign { symbol: :character('.'), meaning: :nothing }]
+      'P' | 'X' => powers
+      else => panic("a template has an unknown place")
+    })
+
+    if is_fraction and c is 'N' | 'D' | '0' { layout.exponent -= 1 }
+    if c is '.' | 'P' { is_fraction = true }
+  }
+
+  layout
+}
+
+// `templates` has spaces between its templates.
+fn forms(scheme: Scheme, templates: Str, powers: Place = [], exponent: Int = 0) -> List<Form> {
+  templates.words().map(template => Form {
+    scheme,
+    layout: from_template(template, powers, exponent),
+  })
+}
+
+const r_point: Place = power_place("R", [0])
+const digit_powers: Place = power_place("0123456789", [0, 1, 2, 3, 4, 5, 6, 7, 8, 9])
+
+// Ceramic capacitors use 8 and 9 for small values, while tantalum ones keep them as powers.
+const capacitor_digit_powers: Place = power_place("89", [-2, -1]) + digit_powers
+
+const numbers = "N ND NDD NDD0 N.D ND.D N.DD 0.D 0.DD 0.DDD .D .DD .DDD .0DDD"
+
+const resistor_forms: List<Form> = [
+  forms(:three_digit, "NPD PDD", r_point),
+  forms(:three_digit, "NDX", digit_powers),
+  forms(:three_digit, "0D0", exponent: -1),
+  forms(:four_digit, "NDPD NPDD PDDD", r_point),
+  forms(:four_digit, "NDDX", digit_powers),
+  forms(:four_digit, "0000"),
+  forms(:number, "0 00 {numbers}"),
+].flat_map(group => group)
+
+const capacitor_forms: List<Form> = [
+  forms(:three_digit, "NPD PND", r_point, pico),
+  forms(:three_digit, "NDX", capacitor_digit_powers, pico),
+  forms(:three_digit, "0N0", exponent: pico - 1),
+  forms(:number, numbers, exponent: pico),
+  forms(:microfarad, "{numbers} NPD PND", r_point, micro),
+  forms(:microfarad, "NDX", digit_powers[..3], micro),
+].flat_map(group => group)
+
+// The forms are in order from the most usual scheme to the least.
+pub fn forms_for(kind: Kind) -> [Form] {
+  match kind {
+    :resistor => resistor_forms[..]
+    :capacitor => capacitor_forms[..]
+  }
+}
