@@ -46,8 +46,6 @@ fn Layout.part_for(self, signs: [Sign]) -> Part {
 }
 
 pub fn Layout.read(self, seen: [Symbol]) -> List<Decoded> {
-  fillings(@places, seen).map(signs => Decoded {
-    marking: signs.map(sign => sign.symbol),
-    part: @part_for(signs),
-  })
+  fillings(@places, seen)
+    .map(signs => Decoded { marking: signs.map(sign => sign.symbol), part: @part_for(signs) })
 }

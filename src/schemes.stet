@@ -2,11 +2,11 @@
 import ./layout { Layout, Place, Sign }
 import ./value { Kind }
 
-pub table Scheme   | title: Str {
-  three_digit      | "three-digit code"
-  four_digit       | "four-digit code"
-  number           | "plain number"
-  microfarad       | "microfarad code"
+pub table Scheme | title: Str {
+  three_digit    | "three-digit code"
+  four_digit     | "four-digit code"
+  number         | "plain number"
+  microfarad     | "microfarad code"
 }
 
 pub data Form { scheme: Scheme, layout: Layout }
@@ -56,10 +56,8 @@ fn from_template(template: Str, powers: Place, exponent: Int) -> Layout {
 
 // `templates` has spaces between its templates.
 fn forms(scheme: Scheme, templates: Str, powers: Place = [], exponent: Int = 0) -> List<Form> {
-  templates.words().map(template => Form {
-    scheme,
-    layout: from_template(template, powers, exponent),
-  })
+  templates.words()
+    .map(template => Form { scheme, layout: from_template(template, powers, exponent) })
 }
 
 const r_point: Place = power_place("R", [0])
