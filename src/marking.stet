@@ -29,6 +29,10 @@ pub fn parse(typed: Str) -> Marking {
   typed.trim().char_list().map(c => parse_character(c))
 }
 
+pub fn Symbol.upper_case(self) -> Symbol {
+  if self is :character(c) { :character(c.upper_ascii()) } else { self }
+}
+
 fn Symbol.text(self) -> Text {
   match self {
     :unreadable => "?"

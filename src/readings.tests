@@ -24,10 +24,36 @@ test "a capacitor's digits" {
 }
 
 test "an unreadable place is filled in every way" {
-  expect parts(:resistor, "?R7") == "1.7 Ω; 2.7 Ω; 3.7 Ω; 4.7 Ω; 5.7 Ω; 6.7 Ω; 7.7 Ω; 8.7 Ω; 9.7 Ω"
+  expect parts(:resistor, "?R7")
+    == "1.7 Ω; 2.7 Ω; 3.7 Ω; 4.7 Ω; 5.7 Ω; 6.7 Ω; 7.7 Ω; 8.7 Ω; 9.7 Ω; 700 mΩ"
 }
 
 test "a part that's found in two ways is listed once, with both" {
   reading = read(:resistor, marking.parse("4?7"))[0]
   expect reading.sources.map(source => marking.text(source.marking)) == ["4R7", "4.7"]
+}
+
+test "a letter stands for the point, in either case" {
+  expect parts(:resistor, each("4K7", "4k7")) == "4.7 kΩ"
+  expect parts(:resistor, "4.7k") == "4.7 kΩ; 4.7 Ω ±10%"
+  expect parts(:resistor, "470R") == "470 Ω"
+  expect parts(:resistor, "0L50") == "0.5 mΩ"
+  expect parts(:resistor, "1M50") == "1.5 MΩ; 1.5 mΩ"
+  expect parts(:resistor, each("0R", "0R0")) == "0 Ω jumper"
+  expect parts(:capacitor, each("4n7", "4N7", "4700p")) == "4.7 nF"
+  expect parts(:capacitor, each("u47", "µ47", "0.47u", "470n")) == "470 nF"
+}
+
+test "a last letter may be a tolerance" {
+  expect parts(:resistor, "4K7J") == "4.7 kΩ ±5%"
+  expect parts(:resistor, "104K") == "100 kΩ ±10%; 104 kΩ; 104 Ω ±10%"
+  expect parts(:capacitor, "104K") == "100 nF ±10%; 104 pF ±10%; 104 µF ±10%"
+  expect parts(:capacitor, "22nZ") == "22 nF -20/+80%"
+  expect parts(:capacitor, "100nF") == "100 nF; 100 nF ±1%"
+}
+
+test "a small capacitor's tolerance is in picofarads" {
+  expect parts(:capacitor, "4p7C") == "4.7 pF ±0.25 pF"
+  expect parts(:capacitor, "10pD") == "10 pF ±0.5 pF; 10 pF ±0.5%"
+  expect parts(:capacitor, "11pD") == "11 pF ±0.5%"
 }

@@ -1,12 +1,16 @@
 // The marking schemes for each kind of part, as lists of layouts.
 import ./layout { Layout, Place, Sign }
+import ./tolerance_codes { capacitor_letters, resistor_letters }
 import ./value { Kind }
 
 pub table Scheme | title: Str {
   three_digit    | "three-digit code"
   four_digit     | "four-digit code"
+  letter         | "letter code"
+  with_unit      | "value with its unit"
   number         | "plain number"
   microfarad     | "microfarad code"
+  milliohm       | "milliohm code"
 }
 
 pub data Form { scheme: Scheme, layout: Layout }
@@ -35,6 +39,7 @@ fn power_place(characters: Str, powers: [Int]) -> Place {
 //   N  a digit from 1 to 9          .  a point
 //   D  any digit                    P  one of `powers`, which also stands for the point
 //   0  a zero                       X  one of `powers`, as a multiplier
+//   F  the F of farads
 fn from_template(template: Str, powers: Place, exponent: Int) -> Layout {
   var layout = Layout { places: [], exponent }, is_fraction = false
   for c in template.bytes {
@@ -42,7 +47,7 @@ fn from_template(template: Str, powers: Place, exponent: Int) -> Layout {
       'N' => digit_place(1, 9)
       'D' => digit_place(0, 9)
       '0' => digit_place(0, 0)
-      '.' => [Sign { symbol: :character('.'), meaning: :nothing }]
+      '.' | 'F' => [Sign { symbol: :character(c), meaning: :nothing }]
       'P' | 'X' => powers
       else => panic("a template has an unknown place")
     })
@@ -60,32 +65,60 @@ fn forms(scheme: Scheme, templates: Str, powers: Place = [], exponent: Int = 0) 
     .map(template => Form { scheme, layout: from_template(template, powers, exponent) })
 }
 
+// Returns each form as it is, and then with a tolerance letter at its end.
+fn with_tolerance(letters: Place, plain: List<Form>) -> List<Form> {
+  plain.flat_map(form => [
+    form,
+    Form { ..form, layout: Layout { ..form.layout, places: form.layout.places + [letters] } },
+  ])
+}
+
+fn each_with_suffix(templates: Str, suffix: Str) -> Text {
+  templates.words().map(template => template + suffix).join(" ")
+}
+
+const resistor_prefixes: Place = power_place("RKMGL", [0, 3, 6, 9, -3])
+const capacitor_prefixes: Place = power_place("pnu", [pico, -9, micro])
 const r_point: Place = power_place("R", [0])
 const digit_powers: Place = power_place("0123456789", [0, 1, 2, 3, 4, 5, 6, 7, 8, 9])
 
 // Ceramic capacitors use 8 and 9 for small values, while tantalum ones keep them as powers.
 const capacitor_digit_powers: Place = power_place("89", [-2, -1]) + digit_powers
 
-const numbers = "N ND NDD NDD0 N.D ND.D N.DD 0.D 0.DD 0.DDD .D .DD .DDD .0DDD"
+// These are the shapes that numbers of up to three figures take.
+const decimals = "N.D ND.D N.DD 0.D 0.DD 0.DDD .D .DD .DDD .0DDD"
+const numbers = "N ND NDD {decimals} NDD0"
+const letter_codes = "NPD NDP NDDP NDPD NPDD NP PD PDD PDDD P0DDD 0P 0PD 0PDD 0PDDD NDD0P"
 
-const resistor_forms: List<Form> = [
-  forms(:three_digit, "NPD PDD", r_point),
-  forms(:three_digit, "NDX", digit_powers),
-  forms(:three_digit, "0D0", exponent: -1),
-  forms(:four_digit, "NDPD NPDD PDDD", r_point),
-  forms(:four_digit, "NDDX", digit_powers),
-  forms(:four_digit, "0000"),
-  forms(:number, "0 00 {numbers}"),
-].flat_map(group => group)
+const resistor_codes: List<Form> = forms(:three_digit, "NPD PDD", r_point)
+  + forms(:three_digit, "NDX", digit_powers)
+  + forms(:three_digit, "0D0", exponent: -1)
+  + forms(:four_digit, "NDPD NPDD PDDD", r_point)
+  + forms(:four_digit, "NDDX", digit_powers)
+  + forms(:four_digit, "0000")
+  + forms(:letter, letter_codes, resistor_prefixes)
+  + forms(:letter, each_with_suffix(decimals, "X"), resistor_prefixes)
 
-const capacitor_forms: List<Form> = [
-  forms(:three_digit, "NPD PND", r_point, pico),
-  forms(:three_digit, "NDX", capacitor_digit_powers, pico),
-  forms(:three_digit, "0N0", exponent: pico - 1),
-  forms(:number, numbers, exponent: pico),
-  forms(:microfarad, "{numbers} NPD PND", r_point, micro),
-  forms(:microfarad, "NDX", digit_powers[..3], micro),
-].flat_map(group => group)
+const rarer_resistor_codes: List<Form> =
+  forms(:number, "0 00 {numbers}") + forms(:milliohm, "NPD NPDD 0PD 0PDD", power_place("M", [-3]))
+
+const resistor_forms: List<Form> = with_tolerance(resistor_letters, resistor_codes)
+  + with_tolerance(resistor_letters, rarer_resistor_codes)
+
+const capacitor_digit_codes: List<Form> = forms(:three_digit, "NPD PND", r_point, pico)
+  + forms(:three_digit, "NDX", capacitor_digit_powers, pico)
+  + forms(:three_digit, "0N0", exponent: pico - 1)
+
+const other_capacitor_codes: List<Form> = forms(:letter, letter_codes, capacitor_prefixes)
+  + forms(:letter, each_with_suffix(decimals, "X"), capacitor_prefixes)
+  + forms(:number, numbers, exponent: pico)
+  + forms(:microfarad, "{numbers} NPD PND", r_point, micro)
+  + forms(:microfarad, "NDX", digit_powers[..3], micro)
+
+// The unit comes before the letter code, so that the F in 100nF is first taken for farads.
+const capacitor_forms: List<Form> = with_tolerance(capacitor_letters, capacitor_digit_codes)
+  + forms(:with_unit, each_with_suffix(numbers, "XF"), capacitor_prefixes)
+  + with_tolerance(capacitor_letters, other_capacitor_codes)
 
 // The forms are in order from the most usual scheme to the least.
 pub fn forms_for(kind: Kind) -> [Form] {
