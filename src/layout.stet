@@ -18,8 +18,9 @@ fn Sizes.has(self, size: Value) -> Bool {
 }
 
 pub type Meaning =
-  | digit(Int)  // adds a digit to the end of the figures
-  | power(Int)  // multiplies by this power of ten
+  | digit(Int)    // adds a digit to the end of the figures
+  | figures(Int)  // gives all of the figures
+  | power(Int)    // multiplies by this power of ten
   | tolerance(Tolerance, Sizes)
   | nothing
 
@@ -27,33 +28,40 @@ pub data Sign { symbol: Symbol, meaning: Meaning }
 pub type Place = List<Sign>
 
 // The figures count 10^exponent ohms or farads, before any sign multiplies them.
-pub data Layout { places: List<Place>, exponent: Int }
+pub data Layout {
+  places: List<Place>,
+  exponent: Int,
+  tolerance: Tolerance? = none,  // what the scheme implies, if no sign gives one
+  is_case_sensitive: Bool = false,
+}
 
 // A marking with its unreadable places filled in, and the part that it stands for.
 pub data Decoded { marking: Marking, part: Part }
 
-fn Sign.fits(self, seen: Symbol) -> Bool {
-  seen == :unreadable or seen.upper_case() == @symbol.upper_case()
+// Returns the signs of a place that agree with what was seen there.
+fn Layout.candidates(self, place: [Sign], seen: Symbol) -> List<Sign> {
+  if seen == :unreadable { return copy place }
+  if @is_case_sensitive { return place.filter(sign => sign.symbol == seen) }
+  place.filter(sign => sign.symbol.upper_case() == seen.upper_case())
 }
 
-// Returns each way to put a sign in every place that agrees with what was seen there.
-fn fillings(places: [Place], seen: [Symbol]) -> List<List<Sign>> {
-  if places.size != seen.size { return [] }
-  var filled: List<List<Sign>> = [[]]
-  for at, place in places {
-    signs = place.filter(sign => sign.fits(seen[at]))
-    filled = filled.flat_map(start => signs.map(sign => start + [sign]))
+// Returns each way to pick one sign for every place.
+fn combinations(choices: [Place]) -> List<List<Sign>> {
+  var picked: List<List<Sign>> = [[]]
+  for signs in choices {
+    picked = picked.flat_map(start => signs.map(sign => start + [sign]))
   }
 
-  filled
+  picked
 }
 
 // Returns none if the tolerance sign isn't used on a part of that size.
 fn Layout.part_for(self, signs: [Sign]) -> Part? {
-  var figures = 0, exponent = @exponent, tolerance: Tolerance? = none, sizes = Sizes.any
+  var figures = 0, exponent = @exponent, tolerance = @tolerance, sizes = Sizes.any
   for sign in signs {
     match sign.meaning {
       :digit(digit) => figures = figures * 10 + digit
+      :figures(all) => figures = all
       :power(power) => exponent += power
       :tolerance(meant, used_on) => {
         tolerance = meant
@@ -68,7 +76,9 @@ fn Layout.part_for(self, signs: [Sign]) -> Part? {
 }
 
 pub fn Layout.read(self, seen: [Symbol]) -> List<Decoded> {
-  fillings(@places, seen).filter_map(signs => {
+  if @places.size != seen.size { return [] }
+  choices = List.filled_by(seen.size, at => @candidates(@places[at], seen[at]))
+  combinations(choices).filter_map(signs => {
     Decoded { part: try @part_for(signs), marking: signs.map(sign => sign.symbol) }
   })
 }

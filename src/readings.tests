@@ -57,3 +57,19 @@ test "a small capacitor's tolerance is in picofarads" {
   expect parts(:capacitor, "10pD") == "10 pF ±0.5 pF; 10 pF ±0.5%"
   expect parts(:capacitor, "11pD") == "11 pF ±0.5%"
 }
+
+test "an EIA-96 code is a 1% value" {
+  expect parts(:resistor, "01C") == "10 kΩ ±1%"
+  expect parts(:resistor, each("68X", "68S", "68x")) == "49.9 Ω ±1%"
+  expect parts(:resistor, "96Z") == "976 mΩ ±1%"
+  expect parts(:resistor, "47R") == "47 Ω; 3.01 Ω ±1%"
+  expect parts(:resistor, each("00A", "97A")) == ""
+}
+
+test "an EIA-198 code depends on its letter's case" {
+  expect parts(:capacitor, "A5") == "100 nF"
+  expect parts(:capacitor, "a5") == "250 nF"
+  expect parts(:capacitor, "S3") == "4.7 nF"
+  expect parts(:capacitor, "f9") == "0.5 pF"
+  expect parts(:capacitor, "s3") == ""
+}

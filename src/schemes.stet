@@ -1,5 +1,7 @@
 // The marking schemes for each kind of part, as lists of layouts.
 import ./layout { Layout, Place, Sign }
+import ./part
+import ./series
 import ./tolerance_codes { capacitor_letters, resistor_letters }
 import ./value { Kind }
 
@@ -7,6 +9,8 @@ pub table Scheme | title: Str {
   three_digit    | "three-digit code"
   four_digit     | "four-digit code"
   letter         | "letter code"
+  eia_96         | "EIA-96 code"
+  eia_198        | "EIA-198 code"
   with_unit      | "value with its unit"
   number         | "plain number"
   microfarad     | "microfarad code"
@@ -85,6 +89,38 @@ const digit_powers: Place = power_place("0123456789", [0, 1, 2, 3, 4, 5, 6, 7, 8
 // Ceramic capacitors use 8 and 9 for small values, while tantalum ones keep them as powers.
 const capacitor_digit_powers: Place = power_place("89", [-2, -1]) + digit_powers
 
+// The two digits number a value of the E96 series from 01 to 96, so each tens digit has a layout.
+fn eia_96_form(tens: Int) -> Form {
+  units = digit_place(0, 9).filter_map(sign => {
+    :digit(digit) = sign.meaning else return none
+    Sign { symbol: sign.symbol, meaning: :figures(try series.e96.get(tens * 10 + digit - 1)) }
+  })
+
+  places: List<Place> = [
+    [Sign { symbol: :character(u8('0' + tens)), meaning: :nothing }],
+    units,
+    power_place("ABCDEFXYZHSR", [0, 1, 2, 3, 4, 5, -1, -2, -3, 1, -1, -2]),
+  ]
+
+  Form {
+    scheme: :eia_96,
+    layout: Layout { places, exponent: 0, tolerance: part.plus_or_minus(10_000) },
+  }
+}
+
+// A letter gives the figures. The capitals are the E24 series, and the small letters fill its gaps.
+fn eia_198_form() -> Form {
+  letters = "ABCDEFGHJKLMNPQRSTUVWXYZabdefmnty"
+  figures = series.e24 + [250, 350, 400, 450, 500, 600, 700, 800, 900]
+  first = List.filled_by(letters.size, at => Sign {
+    symbol: :character(letters[at]),
+    meaning: :figures(figures[at]),
+  })
+
+  places: List<Place> = [first, power_place("0123456789", [0, 1, 2, 3, 4, 5, 6, 7, 8, -1])]
+  Form { scheme: :eia_198, layout: Layout { places, exponent: pico - 2, is_case_sensitive: true } }
+}
+
 // These are the shapes that numbers of up to three figures take.
 const decimals = "N.D ND.D N.DD 0.D 0.DD 0.DDD .D .DD .DDD .0DDD"
 const numbers = "N ND NDD {decimals} NDD0"
@@ -103,6 +139,7 @@ const rarer_resistor_codes: List<Form> =
   forms(:number, "0 00 {numbers}") + forms(:milliohm, "NPD NPDD 0PD 0PDD", power_place("M", [-3]))
 
 const resistor_forms: List<Form> = with_tolerance(resistor_letters, resistor_codes)
+  + List.filled_by(10, tens => eia_96_form(tens))
   + with_tolerance(resistor_letters, rarer_resistor_codes)
 
 const capacitor_digit_codes: List<Form> = forms(:three_digit, "NPD PND", r_point, pico)
@@ -117,6 +154,7 @@ const other_capacitor_codes: List<Form> = forms(:letter, letter_codes, capacitor
 
 // The unit comes before the letter code, so that the F in 100nF is first taken for farads.
 const capacitor_forms: List<Form> = with_tolerance(capacitor_letters, capacitor_digit_codes)
+  + [eia_198_form()]
   + forms(:with_unit, each_with_suffix(numbers, "XF"), capacitor_prefixes)
   + with_tolerance(capacitor_letters, other_capacitor_codes)
 
