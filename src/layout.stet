@@ -1,6 +1,6 @@
 // A layout is one shape of marking, such as two digits and then a multiplier. It lists what may
 // stand in each place, and what that means there.
-import ./marking { Marking, Symbol }
+import ./marking { Marking, Style, Symbol }
 import ./part { Part, Tolerance }
 import ./value { Value }
 
@@ -27,8 +27,11 @@ pub type Meaning =
 pub data Sign { symbol: Symbol, meaning: Meaning }
 pub type Place = List<Sign>
 
+const left_open = Sign { symbol: :unreadable, meaning: :nothing }
+
 // The figures count 10^exponent ohms or farads, before any sign multiplies them.
 pub data Layout {
+  style: Style = :printed,
   places: List<Place>,
   exponent: Int,
   tolerance: Tolerance? = none,  // what the scheme implies, if no sign gives one
@@ -40,7 +43,12 @@ pub data Decoded { marking: Marking, part: Part }
 
 // Returns the signs of a place that agree with what was seen there.
 fn Layout.candidates(self, place: [Sign], seen: Symbol) -> List<Sign> {
-  if seen == :unreadable { return copy place }
+  if seen == :unreadable {
+    // There's no use in guessing at a place that has no bearing on the part.
+    if place.size > 1 and place.all(sign => sign.meaning == :nothing) { return [left_open] }
+    return copy place
+  }
+
   if @is_case_sensitive { return place.filter(sign => sign.symbol == seen) }
   place.filter(sign => sign.symbol.upper_case() == seen.upper_case())
 }
@@ -75,10 +83,14 @@ fn Layout.part_for(self, signs: [Sign]) -> Part? {
   if sizes.has(nominal) { Part(nominal, tolerance) } else { none }
 }
 
-pub fn Layout.read(self, seen: [Symbol]) -> List<Decoded> {
-  if @places.size != seen.size { return [] }
-  choices = List.filled_by(seen.size, at => @candidates(@places[at], seen[at]))
+fn Layout.marking_for(self, signs: [Sign]) -> Marking {
+  Marking { style: @style, symbols: signs.map(sign => sign.symbol) }
+}
+
+pub fn Layout.read(self, seen: Marking) -> List<Decoded> {
+  if @style != seen.style or @places.size != seen.symbols.size { return [] }
+  choices = List.filled_by(@places.size, at => @candidates(@places[at], seen.symbols[at]))
   combinations(choices).filter_map(signs => {
-    Decoded { part: try @part_for(signs), marking: signs.map(sign => sign.symbol) }
+    Decoded { part: try @part_for(signs), marking: @marking_for(signs) }
   })
 }

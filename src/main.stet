@@ -1,4 +1,4 @@
-// markings KIND MARKING
+// markings KIND MARKING...
 //
 // Reads the command line, and prints each reading of the marking.
 import cli
@@ -12,8 +12,11 @@ import ./value { Kind }
 // Lists every reading of a resistor's or a capacitor's marking.
 data Options {
   kind: Kind,
-  marking: Text,  // such as 472, with ? for each place that you can't read
+  marking: Words,    // such as 472 or red red brown gold, with ? for each place that you can't read
+  first_band: Bool,  // the first color given is the first band, so don't try the other direction
 }
+
+type Words = List<Text> where it.size > 0
 
 Options is cli.Cli { kind as "KIND", marking as "MARKING" }
 
@@ -29,12 +32,16 @@ fn bad_input(message: Str) -> Failure { Failure { problem: :bad_input, message }
 
 fn run(options: Options) {
   kind = options.kind
-  seen = marking.parse(options.marking) catch e { fail bad_input("{e}") }
-  found = readings.read(kind, seen)
+  seen = marking.parse(options.marking.join(" ")) catch e { fail bad_input("{e}") }
+  if options.first_band and seen.style != :bands {
+    fail bad_input("--first-band is only for color bands")
+  }
+
+  found = readings.read(kind, seen, options.first_band)
   if found.is_empty() {
     fail Failure {
       problem: :no_reading,
-      message: "no {kind.name} scheme fits {marking.text(seen)}. Put ? for any place in doubt",
+      message: "no {kind.name} scheme fits {seen.text()}. Put ? for any place in doubt",
     }
   }
 

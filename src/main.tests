@@ -23,6 +23,14 @@ test "each reading is printed" with scenarios {
   })
 }
 
+test "bands are tried from the other end, unless the first is known" with scenarios {
+  with_tool(() => {
+    expect run_command("resistor gold red violet yellow").stdout
+      .contains("yellow-violet-red-gold (two-figure bands, from the other end)")
+    expect run_command("resistor gold red violet yellow --first-band").exit_code == 1
+  })
+}
+
 test "a marking with no reading exits with 1" with scenarios {
   with_tool(() => {
     expect run_command("resistor 4QQ")
@@ -35,6 +43,9 @@ test "a wrong command line exits with 2" with scenarios {
     expect run_command("resistor ''") == refusal(2, "the marking is empty")
     expect run_command("resistor '4*7'")
       == refusal(2, "a marking has only letters, digits, points and ?, and not '*'")
+    expect run_command("resistor 472 --first-band")
+      == refusal(2, "--first-band is only for color bands")
+    expect run_command("resistor red beige red").stderr.contains("'beige' isn't a band's color")
     expect run_command("inductor 472").exit_code == 2
     expect run_command("resistor").exit_code == 2
   })

@@ -1,5 +1,5 @@
-fn parts(kind: Kind, typed: Str) -> Text {
-  read(kind, marking.parse(typed))
+fn parts(kind: Kind, typed: Str, is_first_band_known: Bool = false) -> Text {
+  read(kind, marking.parse(typed), is_first_band_known)
     .map(reading => reading.part.text(kind).trim_suffix(", tolerance unknown") + "")
     .join("; ")
 }
@@ -30,7 +30,7 @@ test "an unreadable place is filled in every way" {
 
 test "a part that's found in two ways is listed once, with both" {
   reading = read(:resistor, marking.parse("4?7"))[0]
-  expect reading.sources.map(source => marking.text(source.marking)) == ["4R7", "4.7"]
+  expect reading.sources.map(source => source.marking.text()) == ["4R7", "4.7"]
 }
 
 test "a letter stands for the point, in either case" {
@@ -72,4 +72,39 @@ test "an EIA-198 code depends on its letter's case" {
   expect parts(:capacitor, "S3") == "4.7 nF"
   expect parts(:capacitor, "f9") == "0.5 pF"
   expect parts(:capacitor, "s3") == ""
+}
+
+test "a resistor's bands" {
+  expect parts(:resistor, "yellow violet red gold") == "4.7 kΩ ±5%"
+  expect parts(:resistor, "yellow violet gold") == "4.7 Ω ±20%"
+  expect parts(:resistor, "yellow violet green silver gold") == "4.75 Ω ±5%"
+  expect parts(:resistor, "orange orange red black brown red", true) == "332 Ω ±1%"
+  expect parts(:resistor, "brown black red gray", true) == "1 kΩ ±0.01%; 1 kΩ ±0.05%"
+  expect parts(:resistor, "black") == "0 Ω jumper"
+  expect parts(:resistor, each("red", "red red", "gold red red gold")) == ""
+}
+
+test "a capacitor's bands" {
+  expect parts(:capacitor, "brown black yellow", true) == "100 nF"
+  expect parts(:capacitor, "yellow violet orange white red", true) == "47 nF ±10%"
+  expect parts(:capacitor, "yellow violet white green", true) == "4.7 pF ±0.5 pF"
+}
+
+test "bands are read from both ends, unless the first is known" {
+  expect parts(:resistor, "brown black black red brown") == "10 kΩ ±1%; 120 Ω ±1%"
+  expect parts(:resistor, "brown black black red brown", true) == "10 kΩ ±1%"
+  expect parts(:resistor, "gold red violet yellow") == "4.7 kΩ ±5%"
+  expect parts(:resistor, "gold red violet yellow", true) == ""
+}
+
+test "printed characters are read one way" { expect parts(:resistor, "7R4") == "7.4 Ω" }
+
+test "bands that are the same from each end are listed once" {
+  [reading] = read(:resistor, marking.parse("red red red red")) else panic("not one reading")
+  expect reading.sources.size == 1
+}
+
+test "an unreadable band that doesn't change the part is left open" {
+  [reading] = read(:resistor, marking.parse("red red red red gold ?")) else panic("not one reading")
+  expect reading.sources.map(source => source.marking.text()) == ["red-red-red-red-gold-?"]
 }

@@ -1,20 +1,23 @@
 // The marking schemes for each kind of part, as lists of layouts.
+import ./bands
 import ./layout { Layout, Place, Sign }
 import ./part
 import ./series
 import ./tolerance_codes { capacitor_letters, resistor_letters }
 import ./value { Kind }
 
-pub table Scheme | title: Str {
-  three_digit    | "three-digit code"
-  four_digit     | "four-digit code"
-  letter         | "letter code"
-  eia_96         | "EIA-96 code"
-  eia_198        | "EIA-198 code"
-  with_unit      | "value with its unit"
-  number         | "plain number"
-  microfarad     | "microfarad code"
-  milliohm       | "milliohm code"
+pub table Scheme     | title: Str {
+  three_digit        | "three-digit code"
+  four_digit         | "four-digit code"
+  letter             | "letter code"
+  eia_96             | "EIA-96 code"
+  eia_198            | "EIA-198 code"
+  with_unit          | "value with its unit"
+  number             | "plain number"
+  microfarad         | "microfarad code"
+  milliohm           | "milliohm code"
+  two_figure_bands   | "two-figure bands"
+  three_figure_bands | "three-figure bands"
 }
 
 pub data Form { scheme: Scheme, layout: Layout }
@@ -67,6 +70,10 @@ fn from_template(template: Str, powers: Place, exponent: Int) -> Layout {
 fn forms(scheme: Scheme, templates: Str, powers: Place = [], exponent: Int = 0) -> List<Form> {
   templates.words()
     .map(template => Form { scheme, layout: from_template(template, powers, exponent) })
+}
+
+fn band_forms(scheme: Scheme, layouts: [Layout]) -> List<Form> {
+  layouts.map(layout => Form { scheme, layout })
 }
 
 // Returns each form as it is, and then with a tolerance letter at its end.
@@ -141,6 +148,8 @@ const rarer_resistor_codes: List<Form> =
 const resistor_forms: List<Form> = with_tolerance(resistor_letters, resistor_codes)
   + List.filled_by(10, tens => eia_96_form(tens))
   + with_tolerance(resistor_letters, rarer_resistor_codes)
+  + band_forms(:two_figure_bands, bands.two_figure_resistor)
+  + band_forms(:three_figure_bands, bands.three_figure_resistor)
 
 const capacitor_digit_codes: List<Form> = forms(:three_digit, "NPD PND", r_point, pico)
   + forms(:three_digit, "NDX", capacitor_digit_powers, pico)
@@ -157,6 +166,7 @@ const capacitor_forms: List<Form> = with_tolerance(capacitor_letters, capacitor_
   + [eia_198_form()]
   + forms(:with_unit, each_with_suffix(numbers, "XF"), capacitor_prefixes)
   + with_tolerance(capacitor_letters, other_capacitor_codes)
+  + band_forms(:two_figure_bands, bands.capacitor)
 
 // The forms are in order from the most usual scheme to the least.
 pub fn forms_for(kind: Kind) -> [Form] {

@@ -1,4 +1,4 @@
-// What a tolerance letter means. Each list goes from the most usual to the least.
+// What a tolerance letter or band means. Each list goes from the most usual to the least.
 import ./layout { Place, Sign, Sizes }
 import ./marking { Symbol }
 import ./part
@@ -36,4 +36,34 @@ pub const capacitor_letters: Place = [
   sign(:character('D'), "0.5%", :from_10_pf),
   sign(:character('C'), "0.25%", :from_10_pf),
   sign(:character('B'), "0.1%", :from_10_pf),
+]
+
+pub const resistor_bands: Place = [
+  sign(:band(:gold), "5%"),
+  sign(:band(:brown), "1%"),
+  sign(:band(:silver), "10%"),
+  sign(:band(:red), "2%"),
+  sign(:band(:green), "0.5%"),
+  sign(:band(:blue), "0.25%"),
+  sign(:band(:violet), "0.1%"),
+  sign(:band(:orange), "0.05%"),
+  sign(:band(:yellow), "0.02%"),
+  sign(:band(:gray), "0.01%"),
+  sign(:band(:gray), "0.05%"),  // its meaning before the standard changed in 2016
+]
+
+pub const capacitor_bands: Place = [
+  sign(:band(:white), "10%", :from_10_pf),
+  sign(:band(:black), "20%", :from_10_pf),
+  sign(:band(:green), "5%", :from_10_pf),
+  sign(:band(:red), "2%", :from_10_pf),
+  sign(:band(:brown), "1%", :from_10_pf),
+  sign(:band(:gold), "5%"),
+  sign(:band(:silver), "10%"),
+  sign(:band(:gray), "-20/+80%"),
+  sign(:band(:white), "1pF", :up_to_10_pf),
+  sign(:band(:black), "2pF", :up_to_10_pf),
+  sign(:band(:green), "0.5pF", :up_to_10_pf),
+  sign(:band(:red), "0.25pF", :up_to_10_pf),
+  sign(:band(:brown), "0.1pF", :up_to_10_pf),
 ]
