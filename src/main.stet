@@ -4,6 +4,7 @@
 import cli
 import io
 import system
+import ./common { CommonList }
 import ./marking
 import ./readings
 import ./report
@@ -12,13 +13,16 @@ import ./value { Kind }
 // Lists every reading of a resistor's or a capacitor's marking.
 data Options {
   kind: Kind,
-  marking: Words,    // such as 472 or red red brown gold, with ? for each place that you can't read
+  marking: Words,  // such as 472 or red red brown gold, with ? for each place that you can't read
   first_band: Bool,  // the first color given is the first band, so don't try the other direction
+  common: List<cli.File>,  // a list of common values, to rank ahead of the standard series
+  top: Count?,  // print only the first N readings
 }
 
+type Count = Int where it >= 1, "has to be 1 or more"
 type Words = List<Text> where it.size > 0
 
-Options is cli.Cli { kind as "KIND", marking as "MARKING" }
+Options is cli.Cli { kind as "KIND", marking as "MARKING", top as "--top N" }
 
 table Problem | exit_code: u8 {
   no_reading  | 1
@@ -30,6 +34,17 @@ data Failure { problem: Problem, message: Text }
 
 fn bad_input(message: Str) -> Failure { Failure { problem: :bad_input, message } }
 
+fn read_text(file: cli.File) -> Text {
+  io.read_text(file.path()) catch e { fail bad_input(e.unquoted()) }
+}
+
+fn read_common(kind: Kind, file: cli.File) -> CommonList {
+  text = read_text(file)
+  common.parse(kind, file.text(), text) catch bad {
+    fail bad_input("{file.text()}:{bad.line}: {value.complaint(kind, bad.text)}")
+  }
+}
+
 fn run(options: Options) {
   kind = options.kind
   seen = marking.parse(options.marking.join(" ")) catch e { fail bad_input("{e}") }
@@ -37,7 +52,8 @@ fn run(options: Options) {
     fail bad_input("--first-band is only for color bands")
   }
 
-  found = readings.read(kind, seen, options.first_band)
+  lists = options.common.map(file => read_common(kind, file)) + common.built_in(kind)
+  found = common.ranked(lists, readings.read(kind, seen, options.first_band))
   if found.is_empty() {
     fail Failure {
       problem: :no_reading,
@@ -45,9 +61,11 @@ fn run(options: Options) {
     }
   }
 
+  context = report.Context { kind, lists }
+  shown = found.first_items(options.top else found.size)
   io.with_stdout(print => {
-    print(report.heading(kind, seen, found.size))
-    for at, reading in found { print(report.entry(kind, at + 1, reading)) }
+    print(report.heading(kind, seen, found.size, shown.size))
+    for at, reading in shown { print(context.entry(at + 1, reading)) }
   }) catch e {
     fail Failure { problem: :lost_output, message: "the output is incomplete: {e}" }
   }

@@ -1,7 +1,10 @@
 // These tests run the real main on a simulated machine.
 import server/scenarios { CommandResult, run_command, start_command }
 
-fn with_tool(scene: fn()) { scenarios.run(main, autostart: false, scene) }
+fn with_tool(scene: fn()) {
+  files = [("board.txt", "472\n"), ("typo.txt", "1k\n4,7k\n")]
+  scenarios.run(main, autostart: false, files: files.map(x => (x.0, x.1.bytes)), scene)
+}
 
 fn refusal(exit_code: u8, message: Str) -> CommandResult {
   CommandResult { exit_code, stderr: "markings: {message}\n" }
@@ -12,9 +15,11 @@ test "each reading is printed" with scenarios {
     2 readings of the resistor marked 472
 
     1. 4.7 kΩ, tolerance unknown
+       Listed in:   E6
        Read as:     472 (three-digit code)
 
     2. 472 Ω, tolerance unknown
+       Listed in:   no list of common values
        Read as:     472 (plain number)
 
     """
@@ -28,6 +33,27 @@ test "bands are tried from the other end, unless the first is known" with scenar
     expect run_command("resistor gold red violet yellow").stdout
       .contains("yellow-violet-red-gold (two-figure bands, from the other end)")
     expect run_command("resistor gold red violet yellow --first-band").exit_code == 1
+  })
+}
+
+test "the user's list ranks first, and --top says what it left out" with scenarios {
+  with_tool(() => {
+    lines =
+      run_command("resistor 472 --common board.txt --top 1").stdout.lines().map(line => "{line}")
+    expect lines[0] == "2 readings of the resistor marked 472 (showing 1)"
+    expect lines[2..4] == ["1. 472 Ω, tolerance unknown", "   Listed in:   board.txt"]
+    expect not lines.any(line => line.starts_with("2. "))
+  })
+}
+
+test "a list that can't be used exits with 2" with scenarios {
+  with_tool(() => {
+    expect run_command("resistor 472 --common none.txt")
+      == refusal(2, "none.txt: no such file or folder")
+    expect run_command("resistor 472 --common typo.txt") == refusal(
+      2,
+      "typo.txt:2: '4,7k' isn't a resistor value that can be held exactly, such as 470, 4.7k or 4k7",
+    )
   })
 }
 
@@ -46,6 +72,7 @@ test "a wrong command line exits with 2" with scenarios {
     expect run_command("resistor 472 --first-band")
       == refusal(2, "--first-band is only for color bands")
     expect run_command("resistor red beige red").stderr.contains("'beige' isn't a band's color")
+    expect run_command("resistor 472 --top 0").exit_code == 2
     expect run_command("inductor 472").exit_code == 2
     expect run_command("resistor").exit_code == 2
   })

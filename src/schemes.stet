@@ -142,12 +142,14 @@ const resistor_codes: List<Form> = forms(:three_digit, "NPD PDD", r_point)
   + forms(:letter, letter_codes, resistor_prefixes)
   + forms(:letter, each_with_suffix(decimals, "X"), resistor_prefixes)
 
-const rarer_resistor_codes: List<Form> =
-  forms(:number, "0 00 {numbers}") + forms(:milliohm, "NPD NPDD 0PD 0PDD", power_place("M", [-3]))
+// Precision resistors aren't marked with a plain number, so 10C is only an EIA-96 code.
+const coarse_letters: Place =
+  resistor_letters.filter(sign => sign.symbol is :character('J' | 'K' | 'M'))
 
 const resistor_forms: List<Form> = with_tolerance(resistor_letters, resistor_codes)
   + List.filled_by(10, tens => eia_96_form(tens))
-  + with_tolerance(resistor_letters, rarer_resistor_codes)
+  + with_tolerance(coarse_letters, forms(:number, "0 00 {numbers}"))
+  + with_tolerance(resistor_letters, forms(:milliohm, "NPD NPDD 0PD 0PDD", power_place("M", [-3])))
   + band_forms(:two_figure_bands, bands.two_figure_resistor)
   + band_forms(:three_figure_bands, bands.three_figure_resistor)
 

@@ -1,8 +1,8 @@
 // Resistances and capacitances, held exactly as whole numbers.
 
-pub table Kind | unit: Str {
-  resistor     | "Ω"
-  capacitor    | "F"
+pub table Kind | unit: Str | examples: Str {
+  resistor     | "Ω"       | "470, 4.7k or 4k7"
+  capacitor    | "F"       | "22pF, 100n or 4u7"
 }
 
 // A count of 10^-18 ohms or farads. The top, 10 teraohms, leaves room to apply a tolerance.
@@ -154,6 +154,11 @@ pub fn parse(kind: Kind, written: Str) -> Value? {
   unit = after_letters[fraction.size..]
   if unit != "" and unit != kind.unit { return none }
   scaled(try parse_number("{head}.{fraction}"), kind, letters)
+}
+
+// Says why `parse` refused the text.
+pub fn complaint(kind: Kind, written: Str) -> Text {
+  "'{written}' isn't a {kind.name} value that can be held exactly, such as {kind.examples}"
 }
 
 fn scaled(number: Scientific, kind: Kind, letter: Str) -> Value? {

@@ -1,0 +1,64 @@
+// Lists of commonly made values, and the ranking of readings by them.
+import ./readings { Reading }
+import ./series
+import ./value { Kind, Value }
+
+pub data CommonList { name: Text, values: Set<Value> }
+
+pub data BadLine { line: Int, text: Text }
+
+// Reads a list that has a value on each line. A # starts a comment.
+pub fn parse(kind: Kind, name: Str, text: Str) -> CommonList {
+  var values = Set<Value>()
+  for at, line in text.trim_prefix("\u{feff}").lines() {
+    written = line.cut('#').0.trim()
+    if written.is_empty() { continue }
+    values.add(value.parse(kind, written) else fail BadLine { line: at + 1, text: written })
+  }
+
+  CommonList { name, values }
+}
+
+// Returns a series' values from 10^lowest to 10^highest ohms or farads.
+fn decades(name: Str, series: [Int], lowest: Int, highest: Int) -> CommonList {
+  var values = Set<Value>()
+  for decade in lowest..=highest {
+    for figures in if decade < highest { series } else { series[..1] } {
+      values.add(value.exact(figures, decade - 2) else panic("a series' values can be held"))
+    }
+  }
+
+  CommonList { name, values }
+}
+
+// Each list is more common than the next.
+pub fn built_in(kind: Kind) -> List<CommonList> {
+  match kind {
+    :resistor => [
+      CommonList { name: "jumpers", values: Set.of([0]) },
+      decades("E6", series.e6, -2, 7),
+      decades("E12", series.e12, -2, 7),
+      decades("E24", series.e24, -2, 7),
+      decades("E96", series.e96, 0, 7),
+      decades("E192", series.e192, 0, 7),
+      decades("E24, at a rare size", series.e24, -4, 12),
+    ]
+    :capacitor => [
+      decades("E6", series.e6, -12, -2),
+      decades("E12", series.e12, -12, -2),
+      decades("E24", series.e24, -12, -2),
+      decades("E24, at a rare size", series.e24, -13, 0),
+    ]
+  }
+}
+
+// Returns the position of the first list that has the value, or `lists.size` if none has.
+pub fn rank(lists: [CommonList], wanted: Value) -> Int {
+  lists.find_where(list => list.values.has(wanted)) else lists.size
+}
+
+// Readings of the same rank stay in their order.
+pub fn ranked(lists: [CommonList], take found: List<Reading>) -> List<Reading> {
+  found.sort_by_int(reading => rank(lists, reading.part.value))
+  found
+}
