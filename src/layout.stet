@@ -94,3 +94,50 @@ pub fn Layout.read(self, seen: Marking) -> List<Decoded> {
     Decoded { part: try @part_for(signs), marking: @marking_for(signs) }
   })
 }
+
+// Picks the signs that come nearest to saying figures × 10^power, though they may not say it.
+fn Layout.propose(self, figures: Int, power: Int, wanted: Part) -> List<Sign>? {
+  var signs = List<Sign>(), rest = figures
+  for place in reverse @places {
+    if wanted.tolerance is none and place[0].meaning is :tolerance(_, _) {
+      signs.push(left_open)
+      continue
+    }
+
+    sign = try place.first_where(each => match each.meaning {
+      :digit(digit) => digit == rest % 10
+      :figures(all) => all == rest
+      :power(given) => given == power
+      :tolerance(meant, sizes) => wanted.tolerance == meant and sizes.has(wanted.value)
+      :nothing => true
+    })
+
+    if sign.meaning is :digit(_) { rest /= 10 }
+    signs.push(sign)
+  }
+
+  signs.reversed()
+}
+
+fn Layout.powers(self) -> List<Int> {
+  multiplier = @places.first_where(place => place[0].meaning is :power(_)) else return [0]
+  multiplier.filter_map(sign => if sign.meaning is :power(power) { power } else { none })
+}
+
+// Returns signs that mean exactly the wanted value, and its tolerance too if it has one.
+fn Layout.signs_for(self, wanted: Part) -> List<Sign>? {
+  number = value.scientific(wanted.value)
+  for power in @powers() {
+    count = number.count_of(@exponent + power) else continue
+    figures = Int.of(count) else continue
+    signs = @propose(figures, power, wanted) else continue
+    meant = @part_for(signs) else continue
+    if meant.value != wanted.value { continue }
+    if wanted.tolerance is none or meant.tolerance == wanted.tolerance { return signs }
+  }
+
+  none
+}
+
+// If the part has no tolerance, a place for one is written as a question mark.
+pub fn Layout.write(self, wanted: Part) -> Marking? { @marking_for(try @signs_for(wanted)) }

@@ -17,10 +17,12 @@ test "each reading is printed" with scenarios {
     1. 4.7 kΩ, tolerance unknown
        Listed in:   E6
        Read as:     472 (three-digit code)
+       Same value:  472, 4701, 4K7, yellow-violet-red-?, yellow-violet-black-brown-?
 
     2. 472 Ω, tolerance unknown
        Listed in:   no list of common values
        Read as:     472 (plain number)
+       Same value:  4720, 472R, yellow-violet-red-black-?
 
     """
   with_tool(() => {

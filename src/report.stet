@@ -1,6 +1,7 @@
 // Words the readings for the person at the terminal.
 import printf
 import ./common { CommonList }
+import ./equivalents
 import ./marking { Marking }
 import ./readings { Reading }
 import ./value { Kind }
@@ -18,6 +19,10 @@ fn line(label: Str, text: Str) -> Text {
   "   {(label + ":").pad_end(12)} {printf.replace_control_chars(text)}\n"
 }
 
+fn markings_line(label: Str, markings: [Marking]) -> Text {
+  if markings.is_empty() { "" } else { line(label, markings.map(each => each.text()).join(", ")) }
+}
+
 pub fn Context.entry(self, position: Int, reading: Reading) -> Text {
   part = reading.part
   var text = "\n{position}. {part.text(@kind)}\n"
@@ -30,5 +35,8 @@ pub fn Context.entry(self, position: Int, reading: Reading) -> Text {
     text.add(line("Read as", "{source.marking.text()} ({source.scheme.title}{direction})"))
   }
 
+  markings = equivalents.of(@kind, part)
+  text.add(markings_line("Look for", markings.exact))
+  text.add(markings_line("Same value", markings.value_only))
   text
 }

@@ -6,18 +6,19 @@ import ./series
 import ./tolerance_codes { capacitor_letters, resistor_letters }
 import ./value { Kind }
 
-pub table Scheme     | title: Str {
-  three_digit        | "three-digit code"
-  four_digit         | "four-digit code"
-  letter             | "letter code"
-  eia_96             | "EIA-96 code"
-  eia_198            | "EIA-198 code"
-  with_unit          | "value with its unit"
-  number             | "plain number"
-  microfarad         | "microfarad code"
-  milliohm           | "milliohm code"
-  two_figure_bands   | "two-figure bands"
-  three_figure_bands | "three-figure bands"
+// A scheme isn't suggested for a replacement if its markings usually mean something else.
+pub table Scheme     | title: Str            | is_suggested: Bool {
+  three_digit        | "three-digit code"    | true
+  four_digit         | "four-digit code"     | true
+  letter             | "letter code"         | true
+  eia_96             | "EIA-96 code"         | true
+  eia_198            | "EIA-198 code"        | true
+  with_unit          | "value with its unit" | true
+  number             | "plain number"        | false
+  microfarad         | "microfarad code"     | false
+  milliohm           | "milliohm code"       | false
+  two_figure_bands   | "two-figure bands"    | true
+  three_figure_bands | "three-figure bands"  | true
 }
 
 pub data Form { scheme: Scheme, layout: Layout }
@@ -128,17 +129,18 @@ fn eia_198_form() -> Form {
   Form { scheme: :eia_198, layout: Layout { places, exponent: pico - 2, is_case_sensitive: true } }
 }
 
-// These are the shapes that numbers of up to three figures take.
+// These are the shapes that numbers of up to three figures take, with the best to write first.
 const decimals = "N.D ND.D N.DD 0.D 0.DD 0.DDD .D .DD .DDD .0DDD"
 const numbers = "N ND NDD {decimals} NDD0"
-const letter_codes = "NPD NDP NDDP NDPD NPDD NP PD PDD PDDD P0DDD 0P 0PD 0PDD 0PDDD NDD0P"
+const letter_codes = "NPD NDP NDDP NDPD NPDD 0P PDD PDDD P0DDD NP PD 0PD 0PDD 0PDDD NDD0P"
 
-const resistor_codes: List<Form> = forms(:three_digit, "NPD PDD", r_point)
+const resistor_codes: List<Form> = forms(:three_digit, "000")
+  + forms(:three_digit, "NPD PDD", r_point)
   + forms(:three_digit, "NDX", digit_powers)
   + forms(:three_digit, "0D0", exponent: -1)
+  + forms(:four_digit, "0000")
   + forms(:four_digit, "NDPD NPDD PDDD", r_point)
   + forms(:four_digit, "NDDX", digit_powers)
-  + forms(:four_digit, "0000")
   + forms(:letter, letter_codes, resistor_prefixes)
   + forms(:letter, each_with_suffix(decimals, "X"), resistor_prefixes)
 
