@@ -63,9 +63,11 @@ fn combinations(choices: [Place]) -> List<List<Sign>> {
   picked
 }
 
-// Returns none if the tolerance sign isn't used on a part of that size.
-fn Layout.part_for(self, signs: [Sign]) -> Part? {
-  var figures = 0, exponent = @exponent, tolerance = @tolerance, sizes = Sizes.any
+// `known` is the tolerance to use if no sign gives one. Returns none if the tolerance sign isn't
+// used on a part of that size.
+fn Layout.part_for(self, signs: [Sign], known: Tolerance? = none) -> Part? {
+  var figures = 0, exponent = @exponent
+  var tolerance = known else @tolerance, sizes = Sizes.any
   for sign in signs {
     match sign.meaning {
       :digit(digit) => figures = figures * 10 + digit
@@ -87,11 +89,11 @@ fn Layout.marking_for(self, signs: [Sign]) -> Marking {
   Marking { style: @style, symbols: signs.map(sign => sign.symbol) }
 }
 
-pub fn Layout.read(self, seen: Marking) -> List<Decoded> {
+pub fn Layout.read(self, seen: Marking, known: Tolerance?) -> List<Decoded> {
   if @style != seen.style or @places.size != seen.symbols.size { return [] }
   choices = List.filled_by(@places.size, at => @candidates(@places[at], seen.symbols[at]))
   combinations(choices).filter_map(signs => {
-    Decoded { part: try @part_for(signs), marking: @marking_for(signs) }
+    Decoded { part: try @part_for(signs, known), marking: @marking_for(signs) }
   })
 }
 

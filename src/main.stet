@@ -6,8 +6,10 @@ import io
 import system
 import ./common { CommonList }
 import ./marking
-import ./readings
+import ./part { Tolerance }
+import ./readings { Known }
 import ./report
+import ./spares { Spare }
 import ./value { Kind }
 
 // Lists every reading of a resistor's or a capacitor's marking.
@@ -15,6 +17,8 @@ data Options {
   kind: Kind,
   marking: Words,  // such as 472 or red red brown gold, with ? for each place that you can't read
   first_band: Bool,  // the first color given is the first band, so don't try the other direction
+  tolerance: Text?,  // the tolerance, such as 5%, for a marking with no letter or band for it
+  spares: cli.File?,  // a CSV list of spares, with the columns kind, value, tolerance and label
   common: List<cli.File>,  // a list of common values, to rank ahead of the standard series
   top: Count?,  // print only the first N readings
 }
@@ -45,6 +49,15 @@ fn read_common(kind: Kind, file: cli.File) -> CommonList {
   }
 }
 
+fn read_spares(file: cli.File) -> List<Spare> {
+  text = read_text(file)
+  spares.parse(text) catch bad { fail bad_input("{file.text()}:{bad.line}: {bad.message}") }
+}
+
+fn read_tolerance(kind: Kind, written: Str) -> Tolerance {
+  part.parse_tolerance(kind, written) else fail bad_input(part.tolerance_complaint(written))
+}
+
 fn run(options: Options) {
   kind = options.kind
   seen = marking.parse(options.marking.join(" ")) catch e { fail bad_input("{e}") }
@@ -52,8 +65,14 @@ fn run(options: Options) {
     fail bad_input("--first-band is only for color bands")
   }
 
+  known = Known {
+    is_first_band: options.first_band,
+    tolerance: options.tolerance.map(written => read_tolerance(kind, written)),
+  }
+
   lists = options.common.map(file => read_common(kind, file)) + common.built_in(kind)
-  found = common.ranked(lists, readings.read(kind, seen, options.first_band))
+  stock = options.spares.map(file => read_spares(file))
+  found = common.ranked(lists, readings.read(kind, seen, known))
   if found.is_empty() {
     fail Failure {
       problem: :no_reading,
@@ -61,7 +80,7 @@ fn run(options: Options) {
     }
   }
 
-  context = report.Context { kind, lists }
+  context = report.Context { kind, lists, spares: stock }
   shown = found.first_items(options.top else found.size)
   io.with_stdout(print => {
     print(report.heading(kind, seen, found.size, shown.size))

@@ -1,8 +1,21 @@
 // These tests run the real main on a simulated machine.
 import server/scenarios { CommandResult, run_command, start_command }
 
+const drawers = """
+  kind,value,tolerance,label
+  resistor,4.75k,1%,drawer 3
+  resistor,4.7k,10%,drawer 4
+  resistor,4.7k,,loose\u{1b}[2J
+  """
+
 fn with_tool(scene: fn()) {
-  files = [("board.txt", "472\n"), ("typo.txt", "1k\n4,7k\n")]
+  files = [
+    ("board.txt", "472\n"),
+    ("typo.txt", "1k\n4,7k\n"),
+    ("spares.csv", drawers),
+    ("typo.csv", "kind,value,tolerance\nresistor,1k,5\n"),
+  ]
+
   scenarios.run(main, autostart: false, files: files.map(x => (x.0, x.1.bytes)), scene)
 }
 
@@ -48,8 +61,49 @@ test "the user's list ranks first, and --top says what it left out" with scenari
   })
 }
 
+test "each reading is checked against the spares" with scenarios {
+  expected = """
+    2 readings of the resistor marked 472
+
+    1. 4.7 kΩ ±5%
+       Range:       4.465 kΩ to 4.935 kΩ
+       Listed in:   E6
+       Read as:     472 (three-digit code)
+       Look for:    472J, 4701J, 4K7J, yellow-violet-red-gold, yellow-violet-black-brown-gold
+       Same value:  472, 4701, 4K7
+       Spare:       4.75 kΩ ±1%, drawer 3 (line 2)
+       Can't judge: 4.7 kΩ, tolerance unknown, loose\u{fffd}[2J (line 4)
+
+    2. 472 Ω ±5%
+       Range:       448.4 Ω to 495.6 Ω
+       Listed in:   no list of common values
+       Read as:     472 (plain number)
+       Look for:    4720J, 472RJ, yellow-violet-red-black-gold
+       Same value:  4720, 472R
+       Spare:       none qualifies
+
+    """
+  with_tool(() => {
+    expect run_command("resistor 472 --tolerance 5% --spares spares.csv")
+      == CommandResult { stdout: expected }
+  })
+}
+
+test "no spare is offered for an unknown tolerance" with scenarios {
+  with_tool(() => {
+    output = run_command("resistor 472 --spares spares.csv --top 1").stdout
+    expect output.count("Spare:") == 1
+    expect output.contains("Spare:       none can qualify until you give --tolerance")
+    expect output.contains("Can't judge: 4.7 kΩ ±10%, drawer 4 (line 3)")
+  })
+}
+
 test "a list that can't be used exits with 2" with scenarios {
   with_tool(() => {
+    expect run_command("resistor 472 --spares typo.csv") == refusal(
+      2,
+      "typo.csv:2: '5' isn't a tolerance that can be held exactly, such as 5%, -20/+80% or 0.25pF",
+    )
     expect run_command("resistor 472 --common none.txt")
       == refusal(2, "none.txt: no such file or folder")
     expect run_command("resistor 472 --common typo.txt") == refusal(
@@ -75,6 +129,7 @@ test "a wrong command line exits with 2" with scenarios {
       == refusal(2, "--first-band is only for color bands")
     expect run_command("resistor red beige red").stderr.contains("'beige' isn't a band's color")
     expect run_command("resistor 472 --top 0").exit_code == 2
+    expect run_command("resistor 472 --tolerance 5").exit_code == 2
     expect run_command("inductor 472").exit_code == 2
     expect run_command("resistor").exit_code == 2
   })

@@ -90,3 +90,8 @@ pub fn parse_tolerance(kind: Kind, written: Str) -> Tolerance? {
   if value.parse_number(amount.trim()) is not none { return none }
   :absolute(try value.parse(kind, amount.trim()))
 }
+
+// Says why `parse_tolerance` refused the text.
+pub fn tolerance_complaint(written: Str) -> Text {
+  "'{written}' isn't a tolerance that can be held exactly, such as 5%, -20/+80% or 0.25pF"
+}

@@ -1,5 +1,5 @@
-fn parts(kind: Kind, typed: Str, is_first_band_known: Bool = false) -> Text {
-  read(kind, marking.parse(typed), is_first_band_known)
+fn parts(kind: Kind, typed: Str, is_first_band: Bool = false) -> Text {
+  read(kind, marking.parse(typed), Known { is_first_band })
     .map(reading => reading.part.text(kind).trim_suffix(", tolerance unknown") + "")
     .join("; ")
 }
@@ -107,4 +107,17 @@ test "bands that are the same from each end are listed once" {
 test "an unreadable band that doesn't change the part is left open" {
   [reading] = read(:resistor, marking.parse("red red red red gold ?")) else panic("not one reading")
   expect reading.sources.map(source => source.marking.text()) == ["red-red-red-red-gold-?"]
+}
+
+test "a known tolerance is used unless a letter or a band gives one" {
+  (typed, expected) = each(
+    ("4R7", "4.7 Ω ±0.1%"),
+    ("01C", "10 kΩ ±0.1%"),
+    ("yellow violet gold", "4.7 Ω ±0.1%"),
+    ("4R7J", "4.7 Ω ±5%"),
+    ("yellow violet gold gold", "4.7 Ω ±5%"),
+  )
+
+  found = read(:resistor, marking.parse(typed), Known { tolerance: part.plus_or_minus(1000) })
+  expect found.map(reading => reading.part.text(:resistor)) == [expected]
 }

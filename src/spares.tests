@@ -1,0 +1,55 @@
+const drawers = """
+  kind,value,tolerance,label
+  resistor,4.7k,5%,same
+  resistor,4k75,1%,close
+  resistor,4.7k,10%,loose
+  resistor,4.7k,,unknown
+  capacitor,4700F,1%,other kind
+  """
+
+fn original(tolerance: Str) -> Part {
+  Part(value.exact(47, 2) else panic("bad value"), part.parse_tolerance(:resistor, tolerance))
+}
+
+fn labels(spares: [Spare]) -> Text { spares.map(spare => spare.label).join(" ") }
+
+test "only spares of the same kind whose range fits are offered" {
+  expect labels(replacements(parse(drawers), :resistor, original("5%"))) == "same close"
+  expect labels(undecided(parse(drawers), :resistor, original("5%"))) == "unknown"
+}
+
+test "nothing qualifies while the original's tolerance is unknown" {
+  expect labels(replacements(parse(drawers), :resistor, original(""))) == ""
+  expect labels(undecided(parse(drawers), :resistor, original(""))) == "same loose unknown"
+}
+
+test "a spreadsheet's file is read, with its columns in any order" {
+  text = "\u{feff}Value, Count, Tolerance, Kind\r\n\r\n\"4.7 kΩ\", 20, ±5%, Resistor\r\n"
+  expect parse(text) == [Spare { kind: :resistor, part: original("5%"), label: "", line: 3 }]
+  expect parse("kind,value,tolerance\n").is_empty()
+}
+
+test "a mistake is reported with its line" {
+  row = each(
+    "diode,1k,5%,x",
+    "resistor,,5%,x",
+    "capacitor,104,5%,x",
+    "capacitor,1.0000001p,5%,x",
+    "resistor,1k,5,x",
+    "resistor,1k",
+    "resistor,1k,5%,\"x",
+  )
+
+  expect parse("{drawers}\n{row}\n") fails BadLine { line: 7, .. }
+}
+
+test "a missing column is reported" {
+  expect parse(each("", "kind,value,tol\nresistor,1k,5%\n")) fails BadLine { line: 1, .. }
+}
+
+test "a damaged list is read or refused, with no panic" (position: u16, new_byte: u8?) {
+  var bytes = copy drawers.bytes
+  at = Int(position) % bytes.size
+  if new_byte is some(byte) { bytes[at] = byte } else { bytes.truncate(at) }
+  _ = parse(bytes.utf8_lossy()) catch _ { return }
+}
