@@ -1,3 +1,6 @@
+import ./model
+import ./readings
+
 fn written(kind: Kind, nominal: Str, tolerance: Str = "") -> Text {
   wanted =
     Part(value.parse(kind, nominal) else panic("bad value"), part.parse_tolerance(kind, tolerance))
@@ -35,4 +38,18 @@ test "a scheme that would have to round is left out" {
 
 test "a tolerance that has no code isn't replaced by a near one" {
   expect written(:capacitor, "1u", "3%") == " | 105 1µ0 A6 1µF brown-black-green-?"
+}
+
+test "every marking that's written means exactly its part, by the standards" {
+  set_time_limit(120s)
+  kind = each(Kind.all)
+  for reading in readings.read(kind, model.unreadable(each(marking.Style.all), each(1..=4))) {
+    meant = model.of_part(kind, reading.part)
+    found = of(kind, reading.part)
+    expect not (found.exact.is_empty() and found.value_only.is_empty())
+    for written in found.exact { expect model.decode(kind, written).has(meant) }
+    for written in found.value_only {
+      expect model.decode(kind, written).any(other => other.value == meant.value)
+    }
+  }
 }

@@ -1,3 +1,6 @@
+import ./marking { Color, Style, Symbol }
+import ./model { Meant }
+
 fn parts(kind: Kind, typed: Str, is_first_band: Bool = false) -> Text {
   read(kind, marking.parse(typed), Known { is_first_band })
     .map(reading => reading.part.text(kind).trim_suffix(", tolerance unknown") + "")
@@ -120,4 +123,89 @@ test "a known tolerance is used unless a letter or a band gives one" {
 
   found = read(:resistor, marking.parse(typed), Known { tolerance: part.plus_or_minus(1000) })
   expect found.map(reading => reading.part.text(:resistor)) == [expected]
+}
+
+fn meanings(kind: Kind, seen: Marking) -> Set<Meant> {
+  Set.of(read(kind, seen).map(reading => model.of_part(kind, reading.part)))
+}
+
+test "every reading that can be given is what the standards say" {
+  set_time_limit(120s)
+  kind = each(Kind.all)
+  for reading in read(kind, model.unreadable(each(Style.all), each(1..=7))) {
+    for source in reading.sources {
+      expect model.decode(kind, source.marking).has(model.of_part(kind, reading.part))
+    }
+  }
+}
+
+test "any bands give what the standards say, from both ends" (kind: Kind, colors: [Color; 6]) {
+  symbols = colors[..each(1..=6)].map(color => Symbol.band(color))
+  seen = Marking { style: :bands, symbols }
+  turned = Marking { style: :bands, symbols: symbols.reversed() }
+  expect meanings(kind, seen) == Set.of(model.decode(kind, seen) + model.decode(kind, turned))
+}
+
+test "no usual printed code is missed" {
+  for figures in 10..=99 {
+    (tens, units) = (figures / 10, figures % 10)
+    for last in 0..=9 {
+      expect_reading(:resistor, "{figures}{last}", figures, last)
+      expect_reading(:resistor, "{figures}{last}3", figures * 10 + last, 3)
+      expect_reading(:resistor, "{tens}K{units}{last}", figures * 10 + last, 1)
+      expect_reading(:capacitor, "{figures}{last}K", figures, last - 12)
+    }
+
+    expect_reading(:resistor, "{tens}R{units}", figures, -1)
+    expect_reading(:resistor, "R0{figures}", figures, -3)
+    expect_reading(:capacitor, "{figures}0n", figures, -8)
+  }
+
+  expect read(:resistor, marking.parse("??A")).size == 96
+}
+
+fn expect_reading(kind: Kind, typed: Str, figures: Int, exponent: Int) {
+  wanted = value.exact(figures, exponent)
+  expect read(kind, marking.parse(typed)).any(reading => reading.part.value == wanted)
+}
+
+fn all_symbols(style: Style) -> List<Symbol> {
+  characters = ".0123456789ABCDEFGHIJKLMNOPQRSTUVWXYZabcdefghijklmnopqrstuvwxyz"
+  match style {
+    :printed => characters.bytes.map(c => Symbol.character(c))
+    :bands => Color.all.map(color => Symbol.band(color))
+  }
+}
+
+test "a question mark gives just what all of the symbols would give in its place" {
+  kind = each(Kind.all)
+  typed = marking.parse(
+    each(
+      "472",
+      "4R7",
+      "104K",
+      "01C",
+      "A5",
+      "??",
+      "4?7",
+      "?0?",
+      "0.1uF",
+      "R0?7",
+      "red red red",
+      "yellow ? red gold",
+      "brown black ? red brown",
+      "red red red red brown ?",
+    )
+  )
+
+  for at in 0..typed.symbols.size {
+    var seen = copy typed, expected = Set<Meant>()
+    for symbol in all_symbols(typed.style) {
+      seen.symbols[at] = symbol
+      expected.add_all(meanings(kind, seen))
+    }
+
+    seen.symbols[at] = :unreadable
+    expect meanings(kind, seen) == expected
+  }
 }

@@ -1,0 +1,175 @@
+// A slow, plain decoder for markings that can be read in full. It's written from the standards, and
+// shares no table or arithmetic with the program. It's exact for bands, but for printed markings it
+// accepts more shapes than the program does.
+import ./marking { Marking, Style, Symbol }
+import ./part { Part }
+import ./value { Kind }
+
+// The value counts 10^-18 ohms or farads. The tolerance is empty if the marking gives none.
+pub data Meant { value: i128, tolerance: Text }
+
+pub fn of_part(kind: Kind, part: Part) -> Meant {
+  is_marked = part.value > 0 and part.tolerance is not none
+  Meant {
+    value: part.value,
+    tolerance: if is_marked { part.tolerance?.text(kind) else "" } else { "" },
+  }
+}
+
+fn scaled(figures: Int, exponent: Int) -> i128 {
+  require exponent >= -18
+
+  var count = i128(figures)
+  for _ in 0..exponent + 18 { count *= 10 }
+  count
+}
+
+// Looks up a key in a table that's written as "key=entry|key=entry".
+fn entries(listing: Str, key: Str) -> List<Text> {
+  listing.split('|').filter_map(pair => pair.strip_prefix("{key}=").map(entry => "{entry}"))
+}
+
+fn numbers(listing: Str, key: Str) -> List<Int> {
+  entries(listing, key).map(entry => entry.to_int() else panic("not a number"))
+}
+
+fn digits(text: Str) -> Int? { text.parse_digits(10).map(number => Int(number)) }
+
+fn decimal(text: Str, exponent: Int) -> i128? {
+  (whole, fraction) = text.cut('.')
+  scaled(try digits(whole + (fraction else "")), exponent - (fraction else "").size)
+}
+
+fn printed_values(kind: Kind, text: Str) -> List<i128> {
+  (units, letters) = match kind {
+    :resistor => ([0, 0], "R=0|K=3|M=6|G=9|L=-3|M=-3")
+    :capacitor => ([-12, -6], "R=-12|R=-6|P=-12|N=-9|U=-6")
+  }
+
+  var found = units.filter_map(unit => decimal(text, unit))
+  if text.size is 3 | 4 and digits(text) is some(all) {
+    found += units.map(unit => scaled(all / 10, all % 10 + unit))
+    if kind == :capacitor and all % 10 >= 8 { found.push(scaled(all / 10, all % 10 - 22)) }
+  }
+
+  for at in 0..text.size {
+    (before, after) = (text[..at], text[at + 1..])
+    number = if after == "" or (kind == :capacitor and after == "F") {
+      "{before}"
+    } else {
+      "{before}.{after}"
+    }
+
+    found += numbers(letters, text[at..at + 1]).filter_map(exponent => decimal(number, exponent))
+  }
+
+  found
+}
+
+// A capacitor's code has one table for 10 pF and below, and another for 10 pF and above.
+fn by_size(nominal: i128, key: Str, small: Str, large: Str) -> List<Text> {
+  var found = List<Text>()
+  if nominal <= scaled(10, -12) { found += entries(small, key) }
+  if nominal >= scaled(10, -12) { found += entries(large, key) }
+  found
+}
+
+fn letter_tolerances(kind: Kind, nominal: i128, letter: Str) -> List<Text> {
+  fine = "B=±0.1%|C=±0.25%|D=±0.5%|F=±1%|G=±2%"
+  coarse = "J=±5%|K=±10%|M=±20%"
+  match kind {
+    :resistor => entries("W=±0.05%|{fine}|{coarse}", letter)
+    :capacitor => entries("{coarse}|Z=-20/+80%", letter)
+      + by_size(nominal, letter, "B=±0.1 pF|C=±0.25 pF|D=±0.5 pF|F=±1 pF|G=±2 pF", fine)
+  }
+}
+
+fn eia_96(text: Str) -> List<Meant> {
+  if text.size != 3 { return [] }
+  index = digits(text[..2]) else return []
+  if not (1 <= index <= 96) { return [] }
+  figures = (100.0 * F64(10).pow(F64(index - 1) / 96.0)).round().to_int() else panic("it's small")
+  numbers("Z=-3|Y=-2|R=-2|X=-1|S=-1|A=0|B=1|H=1|C=2|D=3|E=4|F=5", text[2..])
+    .map(exponent => Meant { value: scaled(figures, exponent), tolerance: "±1%" })
+}
+
+fn eia_198(text: Str) -> List<Meant> {
+  if text.size != 2 { return [] }
+  power = digits(text[1..]) else return []
+  listing = "A=10|B=11|C=12|D=13|E=15|F=16|G=18|H=20|J=22|K=24|a=25|L=27|M=30|N=33|b=35|P=36|Q=39|"
+    + "d=40|R=43|e=45|S=47|f=50|T=51|U=56|m=60|V=62|W=68|n=70|X=75|t=80|Y=82|y=90|Z=91"
+  numbers(listing, text[..1]).map(tenths => Meant {
+    value: scaled(tenths, if power == 9 { -14 } else { power - 13 }),
+    tolerance: "",
+  })
+}
+
+fn printed(kind: Kind, shown: Str) -> List<Meant> {
+  typed = shown.replace("µ", "u")
+  text = typed.upper_ascii()
+  var found = if kind == :resistor { eia_96(text) } else { eia_198(typed) }
+  found += printed_values(kind, text).map(nominal => Meant { value: nominal, tolerance: "" })
+  for nominal in printed_values(kind, text[..text.size - 1]) {
+    for tolerance in letter_tolerances(kind, nominal, text[text.size - 1..]) {
+      found.push(Meant { value: nominal, tolerance: if nominal == 0 { "" } else { tolerance } })
+    }
+  }
+
+  found
+}
+
+const digit_colors =
+  "black=0|brown=1|red=2|orange=3|yellow=4|green=5|blue=6|violet=7|gray=8|white=9"
+
+fn band_tolerances(kind: Kind, nominal: i128, color: Str) -> List<Text> {
+  if color == "?" { return [""] }
+  entries("gold=±5%|silver=±10%", color) + match kind {
+    :resistor => entries("brown=±1%|red=±2%|orange=±0.05%|yellow=±0.02%|green=±0.5%", color)
+      + entries("blue=±0.25%|violet=±0.1%|gray=±0.01%|gray=±0.05%", color)
+    :capacitor => entries("gray=-20/+80%", color) + by_size(
+      nominal,
+      color,
+      "black=±2 pF|brown=±0.1 pF|red=±0.25 pF|green=±0.5 pF|white=±1 pF",
+      "black=±20%|brown=±1%|red=±2%|green=±5%|white=±10%",
+    )
+  }
+}
+
+// Reads from the first band only.
+fn bands(kind: Kind, shown: Str) -> List<Meant> {
+  colors = shown.split('-').list()
+  is_resistor = kind == :resistor
+  if is_resistor and shown == "black" { return [Meant { value: 0, tolerance: "" }] }
+  if not (3 <= colors.size <= if is_resistor { 6 } else { 5 }) or colors[0] == "black" { return [] }
+  if colors.size == 6 and colors[5] is "white" | "gold" | "silver" | "pink" { return [] }
+
+  count = if is_resistor and colors.size >= 5 { 3 } else { 2 }
+  var figures = 0
+  for color in colors[..count] {
+    [digit] = numbers(digit_colors, color) else return []
+    figures = figures * 10 + digit
+  }
+
+  multipliers = if is_resistor {
+    "{digit_colors}|pink=-3"
+  } else {
+    "black=0|brown=1|red=2|orange=3|yellow=4|green=5|blue=6|gray=-2|white=-1"
+  }
+
+  [exponent] = numbers("{multipliers}|gold=-1|silver=-2", colors[count]) else return []
+  nominal = scaled(figures, if is_resistor { exponent } else { exponent - 12 })
+  if colors.size == 3 {
+    return [Meant { value: nominal, tolerance: if is_resistor { "±20%" } else { "" } }]
+  }
+
+  band_tolerances(kind, nominal, colors[count + 1])
+    .map(tolerance => Meant { value: nominal, tolerance })
+}
+
+pub fn decode(kind: Kind, marking: Marking) -> List<Meant> {
+  if marking.style == :bands { bands(kind, marking.text()) } else { printed(kind, marking.text()) }
+}
+
+pub fn unreadable(style: Style, places: Int) -> Marking {
+  Marking { style, symbols: List.filled(places, Symbol.unreadable) }
+}
