@@ -54,11 +54,20 @@ pub fn built_in(kind: Kind) -> List<CommonList> {
 
 // Returns the position of the first list that has the value, or `lists.size` if none has.
 pub fn rank(lists: [CommonList], wanted: Value) -> Int {
+  claim 0 <= result <= lists.size
+  claim every at in 0..result { not lists[at].values.has(wanted) }
+  claim result == lists.size or lists[result].values.has(wanted)
+
   lists.find_where(list => list.values.has(wanted)) else lists.size
 }
 
 // Readings of the same rank stay in their order.
 pub fn ranked(lists: [CommonList], take found: List<Reading>) -> List<Reading> {
+  claim is_permutation(result, old found)
+  claim every at in 1..result.size {
+    rank(lists, result[at - 1].part.value) <= rank(lists, result[at].part.value)
+  }
+
   found.sort_by_int(reading => rank(lists, reading.part.value))
   found
 }

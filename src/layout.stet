@@ -128,6 +128,12 @@ fn Layout.powers(self) -> List<Int> {
 
 // Returns signs that mean exactly the wanted value, and its tolerance too if it has one.
 fn Layout.signs_for(self, wanted: Part) -> List<Sign>? {
+  claim if result is some(signs) {
+    @part_for(signs) is some(meant)
+      and meant.value == wanted.value
+      and (wanted.tolerance is none or meant.tolerance == wanted.tolerance)
+  }
+
   number = value.scientific(wanted.value)
   for power in @powers() {
     count = number.count_of(@exponent + power) else continue

@@ -22,8 +22,33 @@ pub fn Part.new(value: Value, tolerance: Tolerance?) -> Part {
   Part { value, tolerance: if value == 0 { plus_or_minus(0) } else { tolerance } }
 }
 
+// Whether a part that's within its tolerance could measure `actual`, in a Range's units. A part
+// whose tolerance is unknown could measure anything.
+pub spec fn could_measure(part: Part, actual: i128) -> Bool {
+  error = actual - part.value * 1_000_000
+  actual >= 0 and match part.tolerance {
+    some(:relative(below, above)) => -part.value * below <= error <= part.value * above
+    some(:absolute(amount)) => -amount * 1_000_000 <= error <= amount * 1_000_000
+    none => true
+  }
+}
+
+// Both tolerances are known, and the spare can't measure anything that the original couldn't.
+pub spec fn is_safe_swap(spare: Part, original: Part) -> Bool {
+  spare.tolerance is not none and original.tolerance is not none and every actual: i128 {
+    if could_measure(spare, actual) { could_measure(original, actual) }
+  }
+}
+
 // Returns the values that the part may really have, or none if its tolerance is unknown.
 pub fn Part.range(self) -> Range? {
+  claim (result is none) == (@tolerance is none)
+  claim if result is some(range) {
+    range.low <= range.high and every actual: i128 {
+      could_measure(self, actual) == (range.low <= actual <= range.high)
+    }
+  }
+
   match try @tolerance {
     :relative(below, above) => Range {
       low: @value * (million - below),
@@ -38,8 +63,17 @@ pub fn Part.range(self) -> Range? {
 }
 
 pub fn Part.can_replace(self, original: Part) -> Bool {
+  claim result == is_safe_swap(self, original)
+
   inner = @range() else return false
   outer = original.range() else return false
+
+  // If the spare's range sticks out, that end is a value that the original couldn't measure.
+  prove could_measure(self, inner.low) and could_measure(self, inner.high)
+  prove if inner.low < outer.low { not could_measure(original, inner.low) }
+  prove if inner.high > outer.high { not could_measure(original, inner.high) }
+  prove if inner.low < outer.low { not is_safe_swap(self, original) }
+  prove if inner.high > outer.high { not is_safe_swap(self, original) }
   outer.low <= inner.low and inner.high <= outer.high
 }
 

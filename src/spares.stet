@@ -46,6 +46,14 @@ pub fn parse(text: Str) -> List<Spare> {
 }
 
 pub fn replacements(spares: [Spare], kind: Kind, original: Part) -> List<Spare> {
+  claim every spare in result {
+    spares.has(spare) and spare.kind == kind and part.is_safe_swap(spare.part, original)
+  }
+
+  claim every spare in spares {
+    if spare.kind == kind and part.is_safe_swap(spare.part, original) { result.has(spare) }
+  }
+
   spares.filter(spare => spare.kind == kind and spare.part.can_replace(original))
 }
 

@@ -14,16 +14,31 @@ pub const unit_exponent = -18
 // A number written as figures × 10^exponent.
 pub data Scientific { figures: i128, exponent: Int }
 
+spec fn power_of_ten(exponent: Int) -> Int {
+  claim result >= 1
+
+  if exponent <= 0 { 1 } else { 10 * power_of_ten(exponent - 1) }
+}
+
 // Returns how many times 10^unit goes into the number, or none if it doesn't go exactly, or if
 // that's more than a Value can hold.
 pub fn Scientific.count_of(self, unit: Int) -> Value? {
+  // Nothing is rounded: count × 10^unit is figures × 10^exponent.
+  claim if result is some(count) {
+    count * power_of_ten(unit - @exponent) == @figures * power_of_ten(@exponent - unit)
+  }
+
   var count = @figures
-  for _ in unit..@exponent {
+  for done in unit..@exponent {
+    invariant count == @figures * power_of_ten(done - unit)
+
     if count > max_value { return none }
     count *= 10
   }
 
-  for _ in @exponent..unit {
+  for done in @exponent..unit {
+    invariant count * power_of_ten(done - @exponent) == @figures * power_of_ten(@exponent - unit)
+
     if count % 10 != 0 { return none }
     count /= 10
   }
