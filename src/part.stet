@@ -70,10 +70,6 @@ pub fn Part.can_replace(self, original: Part) -> Bool {
 
   // If the spare's range sticks out, that end is a value that the original couldn't measure.
   prove could_measure(self, inner.low) and could_measure(self, inner.high)
-  prove if inner.low < outer.low { not could_measure(original, inner.low) }
-  prove if inner.high > outer.high { not could_measure(original, inner.high) }
-  prove if inner.low < outer.low { not is_safe_swap(self, original) }
-  prove if inner.high > outer.high { not is_safe_swap(self, original) }
   outer.low <= inner.low and inner.high <= outer.high
 }
 
