@@ -14,7 +14,7 @@ import ./value { Kind }
 
 // Lists every reading of a resistor's or a capacitor's marking.
 data Options {
-  kind: Kind,
+  kind: Kind,  // resistor or capacitor
   marking: Words,  // such as 472 or red red brown gold, with ? for each place that you can't read
   first_band: Bool,  // the first color given is the first band, so don't try the other direction
   tolerance: Text?,  // the tolerance, such as 5%, for a marking with no letter or band for it
