@@ -26,3 +26,15 @@ expect_text err 'no resistor scheme fits'
 
 expect_exit 0 "$PROGRAM" --help
 expect_text out usage
+
+printf 'kind,value,tolerance,label\nresistor,4k75,1%%,fits\nresistor,4k7,10%%,too wide\n' > spares.csv
+expect_exit 0 "$PROGRAM" resistor 472J --spares spares.csv
+expect_text out 'Spare:       4.75 kΩ ±1%, fits (line 2)'
+if grep -F 'too wide' out; then exit 1; fi
+
+echo 472 > common.txt
+expect_exit 0 "$PROGRAM" resistor 472 --common common.txt
+expect_text out '1. 472 Ω'
+
+expect_exit 2 "$PROGRAM" resistor 472 --spares missing.csv
+expect_text err missing.csv
