@@ -63,8 +63,8 @@ fn combinations(choices: [Place]) -> List<List<Sign>> {
   picked
 }
 
-// `known` is the tolerance to use if no sign gives one. Returns none if the tolerance sign isn't
-// used on a part of that size.
+// `known` is the tolerance to use if no sign gives one. Returns none if the value is too large to
+// hold, as 47000G is, or if the tolerance sign isn't used on a part of that size.
 fn Layout.part_for(self, signs: [Sign], known: Tolerance? = none) -> Part? {
   var figures = 0, exponent = @exponent
   var tolerance = known else @tolerance, sizes = Sizes.any
@@ -81,7 +81,7 @@ fn Layout.part_for(self, signs: [Sign], known: Tolerance? = none) -> Part? {
     }
   }
 
-  nominal = value.exact(figures, exponent) else panic("every layout's values can be held")
+  nominal = try value.exact(figures, exponent)
   if sizes.has(nominal) { Part(nominal, tolerance) } else { none }
 }
 

@@ -26,6 +26,21 @@ test "a capacitor's digits" {
   expect parts(:capacitor, each("0", "000", "0.0")) == ""
 }
 
+test "zeros that only place the point aren't significant figures" {
+  expect parts(:capacitor, each(".0047", "0.0047", "0.00470")) == "0.0047 pF; 4.7 nF"
+  expect parts(:capacitor, "0.0047uF") == "4.7 nF; 4.7 nF ±1%"
+  expect parts(:capacitor, each("0.00047u", "0u00047")) == "470 pF"
+  expect parts(:capacitor, "10000uF") == "10000 µF; 10000 µF ±1%"
+  expect parts(:resistor, each("47000", "47000R")) == "47 kΩ"
+  expect parts(:resistor, each("0R0005", "R00050")) == "0.5 mΩ"
+  expect parts(:resistor, each("47530", "4K753", "4K700")) == ""
+}
+
+test "a marking whose value can't be held has no reading" {
+  expect parts(:resistor, "10000G") == "10000 GΩ"
+  expect parts(:resistor, each("10100G", "9990000G")) == ""
+}
+
 test "an unreadable place is filled in every way" {
   expect parts(:resistor, "?R7")
     == "1.7 Ω; 2.7 Ω; 3.7 Ω; 4.7 Ω; 5.7 Ω; 6.7 Ω; 7.7 Ω; 8.7 Ω; 9.7 Ω; 700 mΩ"

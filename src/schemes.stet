@@ -129,10 +129,15 @@ fn eia_198_form() -> Form {
   Form { scheme: :eia_198, layout: Layout { places, exponent: pico - 2, is_case_sensitive: true } }
 }
 
-// These are the shapes that numbers of up to three figures take, with the best to write first.
-const decimals = "N.D ND.D N.DD 0.D 0.DD 0.DDD .D .DD .DDD .0DDD"
-const numbers = "N ND NDD {decimals} NDD0"
-const letter_codes = "NPD NDP NDDP NDPD NPDD 0P PDD PDDD P0DDD NP PD 0PD 0PDD 0PDDD NDD0P"
+// These are the shapes of a number that has up to three significant figures, with up to seven
+// digits before its point and six after. The best to write come first.
+const decimals =
+  "N.D ND.D N.DD 0.D 0.DD 0.DDD .D .DD .DDD .0DDD 0.0DDD .00DDD 0.00DDD .000DDD 0.000DDD"
+
+const numbers = "N ND NDD {decimals} NDD0 NDD00 NDD000 NDD0000"
+
+const letter_codes = "NPD NDP NDDP NDPD NPDD 0P PDD PDDD P0DDD NP PD 0PD 0PDD 0PDDD NDD0P "
+  + "NDD00P NDD000P NDD0000P P00DDD P000DDD 0P0DDD 0P00DDD 0P000DDD"
 
 const resistor_codes: List<Form> = forms(:three_digit, "000")
   + forms(:three_digit, "NPD PDD", r_point)
