@@ -62,11 +62,25 @@ test "a letter stands for the point, in either case" {
   expect parts(:capacitor, each("u47", "µ47", "0.47u", "470n")) == "470 nF"
 }
 
+test "an R may stand for the point anywhere in a capacitor's number" {
+  expect parts(:capacitor, each("0R5", "R50", "0R50")) == "0.5 pF; 500 nF"
+  expect parts(:capacitor, "R5") == "430 nF; 0.5 pF; 500 nF"  // It's an EIA-198 code too.
+  expect parts(:capacitor, "R05") == "0.05 pF; 50 nF"
+  expect parts(:capacitor, "47R5") == "47.5 pF; 47.5 µF"
+  expect parts(:capacitor, "?R5").contains("; 0.5 pF;")
+}
+
+test "an M may mean milliohms wherever it means megohms" {
+  expect parts(:resistor, "M50") == "500 kΩ; 0.5 mΩ"
+  expect parts(:resistor, "10M") == "10 MΩ; 10 Ω ±20%; 10 mΩ"
+}
+
 test "a last letter may be a tolerance" {
   expect parts(:resistor, "4K7J") == "4.7 kΩ ±5%"
   expect parts(:resistor, "104K") == "100 kΩ ±10%; 104 kΩ; 104 Ω ±10%"
   expect parts(:capacitor, "104K") == "100 nF ±10%; 104 pF ±10%; 104 µF ±10%"
   expect parts(:capacitor, "22nZ") == "22 nF -20/+80%"
+  expect parts(:capacitor, "0.1uFK") == "100 nF ±10%"
   expect parts(:capacitor, "100nF") == "100 nF; 100 nF ±1%"
 }
 

@@ -6,19 +6,22 @@ import ./series
 import ./tolerance_codes { capacitor_letters, resistor_letters }
 import ./value { Kind }
 
-// A scheme isn't suggested for a replacement if its markings usually mean something else.
-pub table Scheme     | title: Str            | is_suggested: Bool {
-  three_digit        | "three-digit code"    | true
-  four_digit         | "four-digit code"     | true
-  letter             | "letter code"         | true
-  eia_96             | "EIA-96 code"         | true
-  eia_198            | "EIA-198 code"        | true
-  with_unit          | "value with its unit" | true
-  number             | "plain number"        | false
-  microfarad         | "microfarad code"     | false
-  milliohm           | "milliohm code"       | false
-  two_figure_bands   | "two-figure bands"    | true
-  three_figure_bands | "three-figure bands"  | true
+// A scheme isn't suggested for a replacement if its markings are rare, or usually mean something
+// else.
+pub table Scheme     | title: Str                          | is_suggested: Bool {
+  three_digit        | "three-digit code"                  | true
+  four_digit         | "four-digit code"                   | true
+  letter             | "letter code"                       | true
+  eia_96             | "EIA-96 code"                       | true
+  eia_198            | "EIA-198 code"                      | true
+  with_unit          | "value with its unit"               | true
+  number             | "plain number"                      | false
+  unit_and_tolerance | "value with its unit and tolerance" | false
+  picofarad          | "picofarad code"                    | false
+  microfarad         | "microfarad code"                   | false
+  milliohm           | "milliohm code"                     | false
+  two_figure_bands   | "two-figure bands"                  | true
+  three_figure_bands | "three-figure bands"                | true
 }
 
 pub data Form { scheme: Scheme, layout: Layout }
@@ -77,12 +80,13 @@ fn band_forms(scheme: Scheme, layouts: [Layout]) -> List<Form> {
   layouts.map(layout => Form { scheme, layout })
 }
 
+fn Form.followed_by(self, last: Place) -> Form {
+  Form { ..self, layout: Layout { ..@layout, places: @layout.places + [last] } }
+}
+
 // Returns each form as it is, and then with a tolerance letter at its end.
 fn with_tolerance(letters: Place, plain: List<Form>) -> List<Form> {
-  plain.flat_map(form => [
-    form,
-    Form { ..form, layout: Layout { ..form.layout, places: form.layout.places + [letters] } },
-  ])
+  plain.flat_map(form => [form, form.followed_by(letters)])
 }
 
 fn each_with_suffix(templates: Str, suffix: Str) -> Text {
@@ -139,6 +143,15 @@ const numbers = "N ND NDD {decimals} NDD0 NDD00 NDD000 NDD0000"
 const letter_codes = "NPD NDP NDDP NDPD NPDD 0P PDD PDDD P0DDD NP PD 0PD 0PDD 0PDDD NDD0P "
   + "NDD00P NDD000P NDD0000P P00DDD P000DDD 0P0DDD 0P00DDD 0P000DDD"
 
+// The letter stands for the point, or follows a number that has one.
+fn letter_forms(scheme: Scheme, letters: Place) -> List<Form> {
+  forms(scheme, "{letter_codes} {each_with_suffix(decimals, "X")}", letters)
+}
+
+fn unit_forms(scheme: Scheme) -> List<Form> {
+  forms(scheme, each_with_suffix(numbers, "XF"), capacitor_prefixes)
+}
+
 const resistor_codes: List<Form> = forms(:three_digit, "000")
   + forms(:three_digit, "NPD PDD", r_point)
   + forms(:three_digit, "NDX", digit_powers)
@@ -146,8 +159,7 @@ const resistor_codes: List<Form> = forms(:three_digit, "000")
   + forms(:four_digit, "0000")
   + forms(:four_digit, "NDPD NPDD PDDD", r_point)
   + forms(:four_digit, "NDDX", digit_powers)
-  + forms(:letter, letter_codes, resistor_prefixes)
-  + forms(:letter, each_with_suffix(decimals, "X"), resistor_prefixes)
+  + letter_forms(:letter, resistor_prefixes)
 
 // Precision resistors aren't marked with a plain number, so 10C is only an EIA-96 code.
 const coarse_letters: Place =
@@ -156,24 +168,26 @@ const coarse_letters: Place =
 const resistor_forms: List<Form> = with_tolerance(resistor_letters, resistor_codes)
   + List.filled_by(10, tens => eia_96_form(tens))
   + with_tolerance(coarse_letters, forms(:number, "0 00 {numbers}"))
-  + with_tolerance(resistor_letters, forms(:milliohm, "NPD NPDD 0PD 0PDD", power_place("M", [-3])))
+  + with_tolerance(resistor_letters, letter_forms(:milliohm, power_place("M", [-3])))
   + band_forms(:two_figure_bands, bands.two_figure_resistor)
   + band_forms(:three_figure_bands, bands.three_figure_resistor)
 
-const capacitor_digit_codes: List<Form> = forms(:three_digit, "NPD PND", r_point, pico)
+const capacitor_digit_codes: List<Form> = forms(:three_digit, "NPD PDD 0PD", r_point, pico)
   + forms(:three_digit, "NDX", capacitor_digit_powers, pico)
   + forms(:three_digit, "0N0", exponent: pico - 1)
 
-const other_capacitor_codes: List<Form> = forms(:letter, letter_codes, capacitor_prefixes)
-  + forms(:letter, each_with_suffix(decimals, "X"), capacitor_prefixes)
+const other_capacitor_codes: List<Form> = letter_forms(:letter, capacitor_prefixes)
   + forms(:number, numbers, exponent: pico)
-  + forms(:microfarad, "{numbers} NPD PND", r_point, micro)
+  + letter_forms(:picofarad, power_place("R", [pico]))
+  + forms(:microfarad, numbers, exponent: micro)
+  + letter_forms(:microfarad, power_place("R", [micro]))
   + forms(:microfarad, "NDX", digit_powers[..3], micro)
 
 // The unit comes before the letter code, so that the F in 100nF is first taken for farads.
 const capacitor_forms: List<Form> = with_tolerance(capacitor_letters, capacitor_digit_codes)
   + [eia_198_form()]
-  + forms(:with_unit, each_with_suffix(numbers, "XF"), capacitor_prefixes)
+  + unit_forms(:with_unit)
+  + unit_forms(:unit_and_tolerance).map(form => form.followed_by(capacitor_letters))
   + with_tolerance(capacitor_letters, other_capacitor_codes)
   + band_forms(:two_figure_bands, bands.capacitor)
 
