@@ -1,6 +1,6 @@
 // A slow, plain decoder for markings that can be read in full. It's written from the standards, and
-// shares no table or arithmetic with the program. It's exact for bands, but for printed markings it
-// accepts more shapes than the program does.
+// shares no table or arithmetic with the program. It gives every meaning of a marking and no other,
+// so it finds a reading that's missed as well as one that's wrong.
 import ./marking { Marking, Style, Symbol }
 import ./part { Part }
 import ./value { Kind }
@@ -35,35 +35,57 @@ fn numbers(listing: Str, key: Str) -> List<Int> {
 
 fn digits(text: Str) -> Int? { text.parse_digits(10).map(number => Int(number)) }
 
+// Reads a number that has at most three significant figures, and no zero in front of another digit
+// before its point.
 fn decimal(text: Str, exponent: Int) -> i128? {
-  (whole, fraction) = text.cut('.')
-  scaled(try digits(whole + (fraction else "")), exponent - (fraction else "").size)
+  (whole, after_point) = text.cut('.')
+  fraction = after_point else ""
+  if whole.size > 7 or fraction.size > 6 or after_point == "" { return none }
+  if whole.size > 1 and whole.starts_with("0") { return none }
+
+  figures = try digits(whole + fraction)
+  var significant = figures
+  while fraction == "" and significant > 0 and significant % 10 == 0 { significant /= 10 }
+  nominal = scaled(figures, exponent - fraction.size)
+  if significant <= 999 and nominal <= scaled(1, 13) { nominal } else { none }
 }
 
-fn printed_values(kind: Kind, text: Str) -> List<i128> {
-  (units, letters) = match kind {
-    :resistor => ([0, 0], "R=0|K=3|M=6|G=9|L=-3|M=-3")
-    :capacitor => ([-12, -6], "R=-12|R=-6|P=-12|N=-9|U=-6")
+fn plain_values(kind: Kind, text: Str) -> List<i128> {
+  match kind {
+    :resistor => if text == "00" { [0] } else { [0].filter_map(unit => decimal(text, unit)) }
+    :capacitor => [-12, -6].filter_map(unit => decimal(text, unit))
   }
+}
 
-  var found = units.filter_map(unit => decimal(text, unit))
-  if text.size is 3 | 4 and digits(text) is some(all) {
-    found += units.map(unit => scaled(all / 10, all % 10 + unit))
-    if kind == :capacitor and all % 10 >= 8 { found.push(scaled(all / 10, all % 10 - 22)) }
-  }
+// The last digit counts the zeros that follow the others.
+fn digit_code_values(kind: Kind, text: Str) -> List<i128> {
+  if not (text.size == 3 or (text.size == 4 and kind == :resistor)) { return [] }
+  all = digits(text) else return []
+  (figures, zeros) = (all / 10, all % 10)
+  if text.starts_with("0") and all > 0 and not (text.size == 3 and zeros == 0) { return [] }
+  if kind == :resistor { return [scaled(figures, zeros)] }
 
-  for at in 0..text.size {
-    (before, after) = (text[..at], text[at + 1..])
-    number = if after == "" or (kind == :capacitor and after == "F") {
-      "{before}"
-    } else {
-      "{before}.{after}"
-    }
-
-    found += numbers(letters, text[at..at + 1]).filter_map(exponent => decimal(number, exponent))
-  }
-
+  var found: List<i128> = [scaled(figures, zeros - 12)]
+  if zeros >= 8 { found.push(scaled(figures, zeros - 22)) }
+  if zeros <= 2 and figures >= 10 { found.push(scaled(figures, zeros - 6)) }
   found
+}
+
+fn letter_code_values(kind: Kind, text: Str) -> List<i128> {
+  at = text.bytes.find_where(c => c.is_letter()) else return []
+  (before, letter, after) = (text[..at], text[at..at + 1], text[at + 1..])
+  letters = match kind {
+    :resistor => "R=0|K=3|M=6|G=9|L=-3|M=-3"
+    :capacitor => "R=-12|R=-6|P=-12|N=-9|U=-6"
+  }
+
+  is_last = after == "" or (after == "F" and letter is "P" | "N" | "U")
+  number = if is_last { "{before}" } else { "{before}.{after}" }
+  numbers(letters, letter).filter_map(exponent => decimal(number, exponent))
+}
+
+fn code_values(kind: Kind, text: Str) -> List<i128> {
+  digit_code_values(kind, text) + letter_code_values(kind, text)
 }
 
 // A capacitor's code has one table for 10 pF and below, and another for 10 pF and above.
@@ -108,14 +130,20 @@ fn printed(kind: Kind, shown: Str) -> List<Meant> {
   typed = shown.replace("µ", "u")
   text = typed.upper_ascii()
   var found = if kind == :resistor { eia_96(text) } else { eia_198(typed) }
-  found += printed_values(kind, text).map(nominal => Meant { value: nominal, tolerance: "" })
-  for nominal in printed_values(kind, text[..text.size - 1]) {
-    for tolerance in letter_tolerances(kind, nominal, text[text.size - 1..]) {
+  for nominal in code_values(kind, text) + plain_values(kind, text) {
+    found.push(Meant { value: nominal, tolerance: "" })
+  }
+
+  (body, letter) = (text[..text.size - 1], text[text.size - 1..])
+  var nominals = code_values(kind, body)
+  if kind == :capacitor or letter is "J" | "K" | "M" { nominals += plain_values(kind, body) }
+  for nominal in nominals {
+    for tolerance in letter_tolerances(kind, nominal, letter) {
       found.push(Meant { value: nominal, tolerance: if nominal == 0 { "" } else { tolerance } })
     }
   }
 
-  found
+  found.filter(meant => kind == :resistor or meant.value > 0)
 }
 
 const digit_colors =

@@ -175,6 +175,60 @@ test "any bands give what the standards say, from both ends" (kind: Kind, colors
   expect meanings(kind, seen) == Set.of(model.decode(kind, seen) + model.decode(kind, turned))
 }
 
+// Returns every text of that size that can be made from the characters.
+fn spellings(characters: Str, size: Int) -> List<Text> {
+  if size == 0 { return [""] }
+  spellings(characters, size - 1).flat_map(start => characters.char_list().map(c => "{start}{c}"))
+}
+
+// The text is on both sides so that a failure shows it.
+fn expect_standard_meanings(kind: Kind, typed: Str) {
+  seen = marking.parse(typed)
+  expect (typed, meanings(kind, seen)) == (typed, Set.of(model.decode(kind, seen)))
+}
+
+test "a short printed marking gives just what the standards say" {
+  set_time_limit(120s)
+  kind = each(Kind.all)
+  (characters, size) = each(
+    (all_characters, 1),
+    (all_characters, 2),
+    (".0123456789ABCDEFGHJKLMNPRSUWXYZ", 3),
+    (".038FKMRn", 4),
+    (".04FKu", 5),
+  )
+
+  for typed in spellings(characters, size) { expect_standard_meanings(kind, typed) }
+}
+
+// Returns runs of up to eight digits, with up to four figures at each position among zeros.
+fn digit_runs() -> List<Text> {
+  var runs = List<Text>()
+  for figures in ["", "4", "47", "475", "4753"] {
+    for zeros in 0..=8 - figures.size {
+      for before in 0..=zeros {
+        runs.push_unique("0".repeat(before) + figures + "0".repeat(zeros - before))
+      }
+    }
+  }
+
+  runs.filter(run => run != "")
+}
+
+test "every shape of number gives just what the standards say, with each kind of letter" {
+  set_time_limit(120s)
+  kind = each(Kind.all)
+  point = each(".", "R", "K", "M", "G", "L", "p", "n", "u")
+  ending = if point == "." { each("", "R", "K", "M", "u", "pF") } else { "" }
+  tolerance = each("", "F", "J")
+  for run in digit_runs() {
+    expect_standard_meanings(kind, "{run}{ending}{tolerance}")
+    for at in 0..=run.size {
+      expect_standard_meanings(kind, "{run[..at]}{point}{run[at..]}{ending}{tolerance}")
+    }
+  }
+}
+
 test "no usual printed code is missed" {
   for figures in 10..=99 {
     (tens, units) = (figures / 10, figures % 10)
@@ -198,10 +252,11 @@ fn expect_reading(kind: Kind, typed: Str, figures: Int, exponent: Int) {
   expect read(kind, marking.parse(typed)).any(reading => reading.part.value == wanted)
 }
 
+const all_characters = ".0123456789ABCDEFGHIJKLMNOPQRSTUVWXYZabcdefghijklmnopqrstuvwxyz"
+
 fn all_symbols(style: Style) -> List<Symbol> {
-  characters = ".0123456789ABCDEFGHIJKLMNOPQRSTUVWXYZabcdefghijklmnopqrstuvwxyz"
   match style {
-    :printed => characters.bytes.map(c => Symbol.character(c))
+    :printed => all_characters.bytes.map(c => Symbol.character(c))
     :bands => Color.all.map(color => Symbol.band(color))
   }
 }
