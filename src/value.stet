@@ -20,24 +20,43 @@ spec fn power_of_ten(exponent: Int) -> Int {
   if exponent <= 0 { 1 } else { 10 * power_of_ten(exponent - 1) }
 }
 
+proof fn powers_multiply(a: Int, b: Int) {
+  require a >= 0, b >= 0
+  claim power_of_ten(a + b) == power_of_ten(a) * power_of_ten(b)
+}
+
+// Whether a × 10^a_exponent is exactly b × 10^b_exponent.
+pub spec fn are_equal(a: Int, a_exponent: Int, b: Int, b_exponent: Int) -> Bool {
+  a * power_of_ten(a_exponent - b_exponent) == b * power_of_ten(b_exponent - a_exponent)
+}
+
 // Returns how many times 10^unit goes into the number, or none if it doesn't go exactly, or if
 // that's more than a Value can hold.
 pub fn Scientific.count_of(self, unit: Int) -> Value? {
-  // Nothing is rounded: count × 10^unit is figures × 10^exponent.
-  claim if result is some(count) {
-    count * power_of_ten(unit - @exponent) == @figures * power_of_ten(@exponent - unit)
+  // Nothing is rounded, and nothing that can be held is refused.
+  claim if result is some(count) { are_equal(count, unit, @figures, @exponent) }
+  claim every count: Value {
+    if are_equal(count, unit, @figures, @exponent) { result == count }
   }
 
   var count = @figures
   for done in unit..@exponent {
     invariant count == @figures * power_of_ten(done - unit)
 
+    proof powers_multiply(done - unit, @exponent - done)
     if count > max_value { return none }
     count *= 10
   }
 
   for done in @exponent..unit {
     invariant count * power_of_ten(done - @exponent) == @figures * power_of_ten(@exponent - unit)
+
+    proof powers_multiply(done - @exponent, unit - done)
+    prove every whole: Value {
+      if are_equal(whole, unit, @figures, @exponent) {
+        count == 10 * (whole * power_of_ten(unit - done - 1))
+      }
+    }
 
     if count % 10 != 0 { return none }
     count /= 10
