@@ -1,4 +1,7 @@
 // Resistances and capacitances, held exactly as whole numbers.
+import ./notation
+
+part proofs/value
 
 pub table Kind | unit: Str | examples: Str {
   resistor     | "Ω"       | "470, 4.7k or 4k7"
@@ -18,11 +21,6 @@ spec fn power_of_ten(exponent: Int) -> Int {
   claim result >= 1
 
   if exponent <= 0 { 1 } else { 10 * power_of_ten(exponent - 1) }
-}
-
-proof fn powers_multiply(a: Int, b: Int) {
-  require a >= 0, b >= 0
-  claim power_of_ten(a + b) == power_of_ten(a) * power_of_ten(b)
 }
 
 // Whether a × 10^a_exponent is exactly b × 10^b_exponent.
@@ -125,15 +123,37 @@ pub fn text(kind: Kind, value: Value) -> Text { scientific(value).text(kind) }
 
 // Reads a plain decimal number, such as "47", "4.70" or ".5".
 pub fn parse_number(written: Str) -> Scientific? {
+  claim if result is some(number) {
+    notation.says_number(written, number.figures, number.exponent)
+  }
+
+  claim if result is not none {
+    every at, c in written.bytes {
+      notation.is_digit(c) or (c == '.' and at == notation.point_in(written))
+    }
+  }
+
   (whole, after_point) = written.cut('.')
   fraction = after_point else ""
   digits = whole + fraction
   if digits.is_empty() or not digits.bytes.all(byte => byte.is_digit()) { return none }
 
+  prove every i in 0..whole.size { whole[i] == digits[i] }
+  prove every i in 0..fraction.size { fraction[i] == digits[whole.size + i] }
+  proof digits_around(written, whole, if after_point is none { "" } else { "." }, fraction, "")
+
   var significant = digits.size
-  while significant > 0 and digits[significant - 1] == '0' { significant -= 1 }
+  while significant > 0 and digits[significant - 1] == '0' {
+    invariant value_of_digits(digits, 10)
+      == value_of_digits(digits.bytes[..significant], 10) * power_of_ten(digits.size - significant)
+
+    significant -= 1
+  }
+
   var figures: i128 = 0
-  for digit in digits.bytes[..significant] {
+  for at, digit in digits.bytes[..significant] {
+    invariant figures == value_of_digits(digits.bytes[..at], 10)
+
     if figures > max_value { return none }
     figures = figures * 10 + (digit - '0')
   }
@@ -163,7 +183,14 @@ const ohm_names: List<Text> = ["\u{3a9}", "\u{2126}", "ohm", "ohms"]
 const digit_set = ascii_set("0123456789")
 const number_set = ascii_set("0123456789.")
 
+spec fn is_ohm_name(text: [u8]) -> Bool {
+  text == "\u{3a9}" or text == "\u{2126}" or text == "ohm" or text == "ohms"
+}
+
 fn without_ohms(letters: Str) -> Str {
+  claim result == letters
+    or (letters.starts_with(result) and is_ohm_name(letters.bytes[result.size..]))
+
   for name in ohm_names {
     if letters.strip_suffix(name) is some(prefix) { return prefix }
   }
@@ -174,20 +201,41 @@ fn without_ohms(letters: Str) -> Str {
 // Reads a value as a parts list gives it, such as "470", "4.7 kΩ", "4k7" or "100nF". Returns none
 // for anything else, and for a value that can't be held exactly.
 pub fn parse(kind: Kind, written: Str) -> Value? {
+  // A value is taken exactly as it's written.
+  claim if result is some(count) { notation.says_value(kind, written, count) }
+
   head = written[..written.skip(0, number_set)]
   tail = written[head.size..]
   letters = tail[..tail.find_in(digit_set) else tail.size]
   after_letters = tail[letters.size..]
+  prove every c in head.bytes { notation.is_digit(c) or c == '.' }
+  prove every c in letters.bytes { not notation.is_digit(c) }
   if after_letters.is_empty() {
-    prefix = if kind == :resistor { without_ohms(letters) } else { letters }
-    return scaled(try parse_number(head), kind, prefix.trim_start())
+    spaced = if kind == :resistor { without_ohms(letters) } else { letters }
+    prefix = spaced.trim_start()
+    spec gap = spaced.bytes[..spaced.size - prefix.size]
+    prove every c in gap { c <= ' ' }
+    prove letters == gap + prefix + letters.bytes[spaced.size..]
+    proof digits_before(written, head, letters)
+    proof prefix_has_scale(kind, written, head + gap, prefix, letters.bytes[spaced.size..])
+    number = try parse_number(head)
+    return scaled(number, kind, prefix)
   }
 
   // The letter stands for the point.
   fraction = after_letters[..after_letters.skip(0, digit_set)]
   unit = after_letters[fraction.size..]
   if unit != "" and unit != kind.unit { return none }
-  scaled(try parse_number("{head}.{fraction}"), kind, letters)
+  pointed = "{head}.{fraction}"
+  number = try parse_number(pointed)
+  prove pointed[head.size] == '.'
+  prove notation.point_in(pointed) == head.size
+  prove every i in 0..head.size { head[i] == pointed[i] and notation.is_digit(pointed[i]) }
+  prove letters.size > 0
+  proof digits_around(pointed, head, ".", fraction, "")
+  proof digits_around(written, head, letters, fraction, unit)
+  proof prefix_has_scale(kind, written, head, letters, after_letters)
+  scaled(number, kind, letters)
 }
 
 // Says why `parse` refused the text.
@@ -196,5 +244,10 @@ pub fn complaint(kind: Kind, written: Str) -> Text {
 }
 
 fn scaled(number: Scientific, kind: Kind, letter: Str) -> Value? {
+  claim if result is some(count) {
+    letter_exponent(kind, letter) is some(scale)
+      and are_equal(count, -18 - scale, number.figures, number.exponent)
+  }
+
   exact(number.figures, number.exponent + try letter_exponent(kind, letter))
 }
