@@ -1,5 +1,6 @@
 // What a written number means, for the claims about the parsers. It shares no code or table with
 // them, and doesn't say which spellings they have to accept.
+import ./part { Tolerance }
 import ./value { Kind }
 
 pub spec fn is_digit(c: u8) -> Bool { '0' <= c <= '9' }
@@ -49,4 +50,31 @@ pub spec fn scale_of(kind: Kind, letters: [u8]) -> Int? {
 // Whether the text's digits and prefix come to exactly count × 10^-18 ohms or farads.
 pub spec fn says_value(kind: Kind, text: [u8], count: Int) -> Bool {
   scale_of(kind, letters_in(text)) is some(scale) and says_number(text, count, -18 - scale)
+}
+
+// Returns the text without its signs and spaces.
+pub spec fn number_in(text: [u8]) -> [u8] { text.filter(c => is_digit(c) or c == '.') }
+
+// Whether the text's number, as a percentage, is exactly `share` parts per million.
+pub spec fn says_share(text: [u8], share: Int) -> Bool { says_number(number_in(text), share, -4) }
+
+spec fn says_sides(minus: [u8], below: Int, plus: [u8], above: Int) -> Bool {
+  minus.trim().starts_with("-")
+    and says_share(minus, below)
+    and plus.trim().starts_with("+")
+    and says_share(plus, above)
+}
+
+pub spec fn says_tolerance(kind: Kind, text: [u8], tolerance: Tolerance) -> Bool {
+  sign_size = if text.starts_with("±") { "±".size } else if text.starts_with("+/-") { 3 } else { 0 }
+  match tolerance {
+    :absolute(amount) => says_value(kind, text[sign_size..].trim(), amount)
+    :relative(_, _) if not text.ends_with("%") => false
+    :relative(below, above) => if text.cut('/') is (first, some(second))
+        and not text.starts_with("+/-") {
+      says_sides(first, below, second, above) or says_sides(second, below, first, above)
+    } else {
+      below == above and says_share(text[sign_size..], above)
+    }
+  }
 }

@@ -1,5 +1,8 @@
 // A part's value and tolerance, and the rule for when one part can replace another.
+import ./notation
 import ./value { Kind, Value }
+
+part proofs/part
 
 const million = 1_000_000
 
@@ -98,18 +101,45 @@ pub fn Part.text(self, kind: Kind) -> Text {
 
 // Reads a percentage, with or without its sign, as parts per million.
 fn parse_share(written: Str) -> Int? {
-  number = try value.parse_number(written.trim().trim_suffix("%").trim_end())
-  Int.of(try number.count_of(-4))
+  claim if result is some(share) { notation.says_share(written, share) }
+
+  spaced = written.trim().trim_suffix("%")
+  bare = spaced.trim()
+  number = try value.parse_number(bare)
+  share = try number.count_of(-4)
+  proof trimming_keeps_number(written)
+  proof trimming_keeps_number(spaced)
+  proof cutting_keeps_number(written.trim(), 0, spaced.size)
+  prove notation.number_in(bare) == bare
+  proof value.says_equal_number(bare, number, share, -4)
+  Int.of(share)
+}
+
+// Reads one side of a lopsided tolerance, such as "-20" or "+80%".
+fn parse_side(sign: Ascii, written: Str) -> Int? {
+  require sign is '-' | '+'
+  claim if result is some(share) {
+    written.trim().starts_with([sign]) and notation.says_share(written, share)
+  }
+
+  signed = written.trim()
+  if signed.get(0) != sign { return none }
+  proof trimming_keeps_number(written)
+  proof cutting_keeps_number(signed, 1, signed.size)
+  parse_share(signed[1..])
 }
 
 // Reads "5%", "±0.25pF", "-20/+80%" or "+80/-20%". Returns none for anything else, and for a
 // tolerance that can't be held exactly.
 pub fn parse_tolerance(kind: Kind, written: Str) -> Tolerance? {
+  // A tolerance is taken exactly as it's written, with each side where its sign puts it.
+  claim if result is some(tolerance) { notation.says_tolerance(kind, written, tolerance) }
+
   if written.cut('/') is (first, some(second)) and not written.starts_with("+/-") {
     if not written.ends_with("%") { return none }
     (minus, plus) = if first.starts_with("-") { (first, second) } else { (second, first) }
-    below = try Below.of(try parse_share(try minus.trim().strip_prefix("-")))
-    above = try Above.of(try parse_share(try plus.trim().strip_prefix("+")))
+    below = try Below.of(try parse_side('-', minus))
+    above = try Above.of(try parse_side('+', plus))
     return :relative(below, above)
   }
 
