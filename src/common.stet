@@ -1,4 +1,5 @@
 // Lists of commonly made values, and the ranking of readings by them.
+import ./notation
 import ./readings { Reading }
 import ./series
 import ./value { Kind, Value }
@@ -7,11 +8,51 @@ pub data CommonList { name: Text, values: Set<Value> }
 
 pub data BadLine { line: Int, text: Text }
 
+// What a line has before any comment. A comment can't run past a lone CR, which an editor may show
+// as the end of a line.
+spec fn entry_in(line: [u8]) -> [u8] {
+  if line.trim().has('\r') { line.trim() } else { line.cut('#').0.trim() }
+}
+
 // Reads a list that has a value on each line. A # starts a comment.
 pub fn parse(kind: Kind, name: Str, text: Str) -> CommonList {
+  // No line is skipped or rounded, and no value is made up.
+  claim if succeeds {
+    every line in text.lines() {
+      entry_in(line) == "" or any listed: Value {
+        result.values.has(listed) and notation.says_value(kind, entry_in(line), listed)
+      }
+    }
+  }
+
+  claim if succeeds {
+    every listed in result.values {
+      any line in text.lines() { notation.says_value(kind, entry_in(line), listed) }
+    }
+  }
+
+  // A list is refused only for a line that isn't a value, and that's the line that's named.
+  claim if fails BadLine(bad) {
+    text.lines().get(bad.line - 1) is some(line)
+      and bad.text == entry_in(line)
+      and bad.text != ""
+      and value.parse(kind, bad.text) is none
+  }
+
   var values = Set<Value>()
-  for at, line in text.trim_prefix("\u{feff}").lines() {
-    written = line.cut('#').0.trim()
+  lines = text.lines()
+  for at, line in lines {
+    invariant every done in lines[..at] {
+      entry_in(done) == "" or any listed: Value {
+        values.has(listed) and notation.says_value(kind, entry_in(done), listed)
+      }
+    }
+
+    invariant every listed in values {
+      any done in lines { notation.says_value(kind, entry_in(done), listed) }
+    }
+
+    written = if line.trim().has('\r') { line.trim() } else { line.cut('#').0.trim() }
     if written.is_empty() { continue }
     values.add(value.parse(kind, written) else fail BadLine { line: at + 1, text: written })
   }

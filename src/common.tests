@@ -48,3 +48,10 @@ test "a list may have comments, blank lines, CR LF and a byte-order mark" {
 test "a mistake in a list is reported with its line" {
   expect parse(:resistor, "mine", "1k\n\n100n\n") fails BadLine { line: 3, text: "100n" }
 }
+
+test "a comment doesn't hide the lines of a list that ends them with a lone CR" {
+  expect parse(:resistor, "mine", each("# mine\r472\r1k\r", "472 # odd\r1k")) fails BadLine {
+    line: 1,
+    ..,
+  }
+}
