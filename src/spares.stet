@@ -1,15 +1,65 @@
 // The list of spare parts, and which of them can replace a part.
 import csv
+import ./notation
 import ./part { Part }
 import ./value { Kind }
+
+part proofs/spares
 
 pub data Spare { kind: Kind, part: Part, label: Text, line: Int }
 
 pub data BadLine { line: Int, message: Text }
 
+// The cells of each row, as the csv library defines them, without the blank lines.
+spec fn rows_in(text: [u8]) -> List<List<List<u8>>> {
+  csv.table_of(csv.without_bom(text, true), ',')
+}
+
+spec fn heading(cell: [u8]) -> [u8] { cell.trim().lower_ascii() }
+
+spec fn cell_under(column: [u8], header: [List<u8>], row: [List<u8>]) -> [u8] {
+  at = header.find_where(cell => heading(cell) == column) else return []
+  (row.get(at) else []).trim()
+}
+
+// Whether the spare is exactly what its cells say. A jumper's tolerance doesn't matter.
+spec fn is_as_written(spare: Spare, kind: [u8], nominal: [u8], tolerance: [u8]) -> Bool {
+  kind.lower_ascii() == spare.kind.name
+    and notation.says_value(spare.kind, nominal, spare.part.value)
+    and match spare.part.tolerance {
+      some(meant) if spare.part.value == 0 => meant == :relative(0, 0)
+      some(meant) => notation.says_tolerance(spare.kind, tolerance, meant)
+      none => tolerance == "" and spare.part.value > 0
+    }
+}
+
+spec fn is_row(spare: Spare, header: [List<u8>], row: [List<u8>]) -> Bool {
+  spare.label == cell_under("label", header, row)
+    and is_as_written(
+      spare,
+      cell_under("kind", header, row),
+      cell_under("value", header, row),
+      cell_under("tolerance", header, row),
+    )
+}
+
+// Whether there's a spare for each row after the header, in order, and no other.
+spec fn are_rows(spares: [Spare], rows: [List<List<u8>>]) -> Bool {
+  rows.size == spares.size + 1
+    and every at, spare in spares { is_row(spare, rows[0], rows[at + 1]) }
+}
+
 fn cell(row: csv.Reader, column: Str) -> Text { (row.get(column) else "").trim() }
 
 fn parse_row(row: csv.Reader) -> Spare {
+  claim if succeeds {
+    result.line == row.line
+      and result.label == cell(row, "label")
+      and is_as_written(result, cell(row, "kind"), cell(row, "value"), cell(row, "tolerance"))
+  }
+
+  claim if fails BadLine(bad) { bad.line == row.line }
+
   line = row.line
   kind = Kind.from_name(cell(row, "kind").lower_ascii())
     else fail BadLine { line, message: "the kind has to be resistor or capacitor" }
@@ -26,20 +76,52 @@ fn parse_row(row: csv.Reader) -> Spare {
 }
 
 fn parse_rows(text: Str) -> List<Spare> {
+  claim if succeeds { are_rows(result, rows_in(text)) }
+
   var rows = csv.named_reader(text, ','), spares = List<Spare>()
+  spec names = rows.names
+  spec rest = rows.remaining()
+  spec all = rows_in(text)
   rows.rename_columns(name => name.trim().lower_ascii())
+  prove rows.remaining() == rest and not rows.is_exact() and rows.separator_byte() == ','
+  prove rows.names.size == names.size
+  prove every at, name in names { rows.names[at] == heading(name) }
   for column in ["kind", "value", "tolerance"] {
     if not rows.names.has(column) {
-      fail BadLine { line: 1, message: "the header has no column called {column}" }
+      fail BadLine { line: rows.line, message: "the header has no column called {column}" }
     }
   }
 
-  while rows.next() { spares.push(parse_row(rows)) }
+  prove names.size > 0
+  prove all.size > 0 and all[1..] == csv.table_of(rest, ',')
+  prove all[0].size == names.size
+  prove every at, name in names { name == all[0][at] }
+  spec headings = rows.names
+  while rows.next() {
+    invariant not rows.is_exact() and rows.separator_byte() == ',' and rows.names == headings
+    invariant spares.size < all.size
+      and all[spares.size + 1..] == csv.table_of(rows.remaining(), ',')
+    invariant every at, spare in spares { is_row(spare, all[0], all[at + 1]) }
+
+    prove spares.size + 1 < all.size
+    spec cells = all[spares.size + 1]
+    prove rows.row.size == cells.size
+    prove every at, each in rows.row { each == cells[at] }
+    proof cell_is_under(rows, "kind", all[0], cells)
+    proof cell_is_under(rows, "value", all[0], cells)
+    proof cell_is_under(rows, "tolerance", all[0], cells)
+    proof cell_is_under(rows, "label", all[0], cells)
+    spares.push(parse_row(rows))
+  }
+
   spares
 }
 
 // Reads CSV with the columns kind, value and tolerance, and perhaps label. Others are ignored.
 pub fn parse(text: Str) -> List<Spare> {
+  // No row is skipped, and each is taken exactly as it's written.
+  claim if succeeds { are_rows(result, rows_in(text)) }
+
   parse_rows(text) catch csv.ParseError(e) {
     fail BadLine { line: e.line, message: "{e.kind.message()}" }
   }

@@ -45,6 +45,39 @@ test "a mistake is reported with its line" {
 
 test "a missing column is reported" {
   expect parse(each("", "kind,value,tol\nresistor,1k,5%\n")) fails BadLine { line: 1, .. }
+  expect parse("\n\nkind,value\n") fails BadLine { line: 3, .. }
+}
+
+data Row { kind: Kind, part: Part, has_blank_before: Bool, has_two_lines: Bool }
+
+test "any good list is accepted, and its lines are counted as an editor would" (rows: List<Row>) {
+  ending = each("\n", "\r\n")
+  var text = "label,tolerance,kind,value{ending}", expected = List<Spare>()
+  for row in rows {
+    if row.has_blank_before { text.add(ending) }
+    label = if row.has_two_lines { "top,{ending}left" } else { "top" }
+    line = text.count("\n") + 1
+    expected.push(Spare {
+      kind: row.kind,
+      part: Part(row.part.value, row.part.tolerance),
+      label,
+      line,
+    })
+
+    tolerance = row.part.tolerance?.text(row.kind) else ""
+    text.add(
+      "\"{label}\",{tolerance},{row.kind.name},{value.text(row.kind, row.part.value)}{ending}"
+    )
+  }
+
+  expect parse(text) == expected
+  next_line = text.count("\n") + 1
+  _ = parse("{text}top,5%,resistor,4.7.7k") catch bad {
+    expect bad.line == next_line
+    return
+  }
+
+  panic("the mistake wasn't reported")
 }
 
 test "a damaged list is read or refused, with no panic" (position: u16, new_byte: u8?) {
