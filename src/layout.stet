@@ -4,6 +4,8 @@ import ./marking { Marking, Style, Symbol }
 import ./part { Part, Tolerance }
 import ./value { Value }
 
+part proofs/layout
+
 // A capacitor's tolerance code can mean picofarads on a small one, and a percentage on a large one.
 pub type Sizes = any | up_to_10_pf | from_10_pf
 
@@ -41,11 +43,81 @@ pub data Layout {
 // A marking with its unreadable places filled in, and the part that it stands for.
 pub data Decoded { marking: Marking, part: Part }
 
+spec fn figures_of(signs: [Sign]) -> Int {
+  last = signs.last() else return 0
+  before = figures_of(signs[..signs.size - 1])
+  match last.meaning {
+    :digit(digit) => before * 10 + digit
+    :figures(all) => all
+    else => before
+  }
+}
+
+spec fn power_of(signs: [Sign]) -> Int {
+  signs.sum(sign => if sign.meaning is :power(power) { power } else { 0 })
+}
+
+spec fn tolerance_of(signs: [Sign]) -> (Tolerance, Sizes)? {
+  if (try signs.last()).meaning is :tolerance(meant, sizes) { return (meant, sizes) }
+  tolerance_of(signs[..signs.size - 1])
+}
+
+// Whether the signs stand for exactly this part.
+pub spec fn Layout.means(self, signs: [Sign], known: Tolerance?, meant: Part) -> Bool {
+  value.are_equal(meant.value, value.unit_exponent, figures_of(signs), @exponent + power_of(signs))
+    and match tolerance_of(signs) {
+      some((tolerance, sizes)) => sizes.has(meant.value) and meant == Part(meant.value, tolerance)
+      none => meant == Part(meant.value, known else @tolerance)
+    }
+}
+
+spec fn is_one_from_each(signs: [Sign], places: [Place]) -> Bool {
+  signs.size == places.size and every at, sign in signs { places[at].has(sign) }
+}
+
+// Whether a part that's marked with these signs, in this layout, could have been seen that way.
+pub spec fn Layout.could_show(self, signs: [Sign], seen: Marking) -> Bool {
+  is_one_from_each(signs, @places)
+    and seen.style == @style
+    and seen.symbols.size == signs.size
+    and every at, sign in signs { seen.symbols[at].could_be(sign.symbol, @is_case_sensitive) }
+}
+
+// Whether some marking in this layout stands for the part, and could have been seen that way.
+pub spec fn Layout.allows(self, seen: Marking, known: Tolerance?, meant: Part) -> Bool {
+  any signs: List<Sign> { @could_show(signs, seen) and @means(signs, known, meant) }
+}
+
+// Whether `kept` has the meaning of every sign that could have been seen that way, and no other. A
+// kept sign's symbol may be left open.
+spec fn Layout.are_candidates(self, kept: [Sign], place: [Sign], seen: Symbol) -> Bool {
+  none_is_missed = every sign in place {
+    if seen.could_be(sign.symbol, @is_case_sensitive) {
+      any each in kept { each.meaning == sign.meaning }
+    }
+  }
+
+  none_is_missed and every each in kept {
+    any sign in place { @stands_for(each, sign, seen) }
+  }
+}
+
+spec fn Layout.stands_for(self, kept: Sign, sign: Sign, seen: Symbol) -> Bool {
+  seen.could_be(sign.symbol, @is_case_sensitive)
+    and (kept == sign or (seen == :unreadable and kept == Sign { ..sign, symbol: :unreadable }))
+}
+
 // Returns the signs of a place that agree with what was seen there.
 fn Layout.candidates(self, place: [Sign], seen: Symbol) -> List<Sign> {
+  claim @are_candidates(result, place, seen)
+
   if seen == :unreadable {
     // There's no use in guessing at a place that has no bearing on the part.
-    if place.size > 1 and place.all(sign => sign.meaning == :nothing) { return [left_open] }
+    if place.size > 1 and place.all(sign => sign.meaning == :nothing) {
+      prove place[0].meaning == :nothing
+      return [left_open]
+    }
+
     return copy place
   }
 
@@ -55,20 +127,53 @@ fn Layout.candidates(self, place: [Sign], seen: Symbol) -> List<Sign> {
 
 // Returns each way to pick one sign for every place.
 fn combinations(choices: [Place]) -> List<List<Sign>> {
+  claim every signs: List<Sign> { result.has(signs) == is_one_from_each(signs, choices) }
+
   var picked: List<List<Sign>> = [[]]
-  for signs in choices {
-    picked = picked.flat_map(start => signs.map(sign => start + [sign]))
+  for at, place in choices {
+    invariant every signs: List<Sign> {
+      picked.has(signs) == is_one_from_each(signs, choices[..at])
+    }
+
+    prove every signs: List<Sign> {
+      is_one_from_each(signs, choices[..at + 1])
+        == (signs.size > 0
+          and is_one_from_each(signs[..signs.size - 1], choices[..at])
+          and place.has(signs[signs.size - 1]))
+    }
+
+    picked = extended(picked, place)
   }
 
   picked
 }
 
+// Returns each start followed by each of the signs.
+fn extended(starts: [List<Sign>], place: [Sign]) -> List<List<Sign>> {
+  claim every signs: List<Sign> {
+    result.has(signs)
+      == (signs.size > 0
+        and starts.has(signs[..signs.size - 1])
+        and place.has(signs[signs.size - 1]))
+  }
+
+  starts.flat_map(start => place.map(sign => start + [sign]))
+}
+
 // `known` is the tolerance to use if no sign gives one. Returns none if the value is too large to
 // hold, as 47000G is, or if the tolerance sign isn't used on a part of that size.
 fn Layout.part_for(self, signs: [Sign], known: Tolerance? = none) -> Part? {
+  claim every meant: Part { (result == meant) == @means(signs, known, meant) }
+
   var figures = 0, exponent = @exponent
   var tolerance = known else @tolerance, sizes = Sizes.any
-  for sign in signs {
+  for at, sign in signs {
+    invariant figures == figures_of(signs[..at]) and exponent == @exponent + power_of(signs[..at])
+    invariant match tolerance_of(signs[..at]) {
+      some((meant, used_on)) => tolerance == meant and sizes == used_on
+      none => tolerance == (known else @tolerance) and sizes == :any
+    }
+
     match sign.meaning {
       :digit(digit) => figures = figures * 10 + digit
       :figures(all) => figures = all
@@ -90,11 +195,53 @@ fn Layout.marking_for(self, signs: [Sign]) -> Marking {
 }
 
 pub fn Layout.read(self, seen: Marking, known: Tolerance?) -> List<Decoded> {
+  claim every meant: Part {
+    if @allows(seen, known, meant) {
+      any decoded in result { decoded.part == meant }
+    }
+  }
+
+  claim every decoded in result {
+    @allows(seen, known, decoded.part)
+      and @allows(decoded.marking, known, decoded.part)
+      and seen.could_be(decoded.marking)
+  }
+
   if @style != seen.style or @places.size != seen.symbols.size { return [] }
   choices = List.filled_by(@places.size, at => @candidates(@places[at], seen.symbols[at]))
-  combinations(choices).filter_map(signs => {
+  prove @are_choices(choices, seen)
+  picks = combinations(choices)
+  found = picks.filter_map(signs => {
     Decoded { part: try @part_for(signs, known), marking: @marking_for(signs) }
   })
+
+  prove every meant: Part {
+    if @allows(seen, known, meant) {
+      any signs in picks { @means(signs, known, meant) }
+    }
+  } by {
+    some_pick_means(self, seen, known, choices, picks, meant)
+  }
+
+  prove every signs in picks {
+    every decoded in found {
+      if @means(signs, known, decoded.part) and @spells(signs, decoded.marking) {
+        @allows(seen, known, decoded.part)
+          and @allows(decoded.marking, known, decoded.part)
+          and seen.could_be(decoded.marking)
+      }
+    }
+  } by {
+    pick_is_allowed(self, seen, known, choices, signs, decoded)
+  }
+
+  prove every decoded in found {
+    any signs in picks {
+      @means(signs, known, decoded.part) and @spells(signs, decoded.marking)
+    }
+  }
+
+  found
 }
 
 // Picks the signs that come nearest to saying figures × 10^power, though they may not say it.

@@ -67,6 +67,20 @@ pub fn parse(typed: Str) -> Marking {
   Marking { style: :printed, symbols: typed.trim().char_list().map(c => parse_character(c)) }
 }
 
+// Whether a place that was seen as this could really have `actual` in it.
+pub spec fn Symbol.could_be(self, actual: Symbol, is_case_sensitive: Bool) -> Bool {
+  if self == :unreadable or self == actual { return true }
+  (:character(a), :character(b)) = (self, actual) else return false
+  not is_case_sensitive and 'A' <= min(a, b) <= 'Z' and max(a, b) - min(a, b) == 'a' - 'A'
+}
+
+// Whether `actual` has what was seen in every readable place, in either case.
+pub spec fn Marking.could_be(self, actual: Marking) -> Bool {
+  @style == actual.style
+    and @symbols.size == actual.symbols.size
+    and every at, symbol in @symbols { symbol.could_be(actual.symbols[at], false) }
+}
+
 pub fn Symbol.upper_case(self) -> Symbol {
   if self is :character(c) { :character(c.upper_ascii()) } else { self }
 }

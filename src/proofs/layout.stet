@@ -1,0 +1,92 @@
+part of layout
+
+// Only the signs' meanings bear on the part, and not their symbols.
+proof fn only_meanings_matter(a: [Sign], b: [Sign]) {
+  require a.size == b.size, every at in 0..a.size { a[at].meaning == b[at].meaning }
+  claim figures_of(a) == figures_of(b) and power_of(a) == power_of(b)
+  claim tolerance_of(a) == tolerance_of(b)
+
+  if a.size > 0 { only_meanings_matter(a[..a.size - 1], b[..b.size - 1]) }
+}
+
+spec fn Layout.are_choices(self, choices: [Place], seen: Marking) -> Bool {
+  seen.style == @style
+    and choices.size == @places.size
+    and seen.symbols.size == @places.size
+    and every at, kept in choices { @are_candidates(kept, @places[at], seen.symbols[at]) }
+}
+
+spec fn Layout.spells(self, signs: [Sign], shown: Marking) -> Bool {
+  shown.style == @style and shown.symbols == signs.map(sign => sign.symbol)
+}
+
+// Whatever signs a part really has, some pick of the candidates has the same meanings.
+proof fn some_pick_means(
+  layout: Layout,
+  seen: Marking,
+  known: Tolerance?,
+  choices: [Place],
+  picks: [List<Sign>],
+  meant: Part,
+) {
+  require layout.are_choices(choices, seen), layout.allows(seen, known, meant)
+  require every signs: List<Sign> { picks.has(signs) == is_one_from_each(signs, choices) }
+  claim any signs in picks { layout.means(signs, known, meant) }
+
+  prove every actual: List<Sign> {
+    if layout.could_show(actual, seen) and layout.means(actual, known, meant) {
+      any signs in picks { layout.means(signs, known, meant) }
+    }
+  } by {
+    pick = range_list(0, actual.size).map(at => with_meaning(choices[at], actual[at].meaning))
+    prove every at in 0..actual.size {
+      choices[at].has(pick[at]) and pick[at].meaning == actual[at].meaning
+    } by {
+      prove layout.are_candidates(choices[at], layout.places[at], seen.symbols[at])
+      prove layout.places[at].has(actual[at])
+      prove any each in choices[at] { each.meaning == actual[at].meaning }
+    }
+
+    only_meanings_matter(pick, actual)
+    prove is_one_from_each(pick, choices)
+    prove picks.has(pick) and layout.means(pick, known, meant)
+  }
+}
+
+spec fn with_meaning(place: [Sign], meaning: Meaning) -> Sign {
+  place.first_where(sign => sign.meaning == meaning) else left_open
+}
+
+spec fn Layout.sign_behind(self, kept: Sign, place: [Sign], seen: Symbol) -> Sign {
+  place.first_where(sign => @stands_for(kept, sign, seen)) else kept
+}
+
+// Each pick of the candidates stands for signs that a part could really have.
+proof fn pick_is_allowed(
+  layout: Layout,
+  seen: Marking,
+  known: Tolerance?,
+  choices: [Place],
+  pick: [Sign],
+  decoded: Decoded,
+) {
+  require layout.are_choices(choices, seen), is_one_from_each(pick, choices)
+  require layout.means(pick, known, decoded.part), layout.spells(pick, decoded.marking)
+  claim layout.allows(seen, known, decoded.part)
+  claim layout.allows(decoded.marking, known, decoded.part)
+  claim seen.could_be(decoded.marking)
+
+  actual = range_list(0, pick.size)
+    .map(at => layout.sign_behind(pick[at], layout.places[at], seen.symbols[at]))
+  prove every at in 0..pick.size {
+    layout.places[at].has(actual[at]) and layout.stands_for(pick[at], actual[at], seen.symbols[at])
+  } by {
+    prove layout.are_candidates(choices[at], layout.places[at], seen.symbols[at])
+    prove choices[at].has(pick[at])
+    prove any sign in layout.places[at] { layout.stands_for(pick[at], sign, seen.symbols[at]) }
+  }
+
+  only_meanings_matter(pick, actual)
+  prove layout.could_show(actual, seen) and layout.could_show(actual, decoded.marking)
+  prove layout.means(actual, known, decoded.part)
+}
