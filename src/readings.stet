@@ -1,8 +1,11 @@
 // Finds every part that a marking could stand for.
+import ./layout { Sign }
 import ./marking { Marking }
 import ./part { Part, Tolerance }
 import ./schemes { Scheme }
 import ./value { Kind }
+
+part proofs/readings
 
 pub type Direction = as_given | reversed
 
@@ -17,26 +20,147 @@ pub data Known {
   tolerance: Tolerance? = none,  // used where no letter or band gives one
 }
 
-fn orientations(seen: Marking, is_first_band_known: Bool) -> List<(Direction, Marking)> {
-  if seen.style == :printed or is_first_band_known { return [(:as_given, seen)] }
-  [(:as_given, seen), (:reversed, Marking { ..seen, symbols: seen.symbols.reversed() })]
+// Whether some scheme gives the part a marking that could have been seen this way, from its first
+// place to its last.
+pub spec fn fits(kind: Kind, seen: Marking, tolerance: Tolerance?, part: Part) -> Bool {
+  (kind == :resistor or part.value > 0)
+    and any form in schemes.forms_for(kind) { form.layout.allows(seen, tolerance, part) }
+}
+
+spec fn from_other_end(seen: Marking) -> Marking {
+  Marking { ..seen, symbols: seen.symbols.reversed() }
+}
+
+spec fn may_be_turned(seen: Marking, known: Known) -> Bool {
+  seen.style == :bands and not known.is_first_band
+}
+
+// Whether the source means the part, and has what was seen in every readable place.
+spec fn explains(source: Source, kind: Kind, seen: Marking, known: Known, part: Part) -> Bool {
+  fits(kind, source.marking, known.tolerance, part) and match source.direction {
+    :as_given => seen.could_be(source.marking)
+    :reversed => may_be_turned(seen, known) and from_other_end(seen).could_be(source.marking)
+  }
+}
+
+pub spec fn lists(readings: [Reading], part: Part) -> Bool {
+  any reading in readings { reading.part == part }
+}
+
+type Found = Map<Part, List<Source>>
+
+spec fn are_explained(found: Found, kind: Kind, seen: Marking, known: Known) -> Bool {
+  every part, sources in found {
+    sources.size > 0 and every source in sources { explains(source, kind, seen, known, part) }
+  }
+}
+
+// A resistor of 0 Ω is a jumper, but there's no capacitor of 0 F.
+fn is_made(kind: Kind, part: Part) -> Bool { kind != :capacitor or part.value != 0 }
+
+fn add_source(edit found: Found, part: Part, take source: Source) {
+  claim every other: Part { other == part or found.get(other) == (old found).get(other) }
+  claim found.get(part) is some(sources) and sources.size > 0 and every each in sources {
+    each == source or ((old found).get(part) is some(earlier) and earlier.has(each))
+  }
+
+  edit sources = found.get_or_insert(part, [])
+  if not sources.any(each => each.marking == source.marking) { sources.push(source) }
+}
+
+// Adds the readings in one direction.
+fn add_readings(edit found: Found, kind: Kind, seen: Marking, known: Known, direction: Direction) {
+  proved require direction == :as_given or may_be_turned(seen, known)
+  proved require are_explained(found, kind, seen, known)
+  claim are_explained(found, kind, seen, known)
+  claim every part: Part {
+    found.has(part)
+      == ((old found).has(part)
+        or fits(
+          kind,
+          if direction == :as_given { seen } else { from_other_end(seen) },
+          known.tolerance,
+          part,
+        ))
+  }
+
+  var oriented = copy seen
+  if direction == :reversed { oriented.symbols = seen.symbols.reversed() }
+  forms = schemes.forms_for(kind)
+  for at, form in forms {
+    invariant are_explained(found, kind, seen, known)
+    invariant every part: Part {
+      found.has(part)
+        == ((old found).has(part)
+          or (is_made(kind, part)
+            and any done in forms[..at] { done.layout.allows(oriented, known.tolerance, part) }))
+    }
+
+    spec before = found
+    matches = form.layout.read(oriented, known.tolerance)
+    for next, decoded in matches {
+      invariant are_explained(found, kind, seen, known)
+      invariant every part: Part {
+        found.has(part)
+          == (before.has(part)
+            or (is_made(kind, part) and any done in matches[..next] { done.part == part }))
+      }
+
+      if not is_made(kind, decoded.part) { continue }
+      source = Source { marking: decoded.marking, scheme: form.scheme, direction }
+      prove explains(source, kind, seen, known, decoded.part)
+      add_source(edit found, decoded.part, source)
+    }
+  }
 }
 
 // Each part is listed once, and those from the more usual schemes come first.
 pub fn read(kind: Kind, seen: Marking, known: Known = Known {}) -> List<Reading> {
-  var found = Map<Part, List<Source>>()
-  for (direction, oriented) in orientations(seen, known.is_first_band) {
-    for form in schemes.forms_for(kind) {
-      for decoded in form.layout.read(oriented, known.tolerance) {
-        // A resistor of 0 Ω is a jumper, but there's no capacitor of 0 F.
-        if kind == :capacitor and decoded.part.value == 0 { continue }
-        edit sources = found.get_or_insert(decoded.part, [])
-        if not sources.any(source => source.marking == decoded.marking) {
-          sources.push(Source { marking: decoded.marking, scheme: form.scheme, direction })
-        }
-      }
-    }
+  // A part is listed if and only if its marking could have been seen this way. Bands may have been
+  // seen from either end, unless the first is known.
+  claim every part: Part {
+    lists(result, part)
+      == (fits(kind, seen, known.tolerance, part)
+        or (may_be_turned(seen, known) and fits(kind, from_other_end(seen), known.tolerance, part)))
+  }
+
+  // Every reading says how it was read, and that agrees with each place that could be read.
+  claim every reading in result {
+    reading.sources.size > 0
+      and every source in reading.sources { explains(source, kind, seen, known, reading.part) }
+  }
+
+  claim every later in 0..result.size {
+    every at in 0..later { result[at].part != result[later].part }
+  }
+
+  var found = Found()
+  add_readings(edit found, kind, seen, known, :as_given)
+  if seen.style == :bands and not known.is_first_band {
+    add_readings(edit found, kind, seen, known, :reversed)
   }
 
   found.map((part, sources) => Reading { part, sources })
+}
+
+// Whatever a place really says, putting a ? there loses no reading.
+pub proof fn doubt_loses_nothing(
+  kind: Kind,
+  clear: Marking,
+  worn: Marking,
+  known: Known,
+  part: Part,
+) {
+  require is_worn_from(worn, clear)
+  claim if lists(read(kind, clear, known), part) { lists(read(kind, worn, known), part) }
+
+  wear_keeps_fit(kind, clear, worn, known.tolerance, part)
+  wear_keeps_fit(kind, from_other_end(clear), from_other_end(worn), known.tolerance, part)
+}
+
+// Whether the two differ only in places that are unreadable in `worn`.
+spec fn is_worn_from(worn: Marking, clear: Marking) -> Bool {
+  worn.style == clear.style
+    and worn.symbols.size == clear.symbols.size
+    and every at, symbol in worn.symbols { symbol == :unreadable or symbol == clear.symbols[at] }
 }
