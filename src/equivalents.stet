@@ -1,6 +1,7 @@
 // The markings to look for on a replacement.
 import ./marking { Marking }
 import ./part { Part }
+import ./readings
 import ./schemes { Scheme }
 import ./value { Kind }
 
@@ -9,11 +10,23 @@ pub data Equivalents {
   value_only: List<Marking>,  // the same value, but the tolerance has to be checked some other way
 }
 
-// Uses the first of the scheme's layouts that can say it exactly.
+// Uses the first of the scheme's layouts that can say it exactly, with a marking that doesn't
+// usually mean something else. So 100 nF ±1% is µ10F, since the F of 100nF is taken for farads.
 fn write(kind: Kind, scheme: Scheme, wanted: Part) -> Marking? {
+  claim if result is some(marking) {
+    readings.usual(kind, marking) is some(meant)
+      and meant.value == wanted.value
+      and (wanted.tolerance is none or meant == wanted)
+  }
+
   for form in schemes.forms_for(kind) {
     if form.scheme != scheme { continue }
-    if form.layout.write(wanted) is some(marking) { return marking }
+    marking = form.layout.write(wanted) else continue
+    if marking.style == :printed and marking.symbols.has(:unreadable) { continue }
+    meant = readings.usual(kind, marking) else continue
+    if meant == wanted or (wanted.tolerance is none and meant.value == wanted.value) {
+      return marking
+    }
   }
 
   none
@@ -21,6 +34,11 @@ fn write(kind: Kind, scheme: Scheme, wanted: Part) -> Marking? {
 
 // A scheme with too few figures for the value is left out.
 pub fn of(kind: Kind, part: Part) -> Equivalents {
+  // Each marking usually means exactly this part, or exactly its value.
+  claim every marking in result.exact { readings.usual(kind, marking) == part }
+  claim every marking in result.value_only { readings.usual(kind, marking)?.value == part.value }
+  claim part.tolerance is not none or result.exact.is_empty()
+
   var found = Equivalents { exact: [], value_only: [] }
   for scheme in Scheme.all {
     if not scheme.is_suggested { continue }

@@ -1,3 +1,4 @@
+import ./common
 import ./model
 import ./readings
 
@@ -40,6 +41,45 @@ test "a tolerance that has no code isn't replaced by a near one" {
   expect written(:capacitor, "1u", "3%") == " | 105 1µ0 A6 1µF brown-black-green-?"
 }
 
+test "a marking that usually means something else isn't suggested" {
+  expect written(:capacitor, "100n", "1%")
+    == "104F µ10F brown-black-yellow-brown | 104 100n A5 100nF"
+  expect written(:capacitor, "10p", "0.5%") == " | 100 10p A1 10pF brown-black-black-?"
+  expect written(:capacitor, "1000u", "20%") == "108M 1000µM | 108 1000µ 1000µF"
+  expect written(:capacitor, "10000u", "20%") == "10000µM | 10000µ 10000µF"
+  expect written(:resistor, "47", "10%").starts_with("47R0K 47RK yellow")
+  expect written(:resistor, "470k").starts_with(" | 474 4703 470K yellow")
+  expect written(:resistor, "102k").starts_with(" | 1023 M102 02D brown")
+}
+
+test "a common part comes first when one of its markings is typed back in" {
+  set_time_limit(120s)
+  kind = each(Kind.all)
+  lists = common.built_in(kind)
+  var outranked = List<Text>()
+  for written_tolerance in ["", "1%", "2%", "5%", "10%", "20%", "0.5pF"] {
+    tolerance = part.parse_tolerance(kind, written_tolerance)
+    for nominal in lists
+        .filter(list => list.name is "E24" | "E96")
+        .flat_map(list => list.values.keys()) {
+      found = of(kind, Part(nominal, tolerance))
+      expect not found.value_only.is_empty()
+      for written in found.exact + found.value_only {
+        all = readings.read(kind, marking.parse(written.text()), readings.Known {
+          is_first_band: true,
+        })
+
+        expect all[0].part.value == nominal
+        expect all[0].part.tolerance == tolerance or not found.exact.has(written)
+        if common.ranked(lists, all)[0] != all[0] { outranked.push_unique(written.text()) }
+      }
+    }
+  }
+
+  // Ranking puts a more common value ahead of these, though it's from a less usual scheme.
+  expect outranked.join(" ") == if kind == :resistor { "18R" } else { "R1 U1" }
+}
+
 test "every marking that's written means exactly its part, by the standards" {
   set_time_limit(120s)
   kind = each(Kind.all)
@@ -47,6 +87,10 @@ test "every marking that's written means exactly its part, by the standards" {
     meant = model.of_part(kind, reading.part)
     found = of(kind, reading.part)
     expect not (found.exact.is_empty() and found.value_only.is_empty())
+    for written in found.exact + found.value_only {
+      expect marking.parse(written.text()) == written
+    }
+
     for written in found.exact { expect model.decode(kind, written).has(meant) }
     for written in found.value_only {
       expect model.decode(kind, written).any(other => other.value == meant.value)

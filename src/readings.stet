@@ -2,7 +2,7 @@
 import ./layout { Sign }
 import ./marking { Marking }
 import ./part { Part, Tolerance }
-import ./schemes { Scheme }
+import ./schemes { Form, Scheme }
 import ./value { Kind }
 
 part proofs/readings
@@ -64,6 +64,8 @@ fn add_source(edit found: Found, part: Part, take source: Source) {
     each == source or ((old found).get(part) is some(earlier) and earlier.has(each))
   }
 
+  claim found.entry_list().first()?.key == ((old found).entry_list().first()?.key else part)
+
   edit sources = found.get_or_insert(part, [])
   if not sources.any(each => each.marking == source.marking) { sources.push(source) }
 }
@@ -84,6 +86,10 @@ fn add_readings(edit found: Found, kind: Kind, seen: Marking, known: Known, dire
         ))
   }
 
+  claim if direction == :as_given and (old found).is_empty() {
+    is_first(found.entry_list().first()?.key, schemes.forms_for(kind), kind, seen, known.tolerance)
+  }
+
   var oriented = copy seen
   if direction == :reversed { oriented.symbols = seen.symbols.reversed() }
   forms = schemes.forms_for(kind)
@@ -96,6 +102,10 @@ fn add_readings(edit found: Found, kind: Kind, seen: Marking, known: Known, dire
             and any done in forms[..at] { done.layout.allows(oriented, known.tolerance, part) }))
     }
 
+    invariant if (old found).is_empty() {
+      is_first(found.entry_list().first()?.key, forms[..at], kind, oriented, known.tolerance)
+    }
+
     spec before = found
     matches = form.layout.read(oriented, known.tolerance)
     for next, decoded in matches {
@@ -105,6 +115,10 @@ fn add_readings(edit found: Found, kind: Kind, seen: Marking, known: Known, dire
           == (before.has(part)
             or (is_made(kind, part) and any done in matches[..next] { done.part == part }))
       }
+
+      invariant found.entry_list().first()?.key
+        == (before.entry_list().first()?.key
+          else matches[..next].first_where(done => is_made(kind, done.part))?.part)
 
       if not is_made(kind, decoded.part) { continue }
       source = Source { marking: decoded.marking, scheme: form.scheme, direction }
@@ -134,6 +148,10 @@ pub fn read(kind: Kind, seen: Marking, known: Known = Known {}) -> List<Reading>
     every at in 0..later { result[at].part != result[later].part }
   }
 
+  claim if known.is_first_band {
+    is_first(result.first()?.part, schemes.forms_for(kind), kind, seen, known.tolerance)
+  }
+
   var found = Found()
   add_readings(edit found, kind, seen, known, :as_given)
   if seen.style == :bands and not known.is_first_band {
@@ -141,6 +159,43 @@ pub fn read(kind: Kind, seen: Marking, known: Known = Known {}) -> List<Reading>
   }
 
   found.map((part, sources) => Reading { part, sources })
+}
+
+fn first_in(form: Form, kind: Kind, seen: Marking, tolerance: Tolerance?) -> Part? {
+  form.layout.read(seen, tolerance).first_where(decoded => is_made(kind, decoded.part))?.part
+}
+
+// Whether `first` is the first part that any of the forms gives, or none if they give none.
+spec fn is_first(
+  first: Part?,
+  forms: [Form],
+  kind: Kind,
+  seen: Marking,
+  tolerance: Tolerance?,
+) -> Bool {
+  at = forms.find_where(form => first_in(form, kind, seen, tolerance) is not none)
+    else return first is none
+  first == first_in(forms[at], kind, seen, tolerance)
+}
+
+// Returns what a marking usually means, which is its first reading from its first place. It stops
+// there, so it's much quicker than `read`.
+pub fn usual(kind: Kind, seen: Marking) -> Part? {
+  claim is_first(result, schemes.forms_for(kind), kind, seen, none)
+  claim if result is some(part) { fits(kind, seen, none, part) }
+
+  forms = schemes.forms_for(kind)
+  for at, form in forms {
+    invariant every done in forms[..at] { first_in(done, kind, seen, none) is none }
+
+    if first_in(form, kind, seen, none) is some(part) { return part }
+  }
+
+  none
+}
+
+pub proof fn usual_is_first_reading(kind: Kind, seen: Marking) {
+  claim usual(kind, seen) == read(kind, seen, Known { is_first_band: true }).first()?.part
 }
 
 // Whatever a place really says, putting a ? there loses no reading.

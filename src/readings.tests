@@ -20,7 +20,8 @@ test "a resistor's digits" {
 test "a capacitor's digits" {
   expect parts(:capacitor, "104") == "100 nF; 104 pF; 104 µF"
   expect parts(:capacitor, "471") == "470 pF; 471 pF; 471 µF; 470 µF"
-  expect parts(:capacitor, "108") == "0.1 pF; 1000 µF; 108 pF; 108 µF"
+  expect parts(:capacitor, "108") == "1000 µF; 0.1 pF; 108 pF; 108 µF"
+  expect parts(:capacitor, "109") == "1 pF; 10000 µF; 109 pF; 109 µF"
   expect parts(:capacitor, "4R7") == "4.7 pF; 4.7 µF"
   expect parts(:capacitor, ".047") == "0.047 pF; 47 nF"
   expect parts(:capacitor, each("0", "000", "0.0")) == ""
@@ -78,6 +79,7 @@ test "an M may mean milliohms wherever it means megohms" {
 test "a last letter may be a tolerance" {
   expect parts(:resistor, "4K7J") == "4.7 kΩ ±5%"
   expect parts(:resistor, "104K") == "100 kΩ ±10%; 104 kΩ; 104 Ω ±10%"
+  expect parts(:resistor, "470K") == "470 kΩ; 47 Ω ±10%; 470 Ω ±10%"
   expect parts(:capacitor, "104K") == "100 nF ±10%; 104 pF ±10%; 104 µF ±10%"
   expect parts(:capacitor, "22nZ") == "22 nF -20/+80%"
   expect parts(:capacitor, "0.1uFK") == "100 nF ±10%"

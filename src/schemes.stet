@@ -98,8 +98,9 @@ const capacitor_prefixes: Place = power_place("pnu", [pico, -9, micro])
 const r_point: Place = power_place("R", [0])
 const digit_powers: Place = power_place("0123456789", [0, 1, 2, 3, 4, 5, 6, 7, 8, 9])
 
-// Ceramic capacitors use 8 and 9 for small values, while tantalum ones keep them as powers.
-const capacitor_digit_powers: Place = power_place("89", [-2, -1]) + digit_powers
+// Ceramic capacitors use 8 and 9 for small values, while tantalum ones keep them as powers. An 8 is
+// more often a power, and a 9 more often a tenth.
+const capacitor_digit_powers: Place = power_place("9", [-1]) + digit_powers + power_place("8", [-2])
 
 // The two digits number a value of the E96 series from 01 to 96, so each tens digit has a layout.
 fn eia_96_form(tens: Int) -> Form {
@@ -165,7 +166,11 @@ const resistor_codes: List<Form> = forms(:three_digit, "000")
 const coarse_letters: Place =
   resistor_letters.filter(sign => sign.symbol is :character('J' | 'K' | 'M'))
 
-const resistor_forms: List<Form> = with_tolerance(resistor_letters, resistor_codes)
+// 470K is more often 470 kΩ than 47 Ω ±10%, so that shape comes ahead of the digit codes.
+const round_kilohms: List<Form> = forms(:letter, "ND0P", power_place("K", [3]))
+
+const resistor_forms: List<Form> = round_kilohms
+  + with_tolerance(resistor_letters, resistor_codes)
   + List.filled_by(10, tens => eia_96_form(tens))
   + with_tolerance(coarse_letters, forms(:number, "0 00 {numbers}"))
   + with_tolerance(resistor_letters, letter_forms(:milliohm, power_place("M", [-3])))
