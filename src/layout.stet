@@ -208,7 +208,28 @@ pub fn Layout.read(self, seen: Marking, known: Tolerance?) -> List<Decoded> {
   }
 
   if @style != seen.style or @places.size != seen.symbols.size { return [] }
-  choices = List.filled_by(@places.size, at => @candidates(@places[at], seen.symbols[at]))
+  var choices = List<Place>()
+  for at, place in @places {
+    invariant choices.size == at
+    invariant every done, kept in choices {
+      @are_candidates(kept, @places[done], seen.symbols[done])
+    }
+
+    kept = @candidates(place, seen.symbols[at])
+    if kept.is_empty() {
+      prove every signs: List<Sign> {
+        if signs.size > at {
+          not (place.has(signs[at])
+            and seen.symbols[at].could_be(signs[at].symbol, @is_case_sensitive))
+        }
+      }
+
+      return []
+    }
+
+    choices.push(kept)
+  }
+
   prove @are_choices(choices, seen)
   picks = combinations(choices)
   found = picks.filter_map(signs => {
@@ -283,6 +304,10 @@ fn Layout.signs_for(self, wanted: Part) -> List<Sign>? {
 
   number = value.scientific(wanted.value)
   for power in @powers() {
+    // This saves time, by passing over a power that needs more zeros than there are places.
+    zeros = number.exponent - (@exponent + power)
+    if number.figures != 0 and not (0 <= zeros <= @places.size) { continue }
+
     count = number.count_of(@exponent + power) else continue
     figures = Int.of(count) else continue
     signs = @propose(figures, power, wanted) else continue

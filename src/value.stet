@@ -70,9 +70,26 @@ pub fn exact(figures: i128, exponent: Int) -> Value? {
 
 // Returns count × 10^exponent with no zeros at the end of its figures.
 pub fn scientific(count: i128, exponent: Int = unit_exponent) -> Scientific {
+  claim are_equal(result.figures, result.exponent, count, exponent)
+
   if count == 0 { return Scientific { figures: 0, exponent: 0 } }
   var number = Scientific { figures: count, exponent }
+
+  // Most values end in a long run of zeros, which is quicker to drop six at a time.
+  while number.figures % 1_000_000 == 0 {
+    invariant number.exponent >= exponent
+      and number.figures * power_of_ten(number.exponent - exponent) == count
+
+    proof powers_multiply(number.exponent - exponent, 6)
+    prove power_of_ten(6) == 1_000_000
+    number.figures /= 1_000_000
+    number.exponent += 6
+  }
+
   while number.figures % 10 == 0 {
+    invariant number.exponent >= exponent
+      and number.figures * power_of_ten(number.exponent - exponent) == count
+
     number.figures /= 10
     number.exponent += 1
   }
