@@ -11,6 +11,7 @@ const drawers = """
 fn with_tool(scene: fn()) {
   files = [
     ("board.txt", "472\n"),
+    ("stock.txt", "4k7\n"),
     ("typo.txt", "1k\n4,7k\n"),
     ("spares.csv", drawers),
     ("typo.csv", "kind,value,tolerance\nresistor,1k,5\n"),
@@ -58,6 +59,32 @@ test "the user's list ranks first, and --top says what it left out" with scenari
     expect lines[0] == "2 readings of the resistor marked 472 (showing 1)"
     expect lines[2..4] == ["1. 472 Ω, tolerance unknown", "   Listed in:   board.txt"]
     expect not lines.any(line => line.starts_with("2. "))
+  })
+}
+
+test "the user's lists rank in the order given" with scenarios {
+  with_tool(() => {
+    expect run_command("resistor 472 --common board.txt --common stock.txt").stdout
+      .contains("1. 472 Ω")
+    expect run_command("resistor 472 --common stock.txt --common board.txt").stdout
+      .contains("1. 4.7 kΩ")
+  })
+}
+
+test "each marking to look for gives the same part when it's typed back in" with scenarios {
+  with_tool(() => {
+    for command in [
+      "capacitor 104F", "capacitor 0R5C", "capacitor 10000uFM", "resistor 47RK", "resistor 121F",
+    ] {
+      lines = run_command("{command} --top 1").stdout.lines().map(line => "{line.trim()}")
+      [listed] = lines.filter_map(
+        line => line.strip_prefix("Look for:").map(rest => "{rest.trim()}")
+      ) else panic("no markings")
+      for typed in listed.split_text(", ") {
+        flag = if typed.has('-') { " --first-band" } else { "" }
+        expect run_command("{command.cut(' ').0} {typed}{flag}").stdout.lines()[2] == lines[2]
+      }
+    }
   })
 }
 

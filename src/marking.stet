@@ -108,3 +108,9 @@ expect parse("???").style == :printed
 expect parse(" ") fails :empty
 expect parse("47Ω") fails :bad_character('Ω')
 expect parse("red beige red") fails :bad_color("beige")
+
+test "each printed character becomes one place, in order" {
+  typed = ".0123456789?ABCDEFGHIJKLMNOPQRSTUVWXYZabcdefghijklmnopqrstuvwxyz"
+  expect parse(typed).symbols
+    == typed.bytes.map(c => if c == '?' { Symbol.unreadable } else { :character(c) })
+}

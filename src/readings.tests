@@ -160,10 +160,15 @@ fn meanings(kind: Kind, seen: Marking) -> Set<Meant> {
   Set.of(read(kind, seen).map(reading => model.of_part(kind, reading.part)))
 }
 
+// This is the size of 0.000047uFK.
+const longest = 11
+
+expect schemes.forms_for(each(Kind.all)).all(form => form.layout.places.size <= longest)
+
 test "every reading that can be given is what the standards say" {
   set_time_limit(120s)
   kind = each(Kind.all)
-  for reading in read(kind, model.unreadable(each(Style.all), each(1..=7))) {
+  for reading in read(kind, model.unreadable(each(Style.all), each(1..=longest))) {
     for source in reading.sources {
       expect model.decode(kind, source.marking).has(model.of_part(kind, reading.part))
     }
@@ -175,6 +180,24 @@ test "any bands give what the standards say, from both ends" (kind: Kind, colors
   seen = Marking { style: :bands, symbols }
   turned = Marking { style: :bands, symbols: symbols.reversed() }
   expect meanings(kind, seen) == Set.of(model.decode(kind, seen) + model.decode(kind, turned))
+}
+
+test "each color in each place gives what the standards say, from the first band" {
+  kind = each(Kind.all)
+  typed = marking.parse(each("brown black black brown brown red", "yellow violet red red red red"))
+  size = each(1..=6)
+  for first in 0..size {
+    for second in first..size {
+      for pair in Color.all.flat_map(a => Color.all.map(b => (a, b))) {
+        var seen = Marking { style: :bands, symbols: typed.symbols[..size] }
+        seen.symbols[first] = :band(pair.0)
+        seen.symbols[second] = :band(pair.1)
+        found = read(kind, seen, Known { is_first_band: true })
+        expect Set.of(found.map(each => model.of_part(kind, each.part)))
+          == Set.of(model.decode(kind, seen))
+      }
+    }
+  }
 }
 
 // Returns every text of that size that can be made from the characters.

@@ -141,6 +141,11 @@ pub fn replacements(spares: [Spare], kind: Kind, original: Part) -> List<Spare> 
 
 // Returns the spares of the same value that can't be judged, because a tolerance is unknown.
 pub fn undecided(spares: [Spare], kind: Kind, original: Part) -> List<Spare> {
+  // No spare is both offered and in doubt.
+  claim every spare in result {
+    spares.has(spare) and spare.kind == kind and not part.is_safe_swap(spare.part, original)
+  }
+
   spares.filter(
     spare => spare.kind == kind
       and spare.part.value == original.value

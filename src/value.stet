@@ -242,7 +242,8 @@ pub fn parse(kind: Kind, written: Str) -> Value? {
   // The letter stands for the point.
   fraction = after_letters[..after_letters.skip(0, digit_set)]
   unit = after_letters[fraction.size..]
-  if unit != "" and unit != kind.unit { return none }
+  leftover = if kind == :resistor { without_ohms(unit) } else { unit.trim_suffix("F") }
+  if leftover != "" { return none }
   pointed = "{head}.{fraction}"
   number = try parse_number(pointed)
   prove pointed[head.size] == '.'

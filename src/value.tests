@@ -46,3 +46,33 @@ test "a printed value reads back the same" (kind: Kind, value: Value) {
 }
 
 test "no text makes the parser panic" (kind: Kind, written: Text) { _ = parse(kind, written) }
+
+test "each prefix is accepted after a number or as its point" (whole: u8, hundredths: u8) {
+  (kind, prefix, exponent) = each(
+    (Kind.resistor, "m", -3),
+    (:resistor, "r", 0),
+    (:resistor, "R", 0),
+    (:resistor, "k", 3),
+    (:resistor, "K", 3),
+    (:resistor, "M", 6),
+    (:resistor, "G", 9),
+    (:capacitor, "p", -12),
+    (:capacitor, "n", -9),
+    (:capacitor, "u", -6),
+    (:capacitor, "\u{b5}", -6),
+    (:capacitor, "\u{3bc}", -6),
+    (:capacitor, "m", -3),
+  )
+
+  fraction = Int(hundredths % 100).zero_pad(2)
+  expected = exact(Int(whole) * 100 + hundredths % 100, exponent - 2) else panic("it can be held")
+  for unit in ["", kind.unit] {
+    expect parse(kind, "{whole}.{fraction} {prefix}{unit}") == expected
+    expect parse(kind, "{whole}{prefix}{fraction}{unit}") == expected
+  }
+}
+
+test "the ohm may be written in each way, wherever the point is" {
+  unit = each("\u{3a9}", "\u{2126}", "ohm", "ohms")
+  expect parse(:resistor, "{each("4700", "4.7k", "4k7")}{unit}") == exact(47, 2)
+}

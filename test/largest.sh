@@ -13,7 +13,7 @@ expect_count 117000 '^[0-9]*\. '
 
 # The program prints as many readings as it announces, and none of them twice.
 for kind in resistor capacitor; do
-  for marking in '?????' '??????' '???????'; do
+  for marking in '?????' '??????' '???????' '????????' '??????????'; do
     "$PROGRAM" $kind "$marking" > out
     announced=$(head -n 1 out | cut -d ' ' -f 1 | tr -d ,)
     expect_count "$announced" '^[0-9]*\. '
