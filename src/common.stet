@@ -48,10 +48,6 @@ pub fn parse(kind: Kind, name: Str, text: Str) -> CommonList {
       }
     }
 
-    invariant every listed in values {
-      any done in lines { notation.says_value(kind, entry_in(done), listed) }
-    }
-
     written = if line.trim().has('\r') { line.trim() } else { line.cut('#').0.trim() }
     if written.is_empty() { continue }
     values.add(value.parse(kind, written) else fail BadLine { line: at + 1, text: written })

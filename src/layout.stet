@@ -113,10 +113,7 @@ fn Layout.candidates(self, place: [Sign], seen: Symbol) -> List<Sign> {
 
   if seen == :unreadable {
     // There's no use in guessing at a place that has no bearing on the part.
-    if place.size > 1 and place.all(sign => sign.meaning == :nothing) {
-      prove place[0].meaning == :nothing
-      return [left_open]
-    }
+    if place.size > 1 and place.all(sign => sign.meaning == :nothing) { return [left_open] }
 
     return copy place
   }
@@ -130,20 +127,7 @@ fn combinations(choices: [Place]) -> List<List<Sign>> {
   claim every signs: List<Sign> { result.has(signs) == is_one_from_each(signs, choices) }
 
   var picked: List<List<Sign>> = [[]]
-  for at, place in choices {
-    invariant every signs: List<Sign> {
-      picked.has(signs) == is_one_from_each(signs, choices[..at])
-    }
-
-    prove every signs: List<Sign> {
-      is_one_from_each(signs, choices[..at + 1])
-        == (signs.size > 0
-          and is_one_from_each(signs[..signs.size - 1], choices[..at])
-          and place.has(signs[signs.size - 1]))
-    }
-
-    picked = extended(picked, place)
-  }
+  for place in choices { picked = extended(picked, place) }
 
   picked
 }
@@ -211,31 +195,19 @@ pub fn Layout.read(self, seen: Marking, known: Tolerance?) -> List<Decoded> {
   var choices = List<Place>()
   for at, place in @places {
     invariant choices.size == at
-    invariant every done, kept in choices {
-      @are_candidates(kept, @places[done], seen.symbols[done])
-    }
 
     kept = @candidates(place, seen.symbols[at])
-    if kept.is_empty() {
-      prove every signs: List<Sign> {
-        if signs.size > at {
-          not (place.has(signs[at])
-            and seen.symbols[at].could_be(signs[at].symbol, @is_case_sensitive))
-        }
-      }
-
-      return []
-    }
+    if kept.is_empty() { return [] }
 
     choices.push(kept)
   }
 
-  prove @are_choices(choices, seen)
   picks = combinations(choices)
   found = picks.filter_map(signs => {
     Decoded { part: try @part_for(signs, known), marking: @marking_for(signs) }
   })
 
+  // Every marking that fits has a pick with its meanings, and every pick has such a marking.
   prove every meant: Part {
     if @allows(seen, known, meant) {
       any signs in picks { @means(signs, known, meant) }

@@ -109,9 +109,7 @@ fn parse_share(written: Str) -> Int? {
   share = try number.count_of(-4)
   proof trimming_keeps_number(written)
   proof trimming_keeps_number(spaced)
-  proof cutting_keeps_number(written.trim(), 0, spaced.size)
   prove notation.number_in(bare) == bare
-  proof value.says_equal_number(bare, number, share, -4)
   Int.of(share)
 }
 

@@ -144,6 +144,7 @@ pub fn read(kind: Kind, seen: Marking, known: Known = Known {}) -> List<Reading>
       and every source in reading.sources { explains(source, kind, seen, known, reading.part) }
   }
 
+  // No part is listed twice.
   claim every later in 0..result.size {
     every at in 0..later { result[at].part != result[later].part }
   }
@@ -184,16 +185,14 @@ pub fn usual(kind: Kind, seen: Marking) -> Part? {
   claim is_first(result, schemes.forms_for(kind), kind, seen, none)
   claim if result is some(part) { fits(kind, seen, none, part) }
 
-  forms = schemes.forms_for(kind)
-  for at, form in forms {
-    invariant every done in forms[..at] { first_in(done, kind, seen, none) is none }
-
+  for form in schemes.forms_for(kind) {
     if first_in(form, kind, seen, none) is some(part) { return part }
   }
 
   none
 }
 
+// A suggested marking is judged by the reading that `read` would put first, before any ranking.
 pub proof fn usual_is_first_reading(kind: Kind, seen: Marking) {
   claim usual(kind, seen) == read(kind, seen, Known { is_first_band: true }).first()?.part
 }
@@ -209,6 +208,7 @@ pub proof fn doubt_loses_nothing(
   require is_worn_from(worn, clear)
   claim if lists(read(kind, clear, known), part) { lists(read(kind, worn, known), part) }
 
+  // The signs that fit the clear marking fit the worn one too, from either end.
   wear_keeps_fit(kind, clear, worn, known.tolerance, part)
   wear_keeps_fit(kind, from_other_end(clear), from_other_end(worn), known.tolerance, part)
 }

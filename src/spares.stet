@@ -79,34 +79,24 @@ fn parse_rows(text: Str) -> List<Spare> {
   claim if succeeds { are_rows(result, rows_in(text)) }
 
   var rows = csv.named_reader(text, ','), spares = List<Spare>()
-  spec names = rows.names
   spec rest = rows.remaining()
   spec all = rows_in(text)
   rows.rename_columns(name => name.trim().lower_ascii())
-  prove rows.remaining() == rest and not rows.is_exact() and rows.separator_byte() == ','
-  prove rows.names.size == names.size
-  prove every at, name in names { rows.names[at] == heading(name) }
   for column in ["kind", "value", "tolerance"] {
     if not rows.names.has(column) {
       fail BadLine { line: rows.line, message: "the header has no column called {column}" }
     }
   }
 
-  prove names.size > 0
   prove all.size > 0 and all[1..] == csv.table_of(rest, ',')
-  prove all[0].size == names.size
-  prove every at, name in names { name == all[0][at] }
-  spec headings = rows.names
   while rows.next() {
-    invariant not rows.is_exact() and rows.separator_byte() == ',' and rows.names == headings
     invariant spares.size < all.size
       and all[spares.size + 1..] == csv.table_of(rows.remaining(), ',')
+
+    // The spares so far are the rows so far.
     invariant every at, spare in spares { is_row(spare, all[0], all[at + 1]) }
 
-    prove spares.size + 1 < all.size
     spec cells = all[spares.size + 1]
-    prove rows.row.size == cells.size
-    prove every at, each in rows.row { each == cells[at] }
     proof cell_is_under(rows, "kind", all[0], cells)
     proof cell_is_under(rows, "value", all[0], cells)
     proof cell_is_under(rows, "tolerance", all[0], cells)

@@ -49,7 +49,6 @@ pub fn Scientific.count_of(self, unit: Int) -> Value? {
   for done in @exponent..unit {
     invariant count * power_of_ten(done - @exponent) == @figures * power_of_ten(@exponent - unit)
 
-    proof powers_multiply(done - @exponent, unit - done)
     prove every whole: Value {
       if are_equal(whole, unit, @figures, @exponent) {
         count == 10 * (whole * power_of_ten(unit - done - 1))
@@ -80,16 +79,11 @@ pub fn scientific(count: i128, exponent: Int = unit_exponent) -> Scientific {
     invariant number.exponent >= exponent
       and number.figures * power_of_ten(number.exponent - exponent) == count
 
-    proof powers_multiply(number.exponent - exponent, 6)
-    prove power_of_ten(6) == 1_000_000
     number.figures /= 1_000_000
     number.exponent += 6
   }
 
   while number.figures % 10 == 0 {
-    invariant number.exponent >= exponent
-      and number.figures * power_of_ten(number.exponent - exponent) == count
-
     number.figures /= 10
     number.exponent += 1
   }
@@ -155,8 +149,6 @@ pub fn parse_number(written: Str) -> Scientific? {
   digits = whole + fraction
   if digits.is_empty() or not digits.bytes.all(byte => byte.is_digit()) { return none }
 
-  prove every i in 0..whole.size { whole[i] == digits[i] }
-  prove every i in 0..fraction.size { fraction[i] == digits[whole.size + i] }
   proof digits_around(written, whole, if after_point is none { "" } else { "." }, fraction, "")
 
   var significant = digits.size
@@ -226,13 +218,11 @@ pub fn parse(kind: Kind, written: Str) -> Value? {
   letters = tail[..tail.find_in(digit_set) else tail.size]
   after_letters = tail[letters.size..]
   prove every c in head.bytes { notation.is_digit(c) or c == '.' }
-  prove every c in letters.bytes { not notation.is_digit(c) }
   if after_letters.is_empty() {
     spaced = if kind == :resistor { without_ohms(letters) } else { letters }
     prefix = spaced.trim_start()
     spec gap = spaced.bytes[..spaced.size - prefix.size]
     prove every c in gap { c <= ' ' }
-    prove letters == gap + prefix + letters.bytes[spaced.size..]
     proof digits_before(written, head, letters)
     proof prefix_has_scale(kind, written, head + gap, prefix, letters.bytes[spaced.size..])
     number = try parse_number(head)
@@ -246,13 +236,11 @@ pub fn parse(kind: Kind, written: Str) -> Value? {
   if leftover != "" { return none }
   pointed = "{head}.{fraction}"
   number = try parse_number(pointed)
-  prove pointed[head.size] == '.'
-  prove notation.point_in(pointed) == head.size
-  prove every i in 0..head.size { head[i] == pointed[i] and notation.is_digit(pointed[i]) }
-  prove letters.size > 0
+
+  // Both spellings have the same digits in the same places, and the letter gives the scale.
+  proof prefix_has_scale(kind, written, head, letters, after_letters)
   proof digits_around(pointed, head, ".", fraction, "")
   proof digits_around(written, head, letters, fraction, unit)
-  proof prefix_has_scale(kind, written, head, letters, after_letters)
   scaled(number, kind, letters)
 }
 

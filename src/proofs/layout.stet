@@ -41,15 +41,10 @@ proof fn some_pick_means(
     pick = range_list(0, actual.size).map(at => with_meaning(choices[at], actual[at].meaning))
     prove every at in 0..actual.size {
       choices[at].has(pick[at]) and pick[at].meaning == actual[at].meaning
-    } by {
-      prove layout.are_candidates(choices[at], layout.places[at], seen.symbols[at])
-      prove layout.places[at].has(actual[at])
-      prove any each in choices[at] { each.meaning == actual[at].meaning }
     }
 
     only_meanings_matter(pick, actual)
     prove is_one_from_each(pick, choices)
-    prove picks.has(pick) and layout.means(pick, known, meant)
   }
 }
 
@@ -80,13 +75,8 @@ proof fn pick_is_allowed(
     .map(at => layout.sign_behind(pick[at], layout.places[at], seen.symbols[at]))
   prove every at in 0..pick.size {
     layout.places[at].has(actual[at]) and layout.stands_for(pick[at], actual[at], seen.symbols[at])
-  } by {
-    prove layout.are_candidates(choices[at], layout.places[at], seen.symbols[at])
-    prove choices[at].has(pick[at])
-    prove any sign in layout.places[at] { layout.stands_for(pick[at], sign, seen.symbols[at]) }
   }
 
   only_meanings_matter(pick, actual)
   prove layout.could_show(actual, seen) and layout.could_show(actual, decoded.marking)
-  prove layout.means(actual, known, decoded.part)
 }

@@ -4,15 +4,8 @@ proof fn cutting_keeps_number(text: [u8], start: Int, end: Int) {
   require 0 <= start <= end <= text.size
   require every at, c in text { start <= at < end or c < '.' }
   claim notation.number_in(text[start..end]) == notation.number_in(text)
-
-  prove text == text[..start] + text[start..end] + text[end..]
-  prove notation.number_in(text[..start]) == []
-  prove notation.number_in(text[end..]) == []
 }
 
 proof fn trimming_keeps_number(text: [u8]) {
   claim notation.number_in(text.trim()) == notation.number_in(text)
-
-  start = spaces_from(text, 0)
-  cutting_keeps_number(text, start, spaces_back(text, start, text.size))
 }

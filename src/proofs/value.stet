@@ -19,7 +19,7 @@ proof fn equal_in_unit(a: Int, a_exponent: Int, b: Int, b_exponent: Int, unit: I
 }
 
 // A text that says a number also says the same number in another unit.
-pub proof fn says_equal_number(text: [u8], number: Scientific, count: Int, unit: Int) {
+proof fn says_equal_number(text: [u8], number: Scientific, count: Int, unit: Int) {
   about notation.says_number(text, number.figures, number.exponent),
     are_equal(count, unit, number.figures, number.exponent)
   claim if notation.says_number(text, number.figures, number.exponent)
@@ -45,11 +45,6 @@ proof fn digits_around(text: [u8], whole: [u8], point: [u8], fraction: [u8], uni
   claim notation.digits_in(text) == whole + fraction
   claim notation.point_in(text) == whole.size
 
-  prove notation.digits_in(whole) == whole
-  prove notation.digits_in(fraction) == fraction
-  prove notation.digits_in(point) == []
-  prove notation.digits_in(unit) == []
-  prove every i in 0..whole.size { notation.is_digit(text[i]) }
   prove text.size == whole.size or not notation.is_digit(text[whole.size])
 }
 
@@ -59,8 +54,6 @@ proof fn digits_before(text: [u8], number: [u8], ending: [u8]) {
   claim notation.digits_in(text) == notation.digits_in(number)
   claim notation.point_in(text) == notation.point_in(number)
 
-  prove notation.digits_in(ending) == []
-  prove every i in 0..number.size { text[i] == number[i] }
   prove text.size == number.size or not notation.is_digit(text[number.size])
 }
 
@@ -74,11 +67,7 @@ proof fn prefix_has_scale(kind: Kind, text: [u8], number: [u8], prefix: Str, res
   }
 
   if letter_exponent(kind, prefix) is some(scale) {
-    prove every i in 0..number.size { text[i] == number[i] }
     letters = prefix + rest
-    prove text[number.size..] == letters
     prove letters.size == 0 or letters[0] > '9'
-    prove notation.letters_in(text) == letters
-    prove notation.scale_of(kind, letters) == scale
   }
 }
