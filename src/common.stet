@@ -105,6 +105,12 @@ pub fn ranked(lists: [CommonList], take found: List<Reading>) -> List<Reading> {
     rank(lists, result[at - 1].part.value) <= rank(lists, result[at].part.value)
   }
 
+  claim keeps_ties(
+    result,
+    old found,
+    (a, b) => rank(lists, a.part.value) < rank(lists, b.part.value),
+  )
+
   found.sort_by_int(reading => rank(lists, reading.part.value))
   found
 }

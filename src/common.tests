@@ -24,6 +24,32 @@ test "a value belongs to the coarsest series that has it" {
   expect listed_in(:capacitor, "104p") == "none"
 }
 
+fn extents(kind: Kind) -> List<Text> {
+  built_in(kind).map(list => {
+    values = list.values.keys().sorted().map(each => value.text(kind, each))
+    "{list.name}: {values.size} from {values[0]} to {values[values.size - 1]}"
+  })
+}
+
+test "each series has all of its decades" {
+  expect extents(:resistor) == [
+    "jumpers: 1 from 0 Ω to 0 Ω",
+    "E6: {9 * 6 + 1} from 10 mΩ to 10 MΩ",
+    "E12: {9 * 12 + 1} from 10 mΩ to 10 MΩ",
+    "E24: {9 * 24 + 1} from 10 mΩ to 10 MΩ",
+    "E96: {7 * 96 + 1} from 1 Ω to 10 MΩ",
+    "E192: {7 * 192 + 1} from 1 Ω to 10 MΩ",
+    "E24, at a rare size: {16 * 24 + 1} from 0.1 mΩ to 1000 GΩ",
+  ]
+
+  expect extents(:capacitor) == [
+    "E6: {10 * 6 + 1} from 1 pF to 10000 µF",
+    "E12: {10 * 12 + 1} from 1 pF to 10000 µF",
+    "E24: {10 * 24 + 1} from 1 pF to 10000 µF",
+    "E24, at a rare size: {13 * 24 + 1} from 0.1 pF to 1 F",
+  ]
+}
+
 test "common values come first" {
   expect ranking(:resistor, "3R?", built_in(:resistor)).starts_with("3.3 Ω; 3.9 Ω; 3 Ω; 3.6 Ω;")
   expect ranking(:capacitor, "108", built_in(:capacitor)) == "1000 µF; 0.1 pF; 108 pF; 108 µF"
