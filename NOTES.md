@@ -3,11 +3,12 @@
 ## Open questions
 - **Who supplies the lists of commonly made values?** The spec doesn't say. The standard E series come with the program, and lists that the user gives rank ahead of them.
 - **What is the tolerance of a marking that gives none, such as 472?** It isn't guessed, since a wrong guess could pass a bad spare. No spare qualifies until the user gives the tolerance.
+- **May a marking to look for have a second meaning?** Most do: 472 is also a plain 472 Ω. So one is suggested if its most usual scheme gives the part. Ranking can still put a more common value first when it's typed back in, as with 18R, which is also the EIA-96 code of 1.5 Ω.
 
 ## Rules that must always hold
 1. If my part is marked in one of the schemes, then whatever the unreadable places really say, my part's value is among the readings, and every reading agrees with what I could read.
 2. Bands are read from both ends, unless I say which band is first.
-3. A marking that I'm told to look for means exactly my part's value. Nothing is rounded.
+3. A marking that I'm told to look for means exactly my part's value, and under "Look for" its tolerance, and that's its most usual meaning. Nothing is rounded.
 4. A spare is offered only if every value that it could have is one that the original could have had, and every such spare is offered.
 5. More common values come first, and ranking never hides a reading.
 6. A mistake in one of my lists is reported with its line, and is never skipped or rounded.
@@ -17,22 +18,26 @@
 - Several words, or one that's a color, are bands, so `? ? ?` is three bands and `???` is three characters. Spaces, commas or hyphens separate bands, and grey and purple are accepted.
 - A `?` stands for exactly one place. Printed characters are read in one direction only.
 - Letters are read in either case, except in an EIA-198 code. A marking with a voltage code or an Ω isn't read.
-- A marking has at most three significant figures.
+- A marking has at most three significant figures, with up to seven digits before its point and six after. Zeros that only place the point don't count, so 0.0047 and 47000 are read, and 4K700 isn't. Nor is a marking above 10^13 Ω.
+- A number doesn't start with a zero and then another digit, except for a jumper, an EIA-96 code, and 010 to 090, which mean 1 to 9.
+- A capacitor has no four-digit code, and its three-digit code is also read in microfarads only if it ends in 0, 1 or 2.
+- A resistor's plain number takes only the tolerance letters J, K and M, so 10C is only an EIA-96 code.
 - An EIA-96 code means ±1%, and three bands on a resistor mean ±20%, unless `--tolerance` says otherwise.
 - Where makers differ, each meaning is listed: a capacitor's multiplier of 8 or 9, a resistor's gray tolerance band, and a tolerance code at exactly 10 pF. Below 10 pF such a code is in picofarads, and above it a percentage.
 - The first band is never black, except on a jumper. A band for a temperature coefficient or a voltage is accepted, but isn't decoded.
 - A value and tolerance that's found in several ways is one reading, which lists each way.
-- Plain numbers, microfarad codes and milliohm codes are read, but aren't suggested for a replacement, since they usually mean something else.
+- Plain numbers, microfarad codes and milliohm codes are read, but aren't suggested for a replacement, since they usually mean something else. Nor are rare shapes such as 47R5 on a capacitor, or 0.1uFK.
+- If a scheme's best marking usually means something else, its next shape is suggested, or none. So 100 nF ±1% is µ10F, and not 100nF.
 
 ### Ranking
 - The order is the user's lists as given, jumpers, E6, E12, E24, E96 and E192 (resistors only), E24 at a rare size, and then values that are in no list.
 - E6 to E24 run from 10 mΩ to 10 MΩ and from 1 pF to 10 mF, and E96 and E192 from 1 Ω to 10 MΩ.
-- A tie goes to the direction given, and then to the more usual scheme.
+- A tie goes to the direction given, and then to the more usual scheme. 470K is first 470 kΩ and 104K is first 100 kΩ ±10%. On a capacitor, 108 is first 1000 µF and 109 is first 1 pF.
 
 ### Lists and spares
 - In a list, m is milli and M is mega, and a capacitance needs a prefix or an F. A tolerance needs a % or a unit.
 - Values are held to 10^-18 and up to 10^13 ohms or farads, and tolerances to 0.0001%. Anything beyond that is refused.
-- In a list of common values, a # starts a comment. The spares' columns may be in any order and either case, and other columns are ignored.
+- In a list of common values, a # starts a comment. Lines end with LF or CR LF, and a list whose lines end with a lone CR is refused. The spares' columns may be in any order and either case, and other columns are ignored.
 - A spare's range may touch the original's ends. No range goes below zero.
 - A jumper is exactly 0 Ω whatever its tolerance, so only a jumper replaces it.
 - A spare of the same value is shown as "Can't judge" if either tolerance is unknown.

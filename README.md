@@ -36,19 +36,24 @@ The exit code is 0 if there's a reading, 1 if there's none, 2 for a wrong argume
 
 | | Resistors | Capacitors |
 |-|-|-|
-| Digits | 472, 4701, 4R7, a plain number | 104, 4R7, a plain number, in pF or µF |
-| Letters | 4K7, 472J, 01C (EIA-96), 1M5 as milliohms too | 4n7, 100nF, 104K, A5 (EIA-198) |
+| Digits | 472, 4701, 4R7, a plain number | 104, 4R7, 0R5, a plain number, in pF or µF |
+| Letters | 4K7, 472J, 01C (EIA-96), 1M5 as milliohms too | 4n7, 100nF, 104K, 0.1uFK, A5 (EIA-198) |
 | Colors | 3 to 6 bands, or a jumper's one | 3 to 5 bands |
 
 ## What's proved, and what's only tested
-Proved:
-- Given a reading and the parsed spares, a spare is picked if and only if it's of the same kind, both tolerances are known, and every value that it could have is one that the original could have had.
-- A part's range holds exactly the values that its tolerance allows.
-- Scaling a number by a power of ten, which is how values are converted, is exact or gives no answer.
-- Ranking keeps every reading, and orders them by the first list that has each value.
+Proved, for runs that finish:
+- **Readings.** A part is listed if and only if the program's scheme tables give it a marking that agrees with every place you could read. Its value is exactly that marking's figures times its power of ten. No part is listed twice, and each "Read as" marking means its part and agrees with what you could read.
+- **Question marks.** Putting `?` in any places loses no reading, and gives only readings that some symbols there would.
+- **Direction.** Bands are read from both ends unless the first is known. Then they're read only as given, as printed characters always are.
+- **Values and tolerances.** One that's accepted is exactly what its digits, its point and its prefix or % say, with each side of a lopsided tolerance where its sign puts it. Scaling by a power of ten is exact, and refuses only what can't be held.
+- **Lists.** If a list of common values is accepted, it has the value of every line that isn't blank or a comment, and no other. If it's refused, the line that's named is one that the value parser refuses. If a spares list is accepted, each CSV row has become one spare, with the kind, value, tolerance and label under those headings, except that a jumper's tolerance is ignored.
+- **Spares.** A spare is picked for a reading if and only if it's of the same kind, both tolerances are known, and every value that it could have is one that the original could have had. A part's range holds exactly the values that its tolerance allows.
+- **Ranking** keeps every reading, orders them by the first list that has each value, and leaves ties in their order.
 
-Checked on every call: a marking to look for is read back by its own scheme, and is left out unless it gives exactly the part's value, and under "Look for" its tolerance.
+Checked on every call: each suggested marking is read back through all of the schemes, bands from their first band. It's left out unless its most usual meaning is exactly the part's value, and under "Look for" its tolerance. It's proved that no suggestion gets round this check, and that the meaning checked is the marking's first reading before ranking. It may have rarer meanings too.
 
 Only tested:
-- That the schemes and series follow the standards, that `?` gives every reading that some symbol there would, and that bands are read from both ends. Readings and written markings are compared with a separate, plain decoder.
-- Parsing the command line and the lists, reporting a bad line, and printing the results.
+- That the scheme tables have every shape of marking and the right meanings, including which tolerance codes go with which sizes. A separate, plain decoder has to give the same readings, no more and no fewer, for short markings, each shape of number and each band color. It was written without a copy of the standards, so a misremembered code could be wrong in both.
+- That a part gets the suggestions that it should, which meaning is the most usual, and what's in the E series.
+- Which spellings of a value or a tolerance are accepted and which are refused, that a good spares list is accepted, and its line numbers.
+- Turning the command line into a marking, passing the files and options to the proved code, and printing the results.
