@@ -14,6 +14,7 @@ fn with_tool(scene: fn()) {
     ("stock.txt", "4k7\n"),
     ("typo.txt", "1k\n4,7k\n"),
     ("spares.csv", drawers),
+    ("box.csv", "kind,value,tolerance\nresistor,1k,1%\n"),
     ("typo.csv", "kind,value,tolerance\nresistor,1k,5\n"),
   ]
 
@@ -113,6 +114,13 @@ test "each reading is checked against the spares" with scenarios {
   with_tool(() => {
     expect run_command("resistor 472 --tolerance 5% --spares spares.csv")
       == CommandResult { stdout: expected }
+  })
+}
+
+test "a second list of spares doesn't hide the first" with scenarios {
+  with_tool(() => {
+    expect run_command("resistor 472J --spares spares.csv --spares box.csv --top 1").stdout
+      .contains("Spare:       4.75 kΩ ±1%, drawer 3 (spares.csv, line 2)")
   })
 }
 
