@@ -1,5 +1,5 @@
 // These tests run the real main on a simulated machine.
-import server/scenarios { CommandResult, run_command, start_command }
+import server/scenarios { CommandResult, run_command, start_command, write_file }
 
 const drawers = """
   kind,value,tolerance,label
@@ -121,6 +121,43 @@ test "a second list of spares doesn't hide the first" with scenarios {
   with_tool(() => {
     expect run_command("resistor 472J --spares spares.csv --spares box.csv --top 1").stdout
       .contains("Spare:       4.75 kΩ ±1%, drawer 3 (spares.csv, line 2)")
+  })
+}
+
+type Shelf = top | middle | bottom
+data Stocked { shelf: Shelf, fits: Bool }
+
+test "every spare that fits is offered once, whichever list it's in" (stock: List<Stocked>)
+    with scenarios {
+  with_tool(() => {
+    var command = "resistor 472J --top 1"
+    for shelf in Shelf.all {
+      var rows = "kind,value,tolerance,label\n"
+      for at, spare in stock {
+        tolerance = if spare.fits { "1%" } else { "10%" }
+        if spare.shelf == shelf { rows.add("resistor,4k7,{tolerance},<{at}>\n") }
+      }
+
+      write_file("{shelf.name}.csv", rows)
+      command.add(" --spares {shelf.name}.csv")
+    }
+
+    output = run_command(command).stdout
+    for at, spare in stock {
+      expect output.count("<{at}>") == if spare.fits { 1 } else { 0 }
+    }
+
+    expect output.contains("none qualifies") == stock.all(spare => not spare.fits)
+  })
+}
+
+test "no list that's named is passed over" with scenarios {
+  (option, good) = each(("--spares", "spares.csv"), ("--common", "board.txt"))
+  var files = List.filled(3, "{good}")
+  files[each(0..3)] = "none"
+  with_tool(() => {
+    expect run_command("resistor 472 {files.map(file => "{option} {file}").join(" ")}")
+      == refusal(2, "none: no such file or folder")
   })
 }
 
