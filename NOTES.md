@@ -38,6 +38,7 @@
 - In a list, m is milli and M is mega, and a capacitance needs a prefix or an F. A tolerance needs a % or a unit.
 - Values are held to 10^-18 and up to 10^13 ohms or farads, and tolerances to 0.0001%. Anything beyond that is refused.
 - In a list of common values, a # starts a comment. Lines end with LF or CR LF, and a list whose lines end with a lone CR is refused. The spares' columns may be in any order and either case, and other columns are ignored.
+- If there are several lists of spares, each spare is shown with its file's name. If `--tolerance` or `--top` is repeated, the last one counts.
 - A spare's range may touch the original's ends. No range goes below zero.
 - A jumper is exactly 0 Ω whatever its tolerance, so only a jumper replaces it.
 - A spare of the same value is shown as "Can't judge" if either tolerance is unknown.

@@ -28,7 +28,7 @@ Put `?` for each place that you can't read, in quotes so that the shell leaves i
 
 - `--first-band` says that the first color is the first band. Otherwise both directions are tried.
 - `--tolerance` gives the tolerance of a marking that has no letter or band for it.
-- `--spares` takes a CSV file with the columns kind, value, tolerance and, if you like, label. Write values and not codes: 472 there is 472 Ω.
+- `--spares` takes a CSV file with the columns kind, value, tolerance and, if you like, label. Write values and not codes: 472 there is 472 Ω. It can be repeated.
 - `--common` takes a list of values for that kind of part, one on each line, to rank ahead of the standard E series. It can be repeated.
 - `--top N` prints only the first N readings.
 

@@ -9,18 +9,19 @@ import ./marking
 import ./part { Tolerance }
 import ./readings { Known }
 import ./report
-import ./spares { Spare }
+import ./spares { SpareList }
 import ./value { Kind }
 
 // Lists every reading of a resistor's or a capacitor's marking.
 data Options {
-  kind: Kind,  // resistor or capacitor
-  marking: Words,  // such as 472 or red red brown gold, with ? for each place that you can't read
+  kind: Kind,        // resistor or capacitor
+  marking: Words,    // such as 472 or red red brown gold, with ? for each place that you can't read
   first_band: Bool,  // the first color given is the first band, so don't try the other direction
   tolerance: Text?,  // the tolerance, such as 5%, for a marking with no letter or band for it
-  spares: cli.File?,  // a CSV list of spares, with the columns kind, value, tolerance and label
+  // a CSV list of spares, with the columns kind, value, tolerance and label
+  spares: List<cli.File>,
   common: List<cli.File>,  // a list of common values, to rank ahead of the standard series
-  top: Count?,  // print only the first N readings
+  top: Count?,             // print only the first N readings
 }
 
 type Count = Int where it >= 1, "has to be 1 or more"
@@ -49,9 +50,13 @@ fn read_common(kind: Kind, file: cli.File) -> CommonList {
   }
 }
 
-fn read_spares(file: cli.File) -> List<Spare> {
+fn read_spares(file: cli.File) -> SpareList {
   text = read_text(file)
-  spares.parse(text) catch bad { fail bad_input("{file.text()}:{bad.line}: {bad.message}") }
+  listed = spares.parse(text) catch bad {
+    fail bad_input("{file.text()}:{bad.line}: {bad.message}")
+  }
+
+  SpareList { name: file.text(), spares: listed }
 }
 
 fn read_tolerance(kind: Kind, written: Str) -> Tolerance {
@@ -80,7 +85,7 @@ fn run(options: Options) {
     }
   }
 
-  context = report.Context { kind, lists, spares: stock }
+  context = report.Context { kind, lists, stock }
   shown = found.first_items(options.top else found.size)
   io.with_stdout(print => {
     print(report.heading(kind, seen, found.size, shown.size))

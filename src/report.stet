@@ -5,11 +5,11 @@ import ./equivalents
 import ./marking { Marking }
 import ./part { Part }
 import ./readings { Reading }
-import ./spares { Spare }
+import ./spares { Spare, SpareList }
 import ./value { Kind }
 
 // What the readings are compared with.
-pub data Context { kind: Kind, lists: List<CommonList>, spares: List<Spare>? }
+pub data Context { kind: Kind, lists: List<CommonList>, stock: List<SpareList> }
 
 pub fn heading(kind: Kind, seen: Marking, count: Int, shown: Int) -> Text {
   cut = if shown < count { " (showing {shown})" } else { "" }
@@ -25,15 +25,19 @@ fn markings_line(label: Str, markings: [Marking]) -> Text {
   if markings.is_empty() { "" } else { line(label, markings.map(each => each.text()).join(", ")) }
 }
 
-fn spare_text(spare: Spare) -> Text {
+// The list is only named if there are several.
+fn Context.spare_text(self, list: SpareList, spare: Spare) -> Text {
   label = if spare.label.is_empty() { "" } else { ", {spare.label}" }
-  "{spare.part.text(spare.kind)}{label} (line {spare.line})"
+  file = if @stock.size > 1 { "{list.name}, " } else { "" }
+  "{spare.part.text(spare.kind)}{label} ({file}line {spare.line})"
 }
 
-fn spare_lines(kind: Kind, original: Part, stock: [Spare]) -> Text {
+fn Context.spare_lines(self, original: Part) -> Text {
   var text = ""
-  for spare in spares.replacements(stock, kind, original) {
-    text.add(line("Spare", spare_text(spare)))
+  for list in @stock {
+    for spare in spares.replacements(list.spares, @kind, original) {
+      text.add(line("Spare", @spare_text(list, spare)))
+    }
   }
 
   if original.tolerance is none {
@@ -42,8 +46,10 @@ fn spare_lines(kind: Kind, original: Part, stock: [Spare]) -> Text {
     text.add(line("Spare", "none qualifies"))
   }
 
-  for spare in spares.undecided(stock, kind, original) {
-    text.add(line("Can't judge", spare_text(spare)))
+  for list in @stock {
+    for spare in spares.undecided(list.spares, @kind, original) {
+      text.add(line("Can't judge", @spare_text(list, spare)))
+    }
   }
 
   text
@@ -65,6 +71,6 @@ pub fn Context.entry(self, position: Int, reading: Reading) -> Text {
   markings = equivalents.of(@kind, reading.part)
   text.add(markings_line("Look for", markings.exact))
   text.add(markings_line("Same value", markings.value_only))
-  if @spares is some(stock) { text.add(spare_lines(@kind, reading.part, stock)) }
+  if not @stock.is_empty() { text.add(@spare_lines(reading.part)) }
   text
 }

@@ -7,6 +7,7 @@ import ./value { Kind }
 part proofs/spares
 
 pub data Spare { kind: Kind, part: Part, label: Text, line: Int }
+pub data SpareList { name: Text, spares: List<Spare> }
 
 pub data BadLine { line: Int, message: Text }
 
