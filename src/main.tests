@@ -161,6 +161,22 @@ test "no list that's named is passed over" with scenarios {
   })
 }
 
+test "a jumper's tolerance in ohms counts" with scenarios {
+  with_tool(() => {
+    write_file("links.csv", "kind,value,tolerance,label\nresistor,0,50m,thin\n")
+    expect run_command("resistor 000 --tolerance 10m --spares links.csv").stdout
+      .ends_with("Spare:       none qualifies\n")
+  })
+}
+
+test "a capacitor of 0 F isn't offered as a jumper" with scenarios {
+  with_tool(() => {
+    write_file("zero.csv", "kind,value,tolerance\ncapacitor,0pF,5pF\n")
+    expect run_command("capacitor 0R5D --spares zero.csv")
+      == refusal(2, "zero.csv:2: a capacitor's value can't be 0")
+  })
+}
+
 test "no spare is offered for an unknown tolerance" with scenarios {
   with_tool(() => {
     output = run_command("resistor 472 --spares spares.csv --top 1").stdout
