@@ -22,6 +22,12 @@ pub fn plus_or_minus(share: Below) -> Tolerance { :relative(share, share) }
 
 // A jumper is a plain link, which is 0 Ω whatever tolerance is written on it.
 pub fn Part.new(value: Value, tolerance: Tolerance?) -> Part {
+  // The part may measure just what the tolerance that was given allows.
+  claim result.value == value and (result.tolerance is none) == (tolerance is none and value > 0)
+  claim tolerance is none or every actual: i128 {
+    could_measure(result, actual) == could_measure(Part { value, tolerance }, actual)
+  }
+
   Part { value, tolerance: if value == 0 { plus_or_minus(0) } else { tolerance } }
 }
 

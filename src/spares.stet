@@ -23,12 +23,14 @@ spec fn cell_under(column: [u8], header: [List<u8>], row: [List<u8>]) -> [u8] {
   (row.get(at) else []).trim()
 }
 
-// Whether the spare is exactly what its cells say. A jumper's tolerance doesn't matter.
+// Whether the spare is exactly what its cells say. Only a resistor can be 0, and any percentage of
+// that is 0.
 spec fn is_as_written(spare: Spare, kind: [u8], nominal: [u8], tolerance: [u8]) -> Bool {
   kind.lower_ascii() == spare.kind.name
     and notation.says_value(spare.kind, nominal, spare.part.value)
+    and (spare.kind == :resistor or spare.part.value > 0)
     and match spare.part.tolerance {
-      some(meant) if spare.part.value == 0 => meant == :relative(0, 0)
+      some(:relative(0, 0)) if spare.part.value == 0 => tolerance == "" or tolerance.ends_with("%")
       some(meant) => notation.says_tolerance(spare.kind, tolerance, meant)
       none => tolerance == "" and spare.part.value > 0
     }
