@@ -46,7 +46,7 @@ Proved, for runs that finish:
 - **Question marks.** Putting `?` in any places loses no reading, and gives only readings that some symbols there would.
 - **Direction.** Bands are read from both ends unless the first is known. Then they're read only as given, as printed characters always are.
 - **Values and tolerances.** One that's accepted is exactly what its digits, its point and its prefix or % say, with each side of a lopsided tolerance where its sign puts it. Scaling by a power of ten is exact, and refuses only what can't be held.
-- **Lists.** If a list of common values is accepted, it has the value of every line that isn't blank or a comment, and no other. If it's refused, the line that's named is one that the value parser refuses. If a spares list is accepted, each CSV row has become one spare, with the kind, value, tolerance and label under those headings, except that a jumper's tolerance is ignored.
+- **Lists.** If a list of common values is accepted, it has the value of every line that isn't blank or a comment, and no other. If it's refused, the line that's named is one that the value parser refuses. If a spares list is accepted, each CSV row has become one spare, with the kind, value, tolerance and label under those headings, except that a jumper with no tolerance in ohms is exactly 0 Ω.
 - **Spares.** A spare is picked for a reading if and only if it's of the same kind, both tolerances are known, and every value that it could have is one that the original could have had. A part's range holds exactly the values that its tolerance allows.
 - **Ranking** keeps every reading, orders them by the first list that has each value, and leaves ties in their order.
 

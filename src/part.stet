@@ -20,7 +20,7 @@ pub data Range { low: i128, high: i128 }
 
 pub fn plus_or_minus(share: Below) -> Tolerance { :relative(share, share) }
 
-// A jumper is a plain link, which is 0 Ω whatever tolerance is written on it.
+// A jumper is a plain link, which is exactly 0 Ω unless it's given a tolerance in ohms.
 pub fn Part.new(value: Value, tolerance: Tolerance?) -> Part {
   // The part may measure just what the tolerance that was given allows.
   claim result.value == value and (result.tolerance is none) == (tolerance is none and value > 0)
@@ -28,8 +28,11 @@ pub fn Part.new(value: Value, tolerance: Tolerance?) -> Part {
     could_measure(result, actual) == could_measure(Part { value, tolerance }, actual)
   }
 
-  Part { value, tolerance: if value == 0 { plus_or_minus(0) } else { tolerance } }
+  is_exact = value == 0 and tolerance is not some(:absolute(_))
+  Part { value, tolerance: if is_exact { plus_or_minus(0) } else { tolerance } }
 }
+
+pub fn Part.is_exact_jumper(self) -> Bool { @value == 0 and @tolerance == plus_or_minus(0) }
 
 // Whether a part that's within its tolerance could measure `actual`, in a Range's units. A part
 // whose tolerance is unknown could measure anything.
@@ -99,8 +102,8 @@ pub fn Range.text(self, kind: Kind) -> Text {
 }
 
 pub fn Part.text(self, kind: Kind) -> Text {
-  nominal = value.text(kind, @value)
-  if @value == 0 { return "{nominal} jumper" }
+  nominal = value.text(kind, @value) + if @value == 0 { " jumper" } else { "" }
+  if @is_exact_jumper() { return nominal }
   tolerance = @tolerance else return "{nominal}, tolerance unknown"
   "{nominal} {tolerance.text(kind)}"
 }

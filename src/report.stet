@@ -57,7 +57,7 @@ fn Context.spare_lines(self, original: Part) -> Text {
 
 pub fn Context.entry(self, position: Int, reading: Reading) -> Text {
   var text = "\n{position}. {reading.part.text(@kind)}\n"
-  if reading.part.value > 0 and reading.part.range() is some(range) {
+  if not reading.part.is_exact_jumper() and reading.part.range() is some(range) {
     text.add(line("Range", range.text(@kind)))
   }
 

@@ -68,6 +68,9 @@ fn parse_row(row: csv.Reader) -> Spare {
     else fail BadLine { line, message: "the kind has to be resistor or capacitor" }
   nominal = value.parse(kind, cell(row, "value"))
     else fail BadLine { line, message: value.complaint(kind, cell(row, "value")) }
+  if kind == :capacitor and nominal == 0 {
+    fail BadLine { line, message: "a capacitor's value can't be 0" }
+  }
 
   written = cell(row, "tolerance")
   tolerance = part.parse_tolerance(kind, written)
@@ -132,7 +135,8 @@ pub fn replacements(spares: [Spare], kind: Kind, original: Part) -> List<Spare> 
   spares.filter(spare => spare.kind == kind and spare.part.can_replace(original))
 }
 
-// Returns the spares of the same value that can't be judged, because a tolerance is unknown.
+// Returns the spares of the same value that can't be judged, because a tolerance is unknown. A
+// jumper's marking doesn't say how many ohms it may have, so that's unknown too.
 pub fn undecided(spares: [Spare], kind: Kind, original: Part) -> List<Spare> {
   // No spare is both offered and in doubt.
   claim every spare in result {
@@ -142,6 +146,7 @@ pub fn undecided(spares: [Spare], kind: Kind, original: Part) -> List<Spare> {
   spares.filter(
     spare => spare.kind == kind
       and spare.part.value == original.value
-      and (spare.part.tolerance is none or original.tolerance is none)
+      and (spare.part.tolerance is none or original.tolerance is none or original.is_exact_jumper())
+      and not spare.part.can_replace(original)
   )
 }

@@ -23,6 +23,17 @@ test "nothing qualifies while the original's tolerance is unknown" {
   expect labels(undecided(parse(drawers), :resistor, original(""))) == "same loose unknown"
 }
 
+test "a jumper that may have some resistance is judged against the original's, if that's given" {
+  links = parse("kind,value,tolerance,label\nresistor,0,,plain\nresistor,0,50m,rated\n")
+  (tolerance, offered, in_doubt) =
+    each(("", "plain", "rated"), ("49m", "plain", ""), ("50m", "plain rated", ""))
+
+  jumper = Part(0, part.parse_tolerance(:resistor, tolerance))
+  expect labels(replacements(links, :resistor, jumper)) == offered
+  expect labels(undecided(links, :resistor, jumper)) == in_doubt
+  expect links.map(link => link.part.text(:resistor)) == ["0 Ω jumper", "0 Ω jumper ±50 mΩ"]
+}
+
 test "a spreadsheet's file is read, with its columns in any order" {
   text = "\u{feff}Value, Count, Tolerance, Kind\r\n\r\n\"4.7 kΩ\", 20, ±5%, Resistor\r\n"
   expect parse(text) == [Spare { kind: :resistor, part: original("5%"), label: "", line: 3 }]
@@ -34,6 +45,7 @@ test "a mistake is reported with its line" {
     "diode,1k,5%,x",
     "resistor,,5%,x",
     "capacitor,104,5%,x",
+    "capacitor,0pF,5%,x",
     "capacitor,1.0000001p,5%,x",
     "resistor,1k,5,x",
     "resistor,1k",
@@ -49,6 +61,7 @@ test "a missing column is reported" {
 }
 
 data Row { kind: Kind, part: Part, has_blank_before: Bool, has_two_lines: Bool }
+  where kind == :resistor or part.value > 0
 
 test "any good list is accepted, and its lines are counted as an editor would" (rows: List<Row>) {
   ending = each("\n", "\r\n")
