@@ -201,6 +201,15 @@ test "a list that can't be used exits with 2" with scenarios {
   })
 }
 
+test "a list that isn't UTF-8 is reported with its line" with scenarios {
+  with_tool(() => {
+    // A spreadsheet on Windows saves µ as this one byte.
+    write_file("excel.csv", concat(["kind,value,tolerance\r\ncapacitor,1", [0xb5], "F,10%\r\n"]))
+    expect run_command("capacitor 105K --spares excel.csv")
+      == refusal(2, "excel.csv:2: the line isn't UTF-8 text")
+  })
+}
+
 test "a marking with no reading exits with 1" with scenarios {
   with_tool(() => {
     expect run_command("resistor 4QQ")
