@@ -210,6 +210,26 @@ test "a list that isn't UTF-8 is reported with its line" with scenarios {
   })
 }
 
+test "whatever byte damages a list, it's read or that byte's line is named" (position: u8, byte: u8)
+    with scenarios {
+  (option, text) = each(("--spares", drawers), ("--common", "# mine\r\n4k7\n\n1 kΩ # R3\n470"))
+  var bytes = copy text.bytes
+  at = Int(position) % bytes.size
+  bytes[at] = byte
+  line = bytes[..at].count(c => c == '\n') + 1
+  with_tool(() => {
+    write_file("damaged", bytes)
+    outcome = run_command("resistor 472 {option} damaged")
+    if outcome.exit_code == 0 { return }
+    expect outcome.exit_code == 2
+
+    // A new line break, or a header with a column too many, may first show on the next line.
+    may_show_later = byte == '\n' or (line == 1 and bytes.utf8() is not none)
+    expect outcome.stderr.starts_with("markings: damaged:{line}: ")
+      or (may_show_later and outcome.stderr.starts_with("markings: damaged:{line + 1}: "))
+  })
+}
+
 test "a marking with no reading exits with 1" with scenarios {
   with_tool(() => {
     expect run_command("resistor 4QQ")
