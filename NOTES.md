@@ -37,7 +37,7 @@
 ### Lists and spares
 - In a list, m is milli and M is mega, and a capacitance needs a prefix or an F. A tolerance needs a % or a unit.
 - Values are held to 10^-18 and up to 10^13 ohms or farads, and tolerances to 0.0001%. Anything beyond that is refused.
-- In a list of common values, a # starts a comment. Lines end with LF or CR LF, and a list whose lines end with a lone CR is refused. The spares' columns may be in any order and either case, and other columns are ignored.
+- A list has to be UTF-8. In a list of common values, a # starts a comment. Lines end with LF or CR LF, and a list whose lines end with a lone CR is refused. The spares' columns may be in any order and either case, and other columns are ignored.
 - If there are several lists of spares, each spare is shown with its file's name. If `--tolerance` or `--top` is repeated, the last one counts.
 - A spare's range may touch the original's ends. No range goes below zero.
 - A jumper is exactly 0 Ω unless it's given a tolerance in ohms, such as 50m. A spare that has one is shown as "Can't judge" for a jumper that hasn't. A spare capacitor of 0 F is refused.

@@ -39,23 +39,29 @@ data Failure { problem: Problem, message: Text }
 
 fn bad_input(message: Str) -> Failure { Failure { problem: :bad_input, message } }
 
+fn bad_line(file: cli.File, line: Int, message: Str) -> Failure {
+  bad_input("{file.text()}:{line}: {message}")
+}
+
 fn read_text(file: cli.File) -> Text {
-  io.read_text(file.path()) catch e { fail bad_input(e.unquoted()) }
+  bytes = io.read(file.path()) catch e { fail bad_input(e.unquoted()) }
+  if bytes.find_invalid_utf8() is some(at) {
+    fail bad_line(file, bytes[..at].count(c => c == '\n') + 1, "the line isn't UTF-8 text")
+  }
+
+  bytes.into_text() else panic("the bytes are UTF-8")
 }
 
 fn read_common(kind: Kind, file: cli.File) -> CommonList {
   text = read_text(file)
   common.parse(kind, file.text(), text) catch bad {
-    fail bad_input("{file.text()}:{bad.line}: {value.complaint(kind, bad.text)}")
+    fail bad_line(file, bad.line, value.complaint(kind, bad.text))
   }
 }
 
 fn read_spares(file: cli.File) -> SpareList {
   text = read_text(file)
-  listed = spares.parse(text) catch bad {
-    fail bad_input("{file.text()}:{bad.line}: {bad.message}")
-  }
-
+  listed = spares.parse(text) catch bad { fail bad_line(file, bad.line, bad.message) }
   SpareList { name: file.text(), spares: listed }
 }
 
