@@ -76,6 +76,14 @@ test "an M may mean milliohms wherever it means megohms" {
   expect parts(:resistor, "10M") == "10 MΩ; 10 Ω ±20%; 10 mΩ"
 }
 
+test "a capacitor may be marked in millifarads or farads" {
+  expect parts(:capacitor, "0.22F") == "0.22 pF ±1 pF; 220 nF ±1%; 220000 µF"
+  expect parts(:capacitor, each("1F5", "1f5")) == "1.5 F"
+  expect parts(:capacitor, "4m7") == "4700 µF"
+  expect parts(:capacitor, "4m7M") == "4700 µF ±20%"
+  expect parts(:capacitor, "10mF") == "10000 µF; 10000 µF ±1%"
+}
+
 test "a last letter may be a tolerance" {
   expect parts(:resistor, "4K7J") == "4.7 kΩ ±5%"
   expect parts(:resistor, "104K") == "100 kΩ ±10%; 104 kΩ; 104 Ω ±10%"
