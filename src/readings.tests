@@ -262,6 +262,31 @@ test "every shape of number gives just what the standards say, with each kind of
   }
 }
 
+// The lists' parser shares no table with the schemes or with the plain decoder.
+test "a value that a list accepts is among the readings when it's printed on a part" {
+  kind = each(Kind.all)
+  (before, after) = each(
+    ("1", ""),
+    ("47", ""),
+    ("470", ""),
+    ("4700", ""),
+    ("4.7", ""),
+    ("0.047", ""),
+    ("4", "7"),
+    ("47", "5"),
+    ("", "47"),
+  )
+
+  for letter in all_characters.char_list().filter(c => c > '9') {
+    for unit in if after == "" { ["", "F"][..] } else { [""][..] } {
+      typed = "{before}{letter}{after}{unit}"
+      listed = value.parse(kind, typed) else continue
+      found = read(kind, marking.parse(typed))
+      expect (typed, found.any(reading => reading.part.value == listed)) == (typed, true)
+    }
+  }
+}
+
 test "no usual printed code is missed" {
   for figures in 10..=99 {
     (tens, units) = (figures / 10, figures % 10)
