@@ -17,7 +17,7 @@
 ### Markings
 - Several words, or one that's a color, are bands, so `? ? ?` is three bands and `???` is three characters. Spaces, commas or hyphens separate bands, and grey and purple are accepted.
 - A `?` stands for exactly one place. Printed characters are read in one direction only.
-- Letters are read in either case, except in an EIA-198 code. A marking with a voltage code or an Ω isn't read.
+- Letters are read in either case, except in an EIA-198 code and a millifarad code, so 4m7 is 4700 µF and an old part's 10MF isn't read. An m or an F and one digit, such as f3, is only an EIA-198 code. A marking with a voltage code or an Ω isn't read.
 - A marking has at most three significant figures, with up to seven digits before its point and six after. Zeros that only place the point don't count, so 0.0047 and 47000 are read, and 4K700 isn't. Nor is a marking above 10^13 Ω.
 - A number doesn't start with a zero and then another digit, except for a jumper, an EIA-96 code, and 010 to 090, which mean 1 to 9.
 - A capacitor has no four-digit code, and its three-digit code is also read in microfarads only if it ends in 0, 1 or 2.
@@ -26,7 +26,7 @@
 - Where makers differ, each meaning is listed: a capacitor's multiplier of 8 or 9, a resistor's gray tolerance band, and a tolerance code at exactly 10 pF. Below 10 pF such a code is in picofarads, and above it a percentage.
 - The first band is never black, except on a jumper. A band for a temperature coefficient or a voltage is accepted, but isn't decoded.
 - A value and tolerance that's found in several ways is one reading, which lists each way.
-- Plain numbers, microfarad codes and milliohm codes are read, but aren't suggested for a replacement, since they usually mean something else. Nor are rare shapes such as 47R5 on a capacitor, or 0.1uFK.
+- Plain numbers, microfarad codes and milliohm codes are read, but aren't suggested for a replacement, since they usually mean something else. Nor are rare shapes such as 47R5 on a capacitor, or 0.1uFK, nor millifarad and farad codes, so a capacitor of 10 F or more has no suggestion.
 - If a scheme's best marking usually means something else, its next shape is suggested, or none. So 100 nF ±1% is µ10F, and not 100nF.
 
 ### Ranking

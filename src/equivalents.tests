@@ -86,7 +86,10 @@ test "every marking that's written means exactly its part, by the standards" {
   for reading in readings.read(kind, model.unreadable(each(marking.Style.all), each(1..=4))) {
     meant = model.of_part(kind, reading.part)
     found = of(kind, reading.part)
-    expect not (found.exact.is_empty() and found.value_only.is_empty())
+
+    // 10 F has too many digits in microfarads, and 10F usually means 10 pF ±1%.
+    is_too_large = kind == :capacitor and meant.value >= 10_000_000_000_000_000_000
+    expect (found.exact.is_empty() and found.value_only.is_empty()) == is_too_large
     for written in found.exact + found.value_only {
       expect marking.parse(written.text()) == written
     }

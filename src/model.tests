@@ -76,10 +76,11 @@ fn letter_code_values(kind: Kind, text: Str) -> List<i128> {
   (before, letter, after) = (text[..at], text[at..at + 1], text[at + 1..])
   letters = match kind {
     :resistor => "R=0|K=3|M=6|G=9|L=-3|M=-3"
-    :capacitor => "R=-12|R=-6|P=-12|N=-9|U=-6"
+    :capacitor => "R=-12|R=-6|P=-12|N=-9|U=-6|m=-3|F=0"
   }
 
-  is_last = after == "" or (after == "F" and letter is "P" | "N" | "U")
+  if letter is "m" | "F" and before == "" and after.size == 1 { return [] }
+  is_last = after == "" or (after == "F" and letter is "P" | "N" | "U" | "m")
   number = if is_last { "{before}" } else { "{before}.{after}" }
   numbers(letters, letter).filter_map(exponent => decimal(number, exponent))
 }
@@ -126,10 +127,9 @@ fn eia_198(text: Str) -> List<Meant> {
   })
 }
 
-fn printed(kind: Kind, shown: Str) -> List<Meant> {
-  typed = shown.replace("µ", "u")
-  text = typed.upper_ascii()
-  var found = if kind == :resistor { eia_96(text) } else { eia_198(typed) }
+// Reads a value, and perhaps a tolerance letter after it.
+fn value_and_tolerance(kind: Kind, text: Str) -> List<Meant> {
+  var found = List<Meant>()
   for nominal in code_values(kind, text) + plain_values(kind, text) {
     found.push(Meant { value: nominal, tolerance: "" })
   }
@@ -143,6 +143,17 @@ fn printed(kind: Kind, shown: Str) -> List<Meant> {
     }
   }
 
+  found
+}
+
+fn printed(kind: Kind, shown: Str) -> List<Meant> {
+  typed = shown.replace("µ", "u")
+  text = typed.upper_ascii()
+  var found = if kind == :resistor { eia_96(text) } else { eia_198(typed) }
+  found += value_and_tolerance(kind, text)
+
+  // Millifarads are only read in the case that was typed.
+  if typed.has('m') { found += value_and_tolerance(kind, typed) }
   found.filter(meant => kind == :resistor or meant.value > 0)
 }
 

@@ -82,6 +82,7 @@ test "a capacitor may be marked in millifarads or farads" {
   expect parts(:capacitor, "4m7") == "4700 µF"
   expect parts(:capacitor, "4m7M") == "4700 µF ±20%"
   expect parts(:capacitor, "10mF") == "10000 µF; 10000 µF ±1%"
+  expect parts(:capacitor, each("4M7", "10MF", "10mf")) == ""
 }
 
 test "a last letter may be a tolerance" {
@@ -113,6 +114,7 @@ test "an EIA-198 code depends on its letter's case" {
   expect parts(:capacitor, "a5") == "250 nF"
   expect parts(:capacitor, "S3") == "4.7 nF"
   expect parts(:capacitor, "f9") == "0.5 pF"
+  expect parts(:capacitor, "m3") == "6 nF"
   expect parts(:capacitor, "s3") == ""
 }
 
@@ -227,7 +229,7 @@ test "a short printed marking gives just what the standards say" {
     (all_characters, 1),
     (all_characters, 2),
     (".0123456789ABCDEFGHJKLMNPRSUWXYZ", 3),
-    (".038FKMRn", 4),
+    (".038FKMRmn", 4),
     (".04FKu", 5),
   )
 
@@ -251,8 +253,8 @@ fn digit_runs() -> List<Text> {
 test "every shape of number gives just what the standards say, with each kind of letter" {
   set_time_limit(120s)
   kind = each(Kind.all)
-  point = each(".", "R", "K", "M", "G", "L", "p", "n", "u")
-  ending = if point == "." { each("", "R", "K", "M", "u", "pF") } else { "" }
+  point = each(".", "R", "K", "M", "G", "L", "p", "n", "u", "m", "F")
+  ending = if point == "." { each("", "R", "K", "M", "u", "pF", "m", "mF", "F") } else { "" }
   tolerance = each("", "F", "J")
   for run in digit_runs() {
     expect_standard_meanings(kind, "{run}{ending}{tolerance}")

@@ -19,6 +19,8 @@ pub table Scheme     | title: Str                          | is_suggested: Bool 
   unit_and_tolerance | "value with its unit and tolerance" | false
   picofarad          | "picofarad code"                    | false
   microfarad         | "microfarad code"                   | false
+  millifarad         | "millifarad code"                   | false
+  farad              | "farad code"                        | false
   milliohm           | "milliohm code"                     | false
   two_figure_bands   | "two-figure bands"                  | true
   three_figure_bands | "three-figure bands"                | true
@@ -149,8 +151,8 @@ fn letter_forms(scheme: Scheme, letters: Place) -> List<Form> {
   forms(scheme, "{letter_codes} {each_with_suffix(decimals, "X")}", letters)
 }
 
-fn unit_forms(scheme: Scheme) -> List<Form> {
-  forms(scheme, each_with_suffix(numbers, "XF"), capacitor_prefixes)
+fn unit_forms(scheme: Scheme, prefixes: Place = capacitor_prefixes) -> List<Form> {
+  forms(scheme, each_with_suffix(numbers, "XF"), prefixes)
 }
 
 const resistor_codes: List<Form> = forms(:three_digit, "000")
@@ -188,12 +190,29 @@ const other_capacitor_codes: List<Form> = letter_forms(:letter, capacitor_prefix
   + letter_forms(:microfarad, power_place("R", [micro]))
   + forms(:microfarad, "NDX", digit_powers[..3], micro)
 
+// An m or an F and one digit is left to EIA-198, or 0.3 F would outrank the 5 nF that f3 means.
+fn large_letter_forms(scheme: Scheme, letter: Place) -> List<Form> {
+  eia_198_shape: List<Place> = [letter, digit_place(0, 9)]
+  letter_forms(scheme, letter).filter(form => form.layout.places != eia_198_shape)
+}
+
+// Only a small m means milli, since an M is a tolerance, and an old part's MF is microfarads.
+fn millifarad_forms() -> List<Form> {
+  milli = power_place("m", [-3])
+  with_tolerance(
+    capacitor_letters,
+    unit_forms(:millifarad, milli) + large_letter_forms(:millifarad, milli),
+  ).map(form => Form { ..form, layout: Layout { ..form.layout, is_case_sensitive: true } })
+}
+
 // The unit comes before the letter code, so that the F in 100nF is first taken for farads.
 const capacitor_forms: List<Form> = with_tolerance(capacitor_letters, capacitor_digit_codes)
   + [eia_198_form()]
   + unit_forms(:with_unit)
   + unit_forms(:unit_and_tolerance).map(form => form.followed_by(capacitor_letters))
   + with_tolerance(capacitor_letters, other_capacitor_codes)
+  + millifarad_forms()
+  + with_tolerance(capacitor_letters, large_letter_forms(:farad, power_place("F", [0])))
   + band_forms(:two_figure_bands, bands.capacitor)
 
 // The forms are in order from the most usual scheme to the least.
