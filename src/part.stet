@@ -22,11 +22,13 @@ pub fn plus_or_minus(share: Below) -> Tolerance { :relative(share, share) }
 
 // A jumper is a plain link, which is exactly 0 Ω unless it's given a tolerance in ohms.
 pub fn Part.new(value: Value, tolerance: Tolerance?) -> Part {
-  // The part may measure just what the tolerance that was given allows.
+  // The part may measure just what the tolerance that was given allows. A jumper needs none.
   claim result.value == value and (result.tolerance is none) == (tolerance is none and value > 0)
   claim tolerance is none or every actual: i128 {
     could_measure(result, actual) == could_measure(Part { value, tolerance }, actual)
   }
+
+  claim if value == 0 and tolerance is none { result.is_exact_jumper() }
 
   is_exact = value == 0 and tolerance is not some(:absolute(_))
   Part { value, tolerance: if is_exact { plus_or_minus(0) } else { tolerance } }
