@@ -3,7 +3,12 @@
 ## Open questions
 - **Who supplies the lists of commonly made values?** The spec doesn't say. The standard E series come with the program, and lists that the user gives rank ahead of them.
 - **What is the tolerance of a marking that gives none, such as 472?** It isn't guessed, since a wrong guess could pass a bad spare. No spare qualifies until the user gives the tolerance.
-- **May a marking to look for have a second meaning?** Most do: 472 is also a plain 472 Ω. So one is suggested if its most usual scheme gives the part. Ranking can still put a more common value first when it's typed back in, as with 18R, which is also the EIA-96 code of 1.5 Ω.
+- **May a marking to look for have a second meaning?** Most do: 472 is also a plain 472 Ω. So one is suggested if its most usual scheme gives the part. Ranking can still put a more common value first when it's typed back in, as with 18R, which is also the EIA-96 code of 1.5 Ω. So can the other direction, without `--first-band`: red-black-red-brown, for 2 kΩ ±1%, is first 12 Ω ±2%.
+- **Should `--tolerance` be able to widen an EIA-96 code's ±1%?** It does, so `01C --tolerance 5%` offers a 5% spare for what's almost surely a 1% part. The alternative is to let it only tighten that.
+- **Should a voltage code be read?** It isn't, so a film capacitor's 2A104J has no reading. On a tantalum one it's taken for a tolerance: 106C (16 V) is 10 µF ±0.25%, which rules out good spares, and `--tolerance` doesn't override a letter. Reading it would give such markings a second reading, with no tolerance.
+- **Should the rare tolerance letters be read,** such as P (-0/+100%), N (±30%) and H (±3%)? They aren't, so a capacitor's 104P is only 104 pF, and its true 100 nF is missing. Reading them would add a second meaning to everyday markings such as 100p and 100n.
+- **Should a resistor's fifth band be read as a reliability or fuse mark?** It isn't, so yellow-violet-red-gold-yellow is only 47.2 Ω ±0.02%, and never 4.7 kΩ ±5%. Reading it would add a meaning to many five-band markings.
+- **Are four significant figures needed,** as in 4K753 or 10K00? They have no reading. Allowing them would make long runs of `?` give about ten times as many.
 
 ## Rules that must always hold
 1. If my part is marked in one of the schemes, then whatever the unreadable places really say, my part's value is among the readings, and every reading agrees with what I could read.
@@ -17,7 +22,7 @@
 ### Markings
 - Several words, or one that's a color, are bands, so `? ? ?` is three bands and `???` is three characters. Spaces, commas or hyphens separate bands, and grey and purple are accepted.
 - A `?` stands for exactly one place. Printed characters are read in one direction only.
-- Letters are read in either case, except in an EIA-198 code and a millifarad code, so 4m7 is 4700 µF and an old part's 10MF isn't read. An m or an F and one digit, such as f3, is only an EIA-198 code. A marking with a voltage code or an Ω isn't read.
+- Letters are read in either case, except in an EIA-198 code and a millifarad code, so 4m7 is 4700 µF and an old part's 10MF isn't read. An m or an F and one digit, such as f3, is only an EIA-198 code. A marking with an Ω isn't read, and nor is a voltage code.
 - A marking has at most three significant figures, with up to seven digits before its point and six after. Zeros that only place the point don't count, so 0.0047 and 47000 are read, and 4K700 isn't. Nor is a marking above 10^13 Ω.
 - A number doesn't start with a zero and then another digit, except for a jumper, an EIA-96 code, and 010 to 090, which mean 1 to 9.
 - A capacitor has no four-digit code, and its three-digit code is also read in microfarads only if it ends in 0, 1 or 2.
@@ -37,7 +42,7 @@
 ### Lists and spares
 - In a list, m is milli and M is mega, and a capacitance needs a prefix or an F. A tolerance needs a % or a unit.
 - Values are held to 10^-18 and up to 10^13 ohms or farads, and tolerances to 0.0001%. Anything beyond that is refused.
-- A list has to be UTF-8. In a list of common values, a # starts a comment. Lines end with LF or CR LF, and a list whose lines end with a lone CR is refused. The spares' columns may be in any order and either case, and other columns are ignored.
+- A list has to be UTF-8. In a list of common values, a # starts a comment. Lines end with LF or CR LF, and a list whose lines end with a lone CR is refused. The spares' columns may be in any order and either case, and other columns are ignored, but no two may have the same name. A row of empty cells is refused.
 - If there are several lists of spares, each spare is shown with its file's name. If `--tolerance` or `--top` is repeated, the last one counts.
 - A spare's range may touch the original's ends. No range goes below zero.
 - A jumper is exactly 0 Ω unless it's given a tolerance in ohms, such as 50m. A spare that has one is shown as "Can't judge" for a jumper that hasn't. A spare capacitor of 0 F is refused.

@@ -27,7 +27,7 @@ Put `?` for each place that you can't read, in quotes so that the shell leaves i
     out/markings resistor 472 --tolerance 5% --spares examples/spares.csv
 
 - `--first-band` says that the first color is the first band. Otherwise both directions are tried.
-- `--tolerance` gives the tolerance of a marking that has no letter or band for it.
+- `--tolerance` gives the tolerance of a marking that has no letter or band for it. It also replaces the ±1% of an EIA-96 code and the ±20% of three bands.
 - `--spares` takes a CSV file with the columns kind, value, tolerance and, if you like, label. Write values and not codes: 472 there is 472 Ω. It can be repeated.
 - `--common` takes a list of values for that kind of part, one on each line, to rank ahead of the standard E series. It can be repeated.
 - `--top N` prints only the first N readings.
@@ -55,5 +55,6 @@ Checked on every call: each suggested marking is read back through all of the sc
 Only tested:
 - That the scheme tables have every shape of marking and the right meanings, including which tolerance codes go with which sizes. A separate, plain decoder has to give the same readings, no more and no fewer, for short markings, each shape of number and each band color. It was written without a copy of the standards, so a misremembered code could be wrong in both.
 - That a part gets the suggestions that it should, which meaning is the most usual, and what's in the E series.
-- Which spellings of a value or a tolerance are accepted and which are refused, that a good spares list is accepted, and its line numbers.
+- Which spellings of a value or a tolerance are accepted and which are refused, that a good spares list is accepted, its line numbers, and the line that's named in a list that isn't UTF-8.
+- Which spares are shown as "Can't judge".
 - Turning the command line into a marking, passing the files and options to the proved code, and printing the results.
