@@ -117,6 +117,53 @@ test "each reading is checked against the spares" with scenarios {
   })
 }
 
+test "--tolerance doesn't loosen an EIA-96 code" with scenarios {
+  expected = """
+    1 reading of the resistor marked 01C
+
+    1. 10 kΩ ±1%
+       Range:       9.9 kΩ to 10.1 kΩ
+       Listed in:   E6
+       Read as:     01C (EIA-96 code)
+       Look for:    103F, 1002F, 10KF, 01C, brown-black-orange-brown, brown-black-black-red-brown
+       Same value:  103, 1002, 10K
+       Spare:       10 kΩ ±1%, film (line 3)
+
+    """
+  with_tool(() => {
+    write_file(
+      "s.csv",
+      "kind,value,tolerance,label\nresistor,10k,5%,carbon\nresistor,10k,1%,film\n",
+    )
+    expect run_command("resistor 01C --tolerance 5% --spares s.csv")
+      == CommandResult { stdout: expected }
+  })
+}
+
+test "each reading takes --tolerance or keeps its own, whatever the others do" with scenarios {
+  expected = """
+    2 readings of the resistor marked 18R
+
+    1. 1.5 Ω ±1%
+       Range:       1.485 Ω to 1.515 Ω
+       Listed in:   E6
+       Read as:     18R (EIA-96 code)
+       Look for:    1R5F, 1R50F, 18Y, brown-green-gold-brown, brown-green-black-silver-brown
+       Same value:  1R5, 1R50
+
+    2. 18 Ω ±5%
+       Range:       17.1 Ω to 18.9 Ω
+       Listed in:   E12
+       Read as:     18R (letter code)
+       Look for:    180J, 18R0J, 18RJ, brown-gray-black-gold, brown-gray-black-gold-gold
+       Same value:  180, 18R0, 18R
+
+    """
+  with_tool(() => {
+    expect run_command("resistor 18R --tolerance 5%") == CommandResult { stdout: expected }
+  })
+}
+
 test "a second list of spares doesn't hide the first" with scenarios {
   with_tool(() => {
     expect run_command("resistor 472J --spares spares.csv --spares box.csv --top 1").stdout
