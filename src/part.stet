@@ -54,6 +54,12 @@ pub spec fn is_safe_swap(spare: Part, original: Part) -> Bool {
   }
 }
 
+// Whether a marking's own tolerance forbids the spare. A jumper's marking doesn't say how many ohms
+// it may have.
+pub spec fn rules_out(marked: Part, spare: Part) -> Bool {
+  marked.value > 0 and marked.tolerance is not none and not is_safe_swap(spare, marked)
+}
+
 // Returns the values that the part may really have, or none if its tolerance is unknown.
 pub fn Part.range(self) -> Range? {
   claim (result is none) == (@tolerance is none)

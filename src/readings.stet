@@ -17,7 +17,7 @@ pub data Reading { part: Part, sources: List<Source> }
 // What the user knows, besides the marking.
 pub data Known {
   is_first_band: Bool = false,   // the marking starts from its true first band
-  tolerance: Tolerance? = none,  // used where no letter or band gives one
+  tolerance: Tolerance? = none,  // used where no letter or band gives one, but never to loosen
 }
 
 // Whether some scheme gives the part a marking that could have been seen this way, from its first
@@ -195,6 +195,26 @@ pub fn usual(kind: Kind, seen: Marking) -> Part? {
 // A suggested marking is judged by the reading that `read` would put first, before any ranking.
 pub proof fn usual_is_first_reading(kind: Kind, seen: Marking) {
   claim usual(kind, seen) == read(kind, seen, Known { is_first_band: true }).first()?.part
+}
+
+// Whatever tolerance the user gives, a spare that suits a reading also suits what the marking says
+// by itself, unless that's a jumper or has no tolerance.
+pub proof fn given_tolerance_passes_no_bad_spare(
+  kind: Kind,
+  seen: Marking,
+  known: Known,
+  original: Part,
+  spare: Part,
+) {
+  require part.is_safe_swap(spare, original)
+  claim if lists(read(kind, seen, known), original) {
+    any own in read(kind, seen, Known { ..known, tolerance: none }) {
+      own.part.value == original.value and not part.rules_out(own.part, spare)
+    }
+  }
+
+  own_fit_allows_spare(kind, seen, known.tolerance, original, spare)
+  own_fit_allows_spare(kind, from_other_end(seen), known.tolerance, original, spare)
 }
 
 // Whatever a place really says, putting a ? there loses no reading.

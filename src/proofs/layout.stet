@@ -80,3 +80,28 @@ proof fn pick_is_allowed(
   only_meanings_matter(pick, actual)
   prove layout.could_show(actual, seen) and layout.could_show(actual, decoded.marking)
 }
+
+// The signs that give a part with the user's tolerance give one without it, which doesn't rule out
+// any of the first one's spares.
+pub proof fn own_meaning_allows_spare(
+  layout: Layout,
+  seen: Marking,
+  known: Tolerance?,
+  original: Part,
+  spare: Part,
+) {
+  require part.is_safe_swap(spare, original), layout.allows(seen, known, original)
+  claim any own: Part {
+    layout.allows(seen, none, own)
+      and own.value == original.value
+      and not part.rules_out(own, spare)
+  }
+
+  implied = Part(original.value, layout.tolerance)
+  prove every signs: List<Sign> {
+    if layout.means(signs, known, original) {
+      layout.means(signs, none, original)
+        or (layout.means(signs, none, implied) and not part.rules_out(implied, spare))
+    }
+  }
+}
