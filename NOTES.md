@@ -4,7 +4,6 @@
 - **Who supplies the lists of commonly made values?** The spec doesn't say. The standard E series come with the program, and lists that the user gives rank ahead of them.
 - **What is the tolerance of a marking that gives none, such as 472?** It isn't guessed, since a wrong guess could pass a bad spare. No spare qualifies until the user gives the tolerance.
 - **May a marking to look for have a second meaning?** Most do: 472 is also a plain 472 Ω. So one is suggested if its most usual scheme gives the part. Ranking can still put a more common value first when it's typed back in, as with 18R, which is also the EIA-96 code of 1.5 Ω. So can the other direction, without `--first-band`: red-black-red-brown, for 2 kΩ ±1%, is first 12 Ω ±2%.
-- **Should `--tolerance` be able to widen an EIA-96 code's ±1%?** It does, so `01C --tolerance 5%` offers a 5% spare for what's almost surely a 1% part. The alternative is to let it only tighten that.
 - **Should a voltage code be read?** It isn't, so a film capacitor's 2A104J has no reading. On a tantalum one it's taken for a tolerance: 106C (16 V) is 10 µF ±0.25%, which rules out good spares, and `--tolerance` doesn't override a letter. Reading it would give such markings a second reading, with no tolerance.
 - **Should the rare tolerance letters be read,** such as P (-0/+100%), N (±30%) and H (±3%)? They aren't, so a capacitor's 104P is only 104 pF, and its true 100 nF is missing. Reading them would add a second meaning to everyday markings such as 100p and 100n.
 - **Should a resistor's fifth band be read as a reliability or fuse mark?** It isn't, so yellow-violet-red-gold-yellow is only 47.2 Ω ±0.02%, and never 4.7 kΩ ±5%. Reading it would add a meaning to many five-band markings.
@@ -17,6 +16,7 @@
 4. A spare is offered only if every value that it could have is one that the original could have had, and every such spare is offered.
 5. More common values come first, and ranking never hides a reading.
 6. A mistake in one of my lists is reported with its line, and is never skipped or rounded.
+7. Nothing that I give with `--tolerance` gets a spare offered that the marking's own tolerance rules out.
 
 ## Other rules
 ### Markings
@@ -27,7 +27,7 @@
 - A number doesn't start with a zero and then another digit, except for a jumper, an EIA-96 code, and 010 to 090, which mean 1 to 9.
 - A capacitor has no four-digit code, and its three-digit code is also read in microfarads only if it ends in 0, 1 or 2.
 - A resistor's plain number takes only the tolerance letters J, K and M, so 10C is only an EIA-96 code.
-- An EIA-96 code means ±1%, and three bands on a resistor mean ±20%, unless `--tolerance` says otherwise.
+- An EIA-96 code means ±1%, and three bands on a resistor mean ±20%. `--tolerance` is compared with that for each reading, so one in ohms may tighten a large value and leave a small one alone. Nothing says that it was left unused.
 - Where makers differ, each meaning is listed: a capacitor's multiplier of 8 or 9, a resistor's gray tolerance band, and a tolerance code at exactly 10 pF. Below 10 pF such a code is in picofarads, and above it a percentage.
 - The first band is never black, except on a jumper. A band for a temperature coefficient or a voltage is accepted, but isn't decoded.
 - A value and tolerance that's found in several ways is one reading, which lists each way.

@@ -27,7 +27,7 @@ Put `?` for each place that you can't read, in quotes so that the shell leaves i
     out/markings resistor 472 --tolerance 5% --spares examples/spares.csv
 
 - `--first-band` says that the first color is the first band. Otherwise both directions are tried.
-- `--tolerance` gives the tolerance of a marking that has no letter or band for it. It also replaces the ±1% of an EIA-96 code and the ±20% of three bands.
+- `--tolerance` gives the tolerance of a marking that has no letter or band for it. It can also tighten the ±1% of an EIA-96 code and the ±20% of a resistor's three bands, if its whole range lies within that one, ends included. Otherwise the reading keeps its own.
 - `--spares` takes a CSV file with the columns kind, value, tolerance and, if you like, label. Write values and not codes: 472 there is 472 Ω. It can be repeated.
 - `--common` takes a list of values for that kind of part, one on each line, to rank ahead of the standard E series. It can be repeated.
 - `--top N` prints only the first N readings.
@@ -45,6 +45,7 @@ Proved, for runs that finish:
 - **Readings.** A part is listed if and only if the program's scheme tables give it a marking that agrees with every place you could read. Its value is exactly that marking's figures times its power of ten. No part is listed twice, and each "Read as" marking means its part and agrees with what you could read.
 - **Question marks.** Putting `?` in any places loses no reading, and gives only readings that some symbols there would.
 - **Direction.** Bands are read from both ends unless the first is known. Then they're read only as given, as printed characters always are.
+- **A tolerance that you give** never replaces a letter's or a band's. It replaces one that the scheme tables imply if and only if it allows no value that theirs doesn't. A spare that suits a reading also suits one of the same value that the marking gives by itself, unless that one is a jumper or has no tolerance.
 - **Values and tolerances.** One that's accepted is exactly what its digits, its point and its prefix or % say, with each side of a lopsided tolerance where its sign puts it. Scaling by a power of ten is exact, and refuses only what can't be held.
 - **Lists.** If a list of common values is accepted, it has the value of every line that isn't blank or a comment, and no other. If it's refused, the line that's named is one that the value parser refuses. If a spares list is accepted, each CSV row has become one spare, with the kind, value, tolerance and label under those headings, except that a jumper with no tolerance in ohms is exactly 0 Ω.
 - **Spares.** A spare is picked for a reading if and only if it's of the same kind, both tolerances are known, and every value that it could have is one that the original could have had. A part's range holds exactly the values that its tolerance allows.

@@ -62,12 +62,19 @@ spec fn tolerance_of(signs: [Sign]) -> (Tolerance, Sizes)? {
   tolerance_of(signs[..signs.size - 1])
 }
 
+// The tolerance where no sign gives one. The user's counts only if the scheme implies none, or if
+// it allows no value that the scheme's doesn't.
+spec fn Layout.tolerance_at(self, nominal: Value, known: Tolerance?) -> Tolerance? {
+  is_as_tight = part.is_safe_swap(Part(nominal, known), Part(nominal, @tolerance))
+  if known is not none and (@tolerance is none or is_as_tight) { known } else { @tolerance }
+}
+
 // Whether the signs stand for exactly this part.
 pub spec fn Layout.means(self, signs: [Sign], known: Tolerance?, meant: Part) -> Bool {
   value.are_equal(meant.value, value.unit_exponent, figures_of(signs), @exponent + power_of(signs))
     and match tolerance_of(signs) {
       some((tolerance, sizes)) => sizes.has(meant.value) and meant == Part(meant.value, tolerance)
-      none => meant == Part(meant.value, known else @tolerance)
+      none => meant == Part(meant.value, @tolerance_at(meant.value, known))
     }
 }
 
@@ -144,18 +151,19 @@ fn extended(starts: [List<Sign>], place: [Sign]) -> List<List<Sign>> {
   starts.flat_map(start => place.map(sign => start + [sign]))
 }
 
-// `known` is the tolerance to use if no sign gives one. Returns none if the value is too large to
-// hold, as 47000G is, or if the tolerance sign isn't used on a part of that size.
+// `known` is the tolerance to use if no sign gives one, but it never loosens the scheme's own.
+// Returns none if the value is too large to hold, as 47000G is, or if the tolerance sign isn't used
+// on a part of that size.
 fn Layout.part_for(self, signs: [Sign], known: Tolerance? = none) -> Part? {
   claim every meant: Part { (result == meant) == @means(signs, known, meant) }
 
   var figures = 0, exponent = @exponent
-  var tolerance = known else @tolerance, sizes = Sizes.any
+  var marked: Tolerance? = none, sizes = Sizes.any
   for at, sign in signs {
     invariant figures == figures_of(signs[..at]) and exponent == @exponent + power_of(signs[..at])
     invariant match tolerance_of(signs[..at]) {
-      some((meant, used_on)) => tolerance == meant and sizes == used_on
-      none => tolerance == (known else @tolerance) and sizes == :any
+      some((meant, used_on)) => marked == meant and sizes == used_on
+      none => marked is none and sizes == :any
     }
 
     match sign.meaning {
@@ -163,7 +171,7 @@ fn Layout.part_for(self, signs: [Sign], known: Tolerance? = none) -> Part? {
       :figures(all) => figures = all
       :power(power) => exponent += power
       :tolerance(meant, used_on) => {
-        tolerance = meant
+        marked = meant
         sizes = used_on
       }
       :nothing => {}
@@ -171,7 +179,11 @@ fn Layout.part_for(self, signs: [Sign], known: Tolerance? = none) -> Part? {
   }
 
   nominal = try value.exact(figures, exponent)
-  if sizes.has(nominal) { Part(nominal, tolerance) } else { none }
+  if not sizes.has(nominal) { return none }
+  if marked is not none or known is none { return Part(nominal, marked else @tolerance) }
+
+  (given, implied) = (Part(nominal, known), Part(nominal, @tolerance))
+  if @tolerance is none or given.can_replace(implied) { given } else { implied }
 }
 
 fn Layout.marking_for(self, signs: [Sign]) -> Marking {

@@ -166,6 +166,31 @@ test "a known tolerance is used unless a letter or a band gives one" {
   expect found.map(reading => reading.part.text(:resistor)) == [expected]
 }
 
+test "a known tolerance replaces a scheme's own only if its whole range lies within it" {
+  (typed, given, expected) = each(
+    ("01C", "1%", "10 kΩ ±1%"),
+    ("01C", "1.0001%", "10 kΩ ±1%"),
+    ("01C", "-0/+1%", "10 kΩ -0/+1%"),
+    ("01C", "-0/+1.5%", "10 kΩ ±1%"),
+    ("01C", "-1.5/+0%", "10 kΩ ±1%"),
+    ("01C", "100R", "10 kΩ ±100 Ω"),
+    ("01C", "100.001R", "10 kΩ ±1%"),
+    ("yellow violet gold", "-20/+10%", "4.7 Ω -20/+10%"),
+    ("yellow violet gold", "-20/+80%", "4.7 Ω ±20%"),
+    ("yellow violet gold", "940m", "4.7 Ω ±940 mΩ"),
+    ("yellow violet gold", "941m", "4.7 Ω ±20%"),
+    ("yellow violet red", "100R", "4.7 kΩ ±100 Ω; 270 kΩ ±100 Ω"),
+    ("yellow violet red", "1k", "4.7 kΩ ±20%; 270 kΩ ±1 kΩ"),
+    ("4R7", "50%", "4.7 Ω ±50%"),
+    ("000", "50m", "0 Ω jumper ±50 mΩ"),
+    ("black", "50m", "0 Ω jumper ±50 mΩ"),
+  )
+
+  known = Known { tolerance: part.parse_tolerance(:resistor, given) }
+  found = read(:resistor, marking.parse(typed), known)
+  expect found.map(reading => reading.part.text(:resistor)).join("; ") == expected
+}
+
 fn meanings(kind: Kind, seen: Marking) -> Set<Meant> {
   Set.of(read(kind, seen).map(reading => model.of_part(kind, reading.part)))
 }
