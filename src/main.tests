@@ -53,6 +53,65 @@ test "bands are tried from the other end, unless the first is known" with scenar
   })
 }
 
+test "a capacitor's P may be its tolerance" with scenarios {
+  expected = """
+    2 readings of the capacitor marked 104P
+
+    1. 100 nF -0/+100%
+       Range:       100 nF to 200 nF
+       Listed in:   E6
+       Read as:     104P (three-digit code)
+       Same value:  104, 100n, A5, 100nF, brown-black-yellow-?
+
+    2. 104 pF, tolerance unknown
+       Listed in:   no list of common values
+       Read as:     104p (letter code)
+       Same value:  104p, 104pF
+
+    """
+  with_tool(() => {
+    expect run_command("capacitor 104P") == CommandResult { stdout: expected }
+  })
+}
+
+test "a capacitor's N is first its nanofarads, and then its tolerance" with scenarios {
+  expected = """
+    2 readings of the capacitor marked 100N
+
+    1. 100 nF, tolerance unknown
+       Listed in:   E6
+       Read as:     100n (letter code)
+       Same value:  104, 100n, A5, 100nF, brown-black-yellow-?
+
+    2. 10 pF ±30%
+       Range:       7 pF to 13 pF
+       Listed in:   E6
+       Read as:     100N (three-digit code)
+       Same value:  100, 10p, A1, 10pF, brown-black-black-?
+
+    """
+  with_tool(() => {
+    expect run_command("capacitor 100N") == CommandResult { stdout: expected }
+  })
+}
+
+test "a capacitor's H is its tolerance, and is suggested" with scenarios {
+  expected = """
+    1 reading of the capacitor marked 223H
+
+    1. 22 nF ±3%
+       Range:       21.34 nF to 22.66 nF
+       Listed in:   E6
+       Read as:     223H (three-digit code)
+       Look for:    223H
+       Same value:  223, 22n, J4, 22nF, red-red-orange-?
+
+    """
+  with_tool(() => {
+    expect run_command("capacitor 223H") == CommandResult { stdout: expected }
+  })
+}
+
 test "the user's list ranks first, and --top says what it left out" with scenarios {
   with_tool(() => {
     lines =
