@@ -67,8 +67,13 @@ fn digit_code_values(kind: Kind, text: Str) -> List<i128> {
 
   var found: List<i128> = [scaled(figures, zeros - 12)]
   if zeros >= 8 { found.push(scaled(figures, zeros - 22)) }
-  if zeros <= 2 and figures >= 10 { found.push(scaled(figures, zeros - 6)) }
   found
+}
+
+fn microfarad_code_values(kind: Kind, text: Str) -> List<i128> {
+  all = digits(text) else return []
+  is_code = kind == :capacitor and text.size == 3 and all >= 100 and all % 10 <= 2
+  if is_code { [scaled(all / 10, all % 10 - 6)] } else { [] }
 }
 
 fn letter_code_values(kind: Kind, text: Str) -> List<i128> {
@@ -86,7 +91,9 @@ fn letter_code_values(kind: Kind, text: Str) -> List<i128> {
 }
 
 fn code_values(kind: Kind, text: Str) -> List<i128> {
-  digit_code_values(kind, text) + letter_code_values(kind, text)
+  digit_code_values(kind, text)
+    + microfarad_code_values(kind, text)
+    + letter_code_values(kind, text)
 }
 
 // A capacitor's code has one table for 10 pF and below, and another for 10 pF and above.
@@ -146,10 +153,22 @@ fn value_and_tolerance(kind: Kind, text: Str) -> List<Meant> {
   found
 }
 
+// On a capacitor, a capital H, N or P may follow three digits that count picofarads.
+fn rare_tolerance_code(text: Str) -> List<Meant> {
+  if text.size != 4 { return [] }
+  [tolerance] = entries("H=±3%|N=±30%|P=-0/+100%", text[3..]) else return []
+  digit_code_values(:capacitor, text[..3]).map(nominal => Meant { value: nominal, tolerance })
+}
+
 fn printed(kind: Kind, shown: Str) -> List<Meant> {
   typed = shown.replace("µ", "u")
   text = typed.upper_ascii()
-  var found = if kind == :resistor { eia_96(text) } else { eia_198(typed) }
+  var found = if kind == :resistor {
+    eia_96(text)
+  } else {
+    eia_198(typed) + rare_tolerance_code(typed)
+  }
+
   found += value_and_tolerance(kind, text)
 
   // Millifarads are only read in the case that was typed.

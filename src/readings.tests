@@ -261,6 +261,15 @@ test "a short printed marking gives just what the standards say" {
   for typed in spellings(characters, size) { expect_standard_meanings(kind, typed) }
 }
 
+test "three digits and any letter, in either case, give just what the standards say" {
+  set_time_limit(120s)
+  kind = each(Kind.all)
+  letter = each(all_characters.char_list().filter(c => c > '9'))
+  for figures in ["00", "01", "09", "10", "47", "99"] {
+    for last in 0..=9 { expect_standard_meanings(kind, "{figures}{last}{letter}") }
+  }
+}
+
 // Returns runs of up to eight digits, with up to four figures at each position among zeros.
 fn digit_runs() -> List<Text> {
   var runs = List<Text>()
@@ -280,7 +289,7 @@ test "every shape of number gives just what the standards say, with each kind of
   kind = each(Kind.all)
   point = each(".", "R", "K", "M", "G", "L", "p", "n", "u", "m", "F")
   ending = if point == "." { each("", "R", "K", "M", "u", "pF", "m", "mF", "F") } else { "" }
-  tolerance = each("", "F", "J")
+  tolerance = each("", "F", "J", "H", "N", "P")
   for run in digit_runs() {
     expect_standard_meanings(kind, "{run}{ending}{tolerance}")
     for at in 0..=run.size {
