@@ -5,7 +5,6 @@
 - **What is the tolerance of a marking that gives none, such as 472?** It isn't guessed, since a wrong guess could pass a bad spare. No spare qualifies until the user gives the tolerance.
 - **May a marking to look for have a second meaning?** Most do: 472 is also a plain 472 Ω. So one is suggested if its most usual scheme gives the part. Ranking can still put a more common value first when it's typed back in, as with 18R, which is also the EIA-96 code of 1.5 Ω. So can the other direction, without `--first-band`: red-black-red-brown, for 2 kΩ ±1%, is first 12 Ω ±2%.
 - **Should a voltage code be read?** It isn't, so a film capacitor's 2A104J has no reading. On a tantalum one it's taken for a tolerance: 106C (16 V) is 10 µF ±0.25%, which rules out good spares, and `--tolerance` doesn't override a letter. Reading it would give such markings a second reading, with no tolerance.
-- **Should the rare tolerance letters be read,** such as P (-0/+100%), N (±30%) and H (±3%)? They aren't, so a capacitor's 104P is only 104 pF, and its true 100 nF is missing. Reading them would add a second meaning to everyday markings such as 100p and 100n.
 - **Should a resistor's fifth band be read as a reliability or fuse mark?** It isn't, so yellow-violet-red-gold-yellow is only 47.2 Ω ±0.02%, and never 4.7 kΩ ±5%. Reading it would add a meaning to many five-band markings.
 - **Are four significant figures needed,** as in 4K753 or 10K00? They have no reading. Allowing them would make long runs of `?` give about ten times as many.
 
@@ -22,10 +21,11 @@
 ### Markings
 - Several words, or one that's a color, are bands, so `? ? ?` is three bands and `???` is three characters. Spaces, commas or hyphens separate bands, and grey and purple are accepted.
 - A `?` stands for exactly one place. Printed characters are read in one direction only.
-- Letters are read in either case, except in an EIA-198 code and a millifarad code, so 4m7 is 4700 µF and an old part's 10MF isn't read. An m or an F and one digit, such as f3, is only an EIA-198 code. A marking with an Ω isn't read, and nor is a voltage code.
+- Letters are read in either case, except in an EIA-198 code, a millifarad code and the tolerances H, N and P, so 4m7 is 4700 µF and an old part's 10MF isn't read. An m or an F and one digit, such as f3, is only an EIA-198 code. A marking with an Ω isn't read, and nor is a voltage code.
 - A marking has at most three significant figures, with up to seven digits before its point and six after. Zeros that only place the point don't count, so 0.0047 and 47000 are read, and 4K700 isn't. Nor is a marking above 10^13 Ω.
 - A number doesn't start with a zero and then another digit, except for a jumper, an EIA-96 code, and 010 to 090, which mean 1 to 9.
 - A capacitor has no four-digit code, and its three-digit code is also read in microfarads only if it ends in 0, 1 or 2.
+- On a capacitor, three digits and then a capital H (±3%), N (±30%) or P (-0/+100%) are a three-digit code in picofarads, at any size. No other shape takes these letters. It's the least usual of all meanings, so 100N is first 100 nF, and 223H and 010N are suggested but 104P isn't.
 - A resistor's plain number takes only the tolerance letters J, K and M, so 10C is only an EIA-96 code.
 - An EIA-96 code means ±1%, and three bands on a resistor mean ±20%. `--tolerance` is compared with that for each reading, so one in ohms may tighten a large value and leave a small one alone. Nothing says that it was left unused.
 - Where makers differ, each meaning is listed: a capacitor's multiplier of 8 or 9, a resistor's gray tolerance band, and a tolerance code at exactly 10 pF. Below 10 pF such a code is in picofarads, and above it a percentage.

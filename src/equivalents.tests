@@ -38,7 +38,13 @@ test "a scheme that would have to round is left out" {
 }
 
 test "a tolerance that has no code isn't replaced by a near one" {
-  expect written(:capacitor, "1u", "3%") == " | 105 1µ0 A6 1µF brown-black-green-?"
+  expect written(:capacitor, "1u", "4%") == " | 105 1µ0 A6 1µF brown-black-green-?"
+}
+
+test "H, N or P is suggested unless the marking usually means something else" {
+  expect written(:capacitor, "1u", "3%") == "105H | 105 1µ0 A6 1µF brown-black-green-?"
+  expect written(:capacitor, "100n", each("30%", "-0/+100%")).starts_with(" | 104 ")
+  expect written(:capacitor, "1p", "30%").starts_with("010N | ")
 }
 
 test "a marking that usually means something else isn't suggested" {
@@ -57,7 +63,7 @@ test "a common part comes first when one of its markings is typed back in" {
   kind = each(Kind.all)
   lists = common.built_in(kind)
   var outranked = List<Text>()
-  for written_tolerance in ["", "1%", "2%", "5%", "10%", "20%", "0.5pF"] {
+  for written_tolerance in ["", "1%", "2%", "3%", "5%", "10%", "20%", "0.5pF"] {
     tolerance = part.parse_tolerance(kind, written_tolerance)
     for nominal in lists
         .filter(list => list.name is "E24" | "E96")

@@ -95,6 +95,16 @@ test "a last letter may be a tolerance" {
   expect parts(:capacitor, "100nF") == "100 nF; 100 nF ±1%"
 }
 
+test "a capital H, N or P after a capacitor's three digits is its least usual meaning" {
+  expect parts(:capacitor, "100P") == "100 pF; 10 pF -0/+100%"
+  expect parts(:capacitor, "479N") == "479 nF; 4.7 pF ±30%; 47000 µF ±30%"
+  expect parts(:capacitor, "010H") == "1 pF ±3%"
+  expect parts(:capacitor, "100?").ends_with("; 10 pF ±3%; 10 pF ±30%; 10 pF -0/+100%")
+  expect parts(:capacitor, "100n") == "100 nF"
+  expect parts(:capacitor, "104p") == "104 pF"
+  expect parts(:capacitor, each("223h", "4R7H", "22nH", "47H", "000P")) == ""
+}
+
 test "a small capacitor's tolerance is in picofarads" {
   expect parts(:capacitor, "4p7C") == "4.7 pF ±0.25 pF"
   expect parts(:capacitor, "10pD") == "10 pF ±0.5 pF; 10 pF ±0.5%"

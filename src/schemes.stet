@@ -3,7 +3,7 @@ import ./bands
 import ./layout { Layout, Place, Sign }
 import ./part
 import ./series
-import ./tolerance_codes { capacitor_letters, resistor_letters }
+import ./tolerance_codes { capacitor_letters, rare_capacitor_letters, resistor_letters }
 import ./value { Kind }
 
 // A scheme isn't suggested for a replacement if its markings are rare, or usually mean something
@@ -84,6 +84,10 @@ fn band_forms(scheme: Scheme, layouts: [Layout]) -> List<Form> {
 
 fn Form.followed_by(self, last: Place) -> Form {
   Form { ..self, layout: Layout { ..@layout, places: @layout.places + [last] } }
+}
+
+fn Form.case_sensitive(self) -> Form {
+  Form { ..self, layout: Layout { ..@layout, is_case_sensitive: true } }
 }
 
 // Returns each form as it is, and then with a tolerance letter at its end.
@@ -179,9 +183,11 @@ const resistor_forms: List<Form> = round_kilohms
   + band_forms(:two_figure_bands, bands.two_figure_resistor)
   + band_forms(:three_figure_bands, bands.three_figure_resistor)
 
-const capacitor_digit_codes: List<Form> = forms(:three_digit, "NPD PDD 0PD", r_point, pico)
-  + forms(:three_digit, "NDX", capacitor_digit_powers, pico)
+const capacitor_three_digits: List<Form> = forms(:three_digit, "NDX", capacitor_digit_powers, pico)
   + forms(:three_digit, "0N0", exponent: pico - 1)
+
+const capacitor_digit_codes: List<Form> =
+  forms(:three_digit, "NPD PDD 0PD", r_point, pico) + capacitor_three_digits
 
 const other_capacitor_codes: List<Form> = letter_forms(:letter, capacitor_prefixes)
   + forms(:number, numbers, exponent: pico)
@@ -202,8 +208,12 @@ fn millifarad_forms() -> List<Form> {
   with_tolerance(
     capacitor_letters,
     unit_forms(:millifarad, milli) + large_letter_forms(:millifarad, milli),
-  ).map(form => Form { ..form, layout: Layout { ..form.layout, is_case_sensitive: true } })
+  ).map(form => form.case_sensitive())
 }
+
+// Only a capital is a tolerance here, so that the everyday 100n and 100p keep their one meaning.
+const rare_tolerance_codes: List<Form> =
+  capacitor_three_digits.map(form => form.followed_by(rare_capacitor_letters).case_sensitive())
 
 // The unit comes before the letter code, so that the F in 100nF is first taken for farads.
 const capacitor_forms: List<Form> = with_tolerance(capacitor_letters, capacitor_digit_codes)
@@ -213,6 +223,7 @@ const capacitor_forms: List<Form> = with_tolerance(capacitor_letters, capacitor_
   + with_tolerance(capacitor_letters, other_capacitor_codes)
   + millifarad_forms()
   + with_tolerance(capacitor_letters, large_letter_forms(:farad, power_place("F", [0])))
+  + rare_tolerance_codes
   + band_forms(:two_figure_bands, bands.capacitor)
 
 // The forms are in order from the most usual scheme to the least.

@@ -38,6 +38,13 @@ pub const capacitor_letters: Place = [
   sign(:character('B'), "0.1%", :from_10_pf),
 ]
 
+// These only follow three digits, and mean the same at any size.
+pub const rare_capacitor_letters: Place = [
+  sign(:character('H'), "3%"),
+  sign(:character('N'), "30%"),
+  sign(:character('P'), "-0/+100%"),
+]
+
 pub const resistor_bands: Place = [
   sign(:band(:gold), "5%"),
   sign(:band(:brown), "1%"),
