@@ -292,6 +292,30 @@ test "no spare is offered for an unknown tolerance" with scenarios {
   })
 }
 
+test "a spreadsheet's empty rows are passed over" with scenarios {
+  expected = """
+    2 readings of the resistor marked 472J (showing 1)
+
+    1. 4.7 kΩ ±5%
+       Range:       4.465 kΩ to 4.935 kΩ
+       Listed in:   E6
+       Read as:     472J (three-digit code)
+       Look for:    472J, 4701J, 4K7J, yellow-violet-red-gold, yellow-violet-black-brown-gold
+       Same value:  472, 4701, 4K7
+       Spare:       4.7 kΩ ±5%, drawer 1 (line 2)
+       Spare:       4.7 kΩ ±1%, drawer 2 (line 4)
+
+    """
+  with_tool(() => {
+    write_file(
+      "s.csv",
+      "kind,value,tolerance,label\r\nresistor,4.7k,5%,drawer 1\r\n,,,\r\n"
+        + "resistor,4.7k,1%,drawer 2\r\n, ,,\r\n",
+    )
+    expect run_command("resistor 472J --top 1 --spares s.csv") == CommandResult { stdout: expected }
+  })
+}
+
 test "a list that can't be used exits with 2" with scenarios {
   with_tool(() => {
     expect run_command("resistor 472 --spares typo.csv") == refusal(
