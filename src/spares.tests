@@ -60,14 +60,27 @@ test "a missing column is reported" {
   expect parse("\n\nkind,value\n") fails BadLine { line: 3, .. }
 }
 
-data Row { kind: Kind, part: Part, has_blank_before: Bool, has_two_lines: Bool }
+table EmptyCell | written: Str {
+  bare          | ""
+  space         | " "
+  padding       | " \t "
+  quoted        | `""`
+  quoted_space  | `" "`
+}
+
+// It may have more or fewer cells than the header. With none, it's a blank line.
+type EmptyRow = List<EmptyCell> where it.size <= 7
+
+fn row_text(cells: [EmptyCell]) -> Text { cells.map(each => each.written).join(",") }
+
+data Row { kind: Kind, part: Part, empty_before: List<EmptyRow>, has_two_lines: Bool }
   where kind == :resistor or part.value > 0
 
 test "any good list is accepted, and its lines are counted as an editor would" (rows: List<Row>) {
   ending = each("\n", "\r\n")
   var text = "label,tolerance,kind,value{ending}", expected = List<Spare>()
   for row in rows {
-    if row.has_blank_before { text.add(ending) }
+    for empty in row.empty_before { text.add(row_text(empty) + ending) }
     label = if row.has_two_lines { "top,{ending}left" } else { "top" }
     line = text.count("\n") + 1
     expected.push(Spare {
@@ -91,6 +104,42 @@ test "any good list is accepted, and its lines are counted as an editor would" (
   }
 
   panic("the mistake wasn't reported")
+}
+
+test "an empty row is passed over, but not if anything is put in it" (
+  left: EmptyRow,
+  right: EmptyRow,
+) {
+  start = "kind,value,tolerance,label,count\n"
+  expect parse(start + row_text(left + right)).is_empty()
+
+  filling = each("x", "0", " - ", `","`, `""""`, "resistor", "\u{a0}")
+  cells = left.map(each => each.written) + [filling] + right.map(each => each.written)
+  expect parse("{start},,,,\n{cells.join(",")}\n") fails BadLine { line: 3, .. }
+}
+
+test "a row with only a label or an ignored cell is checked" {
+  expect parse("kind,value,tolerance,label,count\n{each(",,,tray,", ",,,,3")}\n") fails BadLine {
+    line: 2,
+    message: "the kind has to be resistor or capacitor",
+  }
+}
+
+test "a row that isn't empty needs a cell for each column" {
+  expect parse(
+    "kind,value,tolerance,label\n{each("resistor,1k,5%", "resistor,1k,5%,x,", ",,,,x")}\n"
+  ) fails BadLine { line: 2, message: "a row has a different number of cells than the header" }
+}
+
+test "an empty row before the header isn't passed over" {
+  expect parse(",,\nkind,value,tolerance\n") fails BadLine { line: 1, .. }
+}
+
+test "two columns can't have the same name" {
+  expect parse("kind,value,tolerance,{each("value", " Value", "note,note")}\n") fails BadLine {
+    line: 1,
+    ..,
+  }
 }
 
 test "a damaged list is read or refused, with no panic" (position: u16, new_byte: u8?) {
