@@ -16,6 +16,7 @@
 5. More common values come first, and ranking never hides a reading.
 6. A mistake in one of my lists is reported with its line, and is never skipped or rounded.
 7. Nothing that I give with `--tolerance` gets a spare offered that the marking's own tolerance rules out.
+8. Every spare in every list is checked, and only a row with nothing in it is passed over.
 
 ## Other rules
 ### Markings
@@ -42,7 +43,8 @@
 ### Lists and spares
 - In a list, m is milli and M is mega, and a capacitance needs a prefix or an F. A tolerance needs a % or a unit.
 - Values are held to 10^-18 and up to 10^13 ohms or farads, and tolerances to 0.0001%. Anything beyond that is refused.
-- A list has to be UTF-8. In a list of common values, a # starts a comment. Lines end with LF or CR LF, and a list whose lines end with a lone CR is refused. The spares' columns may be in any order and either case, and other columns are ignored, but no two may have the same name. A row of empty cells is refused.
+- A list has to be UTF-8. In a list of common values, a # starts a comment. Lines end with LF or CR LF, and a list whose lines end with a lone CR is refused. The spares' columns may be in any order and either case, and other columns are ignored, but no two may have the same name.
+- After the header, a row whose cells are all empty or only spaces is passed over, however many cells it has, and later rows keep their line numbers. Tabs and quoted line breaks count as spaces, as they do around a value, but a no-break space doesn't. Such a row before the header is refused.
 - If there are several lists of spares, each spare is shown with its file's name. If `--tolerance` or `--top` is repeated, the last one counts.
 - A spare's range may touch the original's ends. No range goes below zero.
 - A jumper is exactly 0 Ω unless it's given a tolerance in ohms, such as 50m. A spare that has one is shown as "Can't judge" for a jumper that hasn't. A spare capacitor of 0 F is refused.

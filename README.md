@@ -28,7 +28,7 @@ Put `?` for each place that you can't read, in quotes so that the shell leaves i
 
 - `--first-band` says that the first color is the first band. Otherwise both directions are tried.
 - `--tolerance` gives the tolerance of a marking that has no letter or band for it. It can also tighten the ±1% of an EIA-96 code and the ±20% of a resistor's three bands, if its whole range lies within that one, ends included. Otherwise the reading keeps its own.
-- `--spares` takes a CSV file with the columns kind, value, tolerance and, if you like, label. Write values and not codes: 472 there is 472 Ω. It can be repeated.
+- `--spares` takes a CSV file with the columns kind, value, tolerance and, if you like, label. Write values and not codes: 472 there is 472 Ω. Empty rows after the header are passed over. It can be repeated.
 - `--common` takes a list of values for that kind of part, one on each line, to rank ahead of the standard E series. It can be repeated.
 - `--top N` prints only the first N readings.
 
@@ -47,7 +47,7 @@ Proved, for runs that finish:
 - **Direction.** Bands are read from both ends unless the first is known. Then they're read only as given, as printed characters always are.
 - **A tolerance that you give** never replaces a letter's or a band's. It replaces one that the scheme tables imply if and only if it allows no value that theirs doesn't. A spare that suits a reading also suits one of the same value that the marking gives by itself, unless that one is a jumper or has no tolerance.
 - **Values and tolerances.** One that's accepted is exactly what its digits, its point and its prefix or % say, with each side of a lopsided tolerance where its sign puts it. Scaling by a power of ten is exact, and refuses only what can't be held.
-- **Lists.** If a list of common values is accepted, it has the value of every line that isn't blank or a comment, and no other. If it's refused, the line that's named is one that the value parser refuses. If a spares list is accepted, each CSV row has become one spare, with the kind, value, tolerance and label under those headings, except that a jumper with no tolerance in ohms is exactly 0 Ω.
+- **Lists.** If a list of common values is accepted, it has the value of every line that isn't blank or a comment, and no other. If it's refused, the line that's named is one that the value parser refuses. If a spares list is accepted, each CSV row after the header that has anything but white space in any cell has become one spare, and no other row has. Each spare has the kind, value, tolerance and label under those headings, except that a jumper with no tolerance in ohms is exactly 0 Ω.
 - **Spares.** A spare is picked for a reading if and only if it's of the same kind, both tolerances are known, and every value that it could have is one that the original could have had. A part's range holds exactly the values that its tolerance allows.
 - **Ranking** keeps every reading, orders them by the first list that has each value, and leaves ties in their order.
 
@@ -56,6 +56,6 @@ Checked on every call: each suggested marking is read back through all of the sc
 Only tested:
 - That the scheme tables have every shape of marking and the right meanings, including which tolerance codes go with which sizes. A separate, plain decoder has to give the same readings, no more and no fewer, for short markings, each shape of number and each band color. It was written without a copy of the standards, so a misremembered code could be wrong in both.
 - That a part gets the suggestions that it should, which meaning is the most usual, and what's in the E series.
-- Which spellings of a value or a tolerance are accepted and which are refused, that a good spares list is accepted, its line numbers, and the line that's named in a list that isn't UTF-8.
+- Which spellings of a value or a tolerance are accepted and which are refused, that a good spares list is accepted, empty rows and all, that a row with the wrong number of cells is refused, the list's line numbers, and the line that's named in a list that isn't UTF-8.
 - Which spares are shown as "Can't judge".
 - Turning the command line into a marking, passing the files and options to the proved code, and printing the results.

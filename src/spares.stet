@@ -18,6 +18,10 @@ spec fn rows_in(text: [u8]) -> List<List<List<u8>>> {
 
 spec fn heading(cell: [u8]) -> [u8] { cell.trim().lower_ascii() }
 
+spec fn are_headings(names: [Text], header: [List<u8>]) -> Bool {
+  names.size == header.size and every at, name in names { name == heading(header[at]) }
+}
+
 spec fn cell_under(column: [u8], header: [List<u8>], row: [List<u8>]) -> [u8] {
   at = header.find_where(cell => heading(cell) == column) else return []
   (row.get(at) else []).trim()
@@ -46,68 +50,100 @@ spec fn is_row(spare: Spare, header: [List<u8>], row: [List<u8>]) -> Bool {
     )
 }
 
-// Whether there's a spare for each row after the header, in order, and no other.
-spec fn are_rows(spares: [Spare], rows: [List<List<u8>>]) -> Bool {
-  rows.size == spares.size + 1
-    and every at, spare in spares { is_row(spare, rows[0], rows[at + 1]) }
+// The rows that have anything in any cell.
+spec fn filled(rows: [List<List<u8>>]) -> List<List<List<u8>>> {
+  rows.filter(row => any each in row { each.trim() != "" })
 }
 
-fn cell(row: csv.Reader, column: Str) -> Text { (row.get(column) else "").trim() }
+// Whether there's a spare for each filled row after the header, in order, and no other.
+spec fn are_rows(spares: [Spare], rows: [List<List<u8>>]) -> Bool {
+  rows.size > 0
+    and filled(rows[1..]).size == spares.size
+    and every at, spare in spares { is_row(spare, rows[0], filled(rows[1..])[at]) }
+}
 
-fn parse_row(row: csv.Reader) -> Spare {
+fn cell(names: [Text], row: [Text], column: Str) -> Text {
+  require row.size == names.size
+
+  at = names.find_where(name => name == column) else return ""
+  row[at].trim()
+}
+
+fn parse_row(names: [Text], row: [Text], line: Int) -> Spare {
+  require row.size == names.size
   claim if succeeds {
-    result.line == row.line
-      and result.label == cell(row, "label")
-      and is_as_written(result, cell(row, "kind"), cell(row, "value"), cell(row, "tolerance"))
+    result.line == line
+      and result.label == cell(names, row, "label")
+      and is_as_written(
+        result,
+        cell(names, row, "kind"),
+        cell(names, row, "value"),
+        cell(names, row, "tolerance"),
+      )
   }
 
-  claim if fails BadLine(bad) { bad.line == row.line }
+  claim if fails BadLine(bad) { bad.line == line }
 
-  line = row.line
-  kind = Kind.from_name(cell(row, "kind").lower_ascii())
+  kind = Kind.from_name(cell(names, row, "kind").lower_ascii())
     else fail BadLine { line, message: "the kind has to be resistor or capacitor" }
-  nominal = value.parse(kind, cell(row, "value"))
-    else fail BadLine { line, message: value.complaint(kind, cell(row, "value")) }
+  nominal = value.parse(kind, cell(names, row, "value"))
+    else fail BadLine { line, message: value.complaint(kind, cell(names, row, "value")) }
   if kind == :capacitor and nominal == 0 {
     fail BadLine { line, message: "a capacitor's value can't be 0" }
   }
 
-  written = cell(row, "tolerance")
+  written = cell(names, row, "tolerance")
   tolerance = part.parse_tolerance(kind, written)
   if tolerance is none and not written.is_empty() {
     fail BadLine { line, message: part.tolerance_complaint(written) }
   }
 
-  Spare { kind, part: Part(nominal, tolerance), label: cell(row, "label"), line }
+  Spare { kind, part: Part(nominal, tolerance), label: cell(names, row, "label"), line }
+}
+
+// Returns the columns' names, in small letters.
+fn parse_header(text: Str) -> List<Text> {
+  claim if succeeds {
+    rows_in(text).size > 0 and are_headings(result, rows_in(text)[0])
+  }
+
+  var header = csv.named_reader(text, ',')
+  header.rename_columns(name => name.trim().lower_ascii())
+  for column in ["kind", "value", "tolerance"] {
+    if not header.names.has(column) {
+      fail BadLine { line: header.line, message: "the header has no column called {column}" }
+    }
+  }
+
+  header.names
 }
 
 fn parse_rows(text: Str) -> List<Spare> {
   claim if succeeds { are_rows(result, rows_in(text)) }
 
-  var rows = csv.named_reader(text, ','), spares = List<Spare>()
-  spec rest = rows.remaining()
+  names = parse_header(text)
+
+  // A named reader would refuse an empty row that has more or fewer cells than the header.
+  var rows = csv.reader(text, ','), spares = List<Spare>()
+  _ = rows.next()  // This is the header again.
   spec all = rows_in(text)
-  rows.rename_columns(name => name.trim().lower_ascii())
-  for column in ["kind", "value", "tolerance"] {
-    if not rows.names.has(column) {
-      fail BadLine { line: rows.line, message: "the header has no column called {column}" }
-    }
-  }
-
-  prove all.size > 0 and all[1..] == csv.table_of(rest, ',')
+  spec var done = 1
   while rows.next() {
-    invariant spares.size < all.size
-      and all[spares.size + 1..] == csv.table_of(rows.remaining(), ',')
+    invariant 1 <= done <= all.size and all[done..] == csv.table_of(rows.remaining(), ',')
+    invariant are_rows(spares, all[..done])
 
-    // The spares so far are the rows so far.
-    invariant every at, spare in spares { is_row(spare, all[0], all[at + 1]) }
+    spec cells = all[done]
+    spec done += 1
+    if rows.row.all(each => each.trim().is_empty()) { continue }
+    if rows.row.size != names.size {
+      fail csv.ParseError { line: rows.line, kind: :wrong_cell_count }
+    }
 
-    spec cells = all[spares.size + 1]
-    proof cell_is_under(rows, "kind", all[0], cells)
-    proof cell_is_under(rows, "value", all[0], cells)
-    proof cell_is_under(rows, "tolerance", all[0], cells)
-    proof cell_is_under(rows, "label", all[0], cells)
-    spares.push(parse_row(rows))
+    proof cell_is_under(names, rows.row, "kind", all[0], cells)
+    proof cell_is_under(names, rows.row, "value", all[0], cells)
+    proof cell_is_under(names, rows.row, "tolerance", all[0], cells)
+    proof cell_is_under(names, rows.row, "label", all[0], cells)
+    spares.push(parse_row(names, rows.row, rows.line))
   }
 
   spares
@@ -115,7 +151,7 @@ fn parse_rows(text: Str) -> List<Spare> {
 
 // Reads CSV with the columns kind, value and tolerance, and perhaps label. Others are ignored.
 pub fn parse(text: Str) -> List<Spare> {
-  // No row is skipped, and each is taken exactly as it's written.
+  // Only an empty row is skipped, and each other is taken exactly as it's written.
   claim if succeeds { are_rows(result, rows_in(text)) }
 
   parse_rows(text) catch csv.ParseError(e) {

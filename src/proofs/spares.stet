@@ -1,8 +1,13 @@
 part of spares
 
-proof fn cell_is_under(reader: csv.Reader, column: Str, header: [List<u8>], row: [List<u8>]) {
-  require reader.names.size == header.size,
-    every at, name in reader.names { name == heading(header[at]) }
-  require reader.row.size == row.size, every at, each in reader.row { each == row[at] }
-  claim cell(reader, column) == cell_under(column, header, row)
+proof fn cell_is_under(
+  names: [Text],
+  row: [Text],
+  column: Str,
+  header: [List<u8>],
+  cells: [List<u8>],
+) {
+  require are_headings(names, header), row.size == names.size
+  require row.size == cells.size, every at, each in row { each == cells[at] }
+  claim cell(names, row, column) == cell_under(column, header, cells)
 }
