@@ -230,18 +230,47 @@ test "a second list of spares doesn't hide the first" with scenarios {
   })
 }
 
-type Shelf = top | middle | bottom
-data Stocked { shelf: Shelf, fits: Bool }
+test "a spare that can't be judged is shown from a second list" with scenarios {
+  expected = """
+    2 readings of the resistor marked 472J (showing 1)
 
-test "every spare that fits is offered once, whichever list it's in" (stock: List<Stocked>)
-    with scenarios {
+    1. 4.7 kΩ ±5%
+       Range:       4.465 kΩ to 4.935 kΩ
+       Listed in:   E6
+       Read as:     472J (three-digit code)
+       Look for:    472J, 4701J, 4K7J, yellow-violet-red-gold, yellow-violet-black-brown-gold
+       Same value:  472, 4701, 4K7
+       Spare:       4.7 kΩ ±1%, film (a.csv, line 2)
+       Can't judge: 4.7 kΩ, tolerance unknown, loose (b.csv, line 2)
+
+    """
+  with_tool(() => {
+    write_file("a.csv", "kind,value,tolerance,label\nresistor,4.7k,1%,film\n")
+    write_file("b.csv", "kind,value,tolerance,label\nresistor,4.7k,,loose\n")
+    expect run_command("resistor 472J --top 1 --spares a.csv --spares b.csv")
+      == CommandResult { stdout: expected }
+  })
+}
+
+type Shelf = top | middle | bottom
+
+table Fit  | tolerance: Str | label: Str {
+  within   | "1%"           | "Spare"
+  too_wide | "10%"          | ""
+  unknown  | ""             | "Can't judge"
+}
+
+data Stocked { shelf: Shelf, fit: Fit }
+
+test "every spare that fits or can't be judged is shown once, whichever list it's in" (
+  stock: List<Stocked>,
+) with scenarios {
   with_tool(() => {
     var command = "resistor 472J --top 1"
     for shelf in Shelf.all {
       var rows = "kind,value,tolerance,label\n"
       for at, spare in stock {
-        tolerance = if spare.fits { "1%" } else { "10%" }
-        if spare.shelf == shelf { rows.add("resistor,4k7,{tolerance},<{at}>\n") }
+        if spare.shelf == shelf { rows.add("resistor,4k7,{spare.fit.tolerance},<{at}>\n") }
       }
 
       write_file("{shelf.name}.csv", rows)
@@ -250,10 +279,14 @@ test "every spare that fits is offered once, whichever list it's in" (stock: Lis
 
     output = run_command(command).stdout
     for at, spare in stock {
-      expect output.count("<{at}>") == if spare.fits { 1 } else { 0 }
+      expect output.count("<{at}>") == if spare.fit == :too_wide { 0 } else { 1 }
+      for line in output.lines().filter(line => line.contains("<{at}>")) {
+        expect line.cut(':').0.trim() == spare.fit.label
+        expect line.contains("({spare.shelf.name}.csv, line ")
+      }
     }
 
-    expect output.contains("none qualifies") == stock.all(spare => not spare.fits)
+    expect output.contains("none qualifies") == stock.all(spare => spare.fit != :within)
   })
 }
 
