@@ -45,6 +45,42 @@ test "each reading is printed" with scenarios {
   })
 }
 
+test "a reading that's found in three ways lists all three" with scenarios {
+  expected = """
+    9 readings of the resistor marked 01? (showing 1)
+
+    1. 1 Ω ±1%
+       Range:       990 mΩ to 1.01 Ω
+       Listed in:   E6
+       Read as:     010 (three-digit code)
+       Read as:     01Y (EIA-96 code)
+       Read as:     01R (EIA-96 code)
+       Look for:    1R0F, 1R00F, 01Y, brown-black-gold-brown, brown-black-black-silver-brown
+       Same value:  1R0, 1R00
+
+    """
+  with_tool(() => {
+    expect run_command("resistor '01?' --tolerance 1% --top 1")
+      == CommandResult { stdout: expected }
+  })
+}
+
+test "each way in which a reading was found is printed under it, in order" with scenarios {
+  (kind, typed) = each((Kind.resistor, "??0?"), (Kind.capacitor, "?1?"), (Kind.resistor, "red ? ?"))
+  found = common.ranked(common.built_in(kind), readings.read(kind, marking.parse(typed)))
+  with_tool(() => {
+    output = run_command("{kind.name} '{typed}'").stdout
+    entries = output.split_text("\n\n").map(entry => "{entry}")[1..]
+    expect entries.size == found.size
+    for at, entry in entries {
+      printed = entry.lines().filter_map(
+        line => line.strip_prefix("   Read as:").map(rest => "{rest.trim().cut(' ').0}")
+      )
+      expect printed == found[at].sources.map(source => source.marking.text())
+    }
+  })
+}
+
 test "bands are tried from the other end, unless the first is known" with scenarios {
   with_tool(() => {
     expect run_command("resistor gold red violet yellow").stdout
