@@ -1,12 +1,7 @@
 # Notes
 
 ## Open questions
-- **Who supplies the lists of commonly made values?** The spec doesn't say. The standard E series come with the program, and lists that the user gives rank ahead of them.
-- **What is the tolerance of a marking that gives none, such as 472?** It isn't guessed, since a wrong guess could pass a bad spare. No spare qualifies until the user gives the tolerance.
-- **May a marking to look for have a second meaning?** Most do: 472 is also a plain 472 Ω. So one is suggested if its most usual scheme gives the part. Ranking can still put a more common value first when it's typed back in, as with 18R, which is also the EIA-96 code of 1.5 Ω. So can the other direction, without `--first-band`: red-black-red-brown, for 2 kΩ ±1%, is first 12 Ω ±2%.
 - **Should a voltage code be read?** It isn't, so a film capacitor's 2A104J has no reading. On a tantalum one it's taken for a tolerance: 106C (16 V) is 10 µF ±0.25%, which rules out good spares, and `--tolerance` doesn't override a letter. Reading it would give such markings a second reading, with no tolerance.
-- **Should a resistor's fifth band be read as a reliability or fuse mark?** It isn't, so yellow-violet-red-gold-yellow is only 47.2 Ω ±0.02%, and never 4.7 kΩ ±5%. Reading it would add a meaning to many five-band markings.
-- **Are four significant figures needed,** as in 4K753 or 10K00? They have no reading. Allowing them would make long runs of `?` give about ten times as many.
 
 ## Rules that must always hold
 1. If my part is marked in one of the schemes, then whatever the unreadable places really say, my part's value is among the readings, and every reading agrees with what I could read.
@@ -33,6 +28,7 @@
 - The first band is never black, except on a jumper. A band for a temperature coefficient or a voltage is accepted, but isn't decoded.
 - A value and tolerance that's found in several ways is one reading, which lists each way.
 - Plain numbers, microfarad codes and milliohm codes are read, but aren't suggested for a replacement, since they usually mean something else. Nor are rare shapes such as 47R5 on a capacitor, or 0.1uFK, nor millifarad and farad codes, so a capacitor of 10 F or more has no suggestion.
+- A marking may be suggested though it has a second meaning, so long as its most usual scheme gives the part.
 - If a scheme's best marking usually means something else, its next shape is suggested, or none. So 100 nF ±1% is µ10F, and not 100nF.
 
 ### Ranking

@@ -27,9 +27,9 @@ Put `?` for each place that you can't read, in quotes so that the shell leaves i
     out/markings resistor 472 --tolerance 5% --spares examples/spares.csv
 
 - `--first-band` says that the first color is the first band. Otherwise both directions are tried.
-- `--tolerance` gives the tolerance of a marking that has no letter or band for it. It can also tighten the ±1% of an EIA-96 code and the ±20% of a resistor's three bands, if its whole range lies within that one, ends included. Otherwise the reading keeps its own.
+- `--tolerance` gives the tolerance of a marking that has no letter or band for it. It can also tighten the ±1% of an EIA-96 code and the ±20% of a resistor's three bands, if its whole range lies within that one, ends included. Otherwise the reading keeps its own. A missing tolerance is never guessed, so no spare qualifies until you give one.
 - `--spares` takes a CSV file with the columns kind, value, tolerance and, if you like, label. Write values and not codes: 472 there is 472 Ω. Empty rows after the header are passed over. It can be repeated.
-- `--common` takes a list of values for that kind of part, one on each line, to rank ahead of the standard E series. It can be repeated.
+- `--common` takes a list of values for that kind of part, one on each line, to rank ahead of the standard E series, which are built in. It can be repeated.
 - `--top N` prints only the first N readings.
 
 The exit code is 0 if there's a reading, 1 if there's none, 2 for a wrong argument or file, and 3 if the output couldn't be written.
@@ -39,6 +39,11 @@ The exit code is 0 if there's a reading, 1 if there's none, 2 for a wrong argume
 | Digits | 472, 4701, 4R7, a plain number | 104, 4R7, 0R5, a plain number, in pF or µF |
 | Letters | 4K7, 472J, 01C (EIA-96), 1M5 as milliohms too | 4n7, 100nF, 4m7, 0.22F, 104K, 223H, 104P, 0.1uFK, A5 (EIA-198) |
 | Colors | 3 to 6 bands, or a jumper's one | 3 to 5 bands |
+
+## Limits
+- A more common value may outrank a suggested marking when you type it back in. 18R is suggested for 18 Ω, but is first the EIA-96 code of 1.5 Ω. Without `--first-band` the other direction can win too: red-black-red-brown, for 2 kΩ ±1%, is first 12 Ω ±2%.
+- A resistor's fifth band isn't read as a reliability or fuse mark, so **leave such a band off.** Yellow-violet-red-gold-yellow is only 47.2 Ω ±0.02%, and without its last band it's 4.7 kΩ ±5%.
+- Four significant figures, as in 4K753 or 10K00, aren't read.
 
 ## What's proved, and what's only tested
 Proved, for runs that finish:
