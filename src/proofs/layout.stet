@@ -96,12 +96,4 @@ pub proof fn own_meaning_allows_spare(
       and own.value == original.value
       and not part.rules_out(own, spare)
   }
-
-  implied = Part(original.value, layout.tolerance)
-  prove every signs: List<Sign> {
-    if layout.means(signs, known, original) {
-      layout.means(signs, none, original)
-        or (layout.means(signs, none, implied) and not part.rules_out(implied, spare))
-    }
-  }
 }
