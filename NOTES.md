@@ -1,35 +1,47 @@
 # Notes
 
 ## Open questions
-- **Should a voltage code be read?** It isn't, so a film capacitor's 2A104J has no reading. On a tantalum one it's taken for a tolerance: 106C (16 V) is 10 µF ±0.25%, which rules out good spares, and `--tolerance` doesn't override a letter. Reading it would give such markings a second reading, with no tolerance.
+None.
 
 ## Rules that must always hold
 1. If my part is marked in one of the schemes, then whatever the unreadable places really say, my part's value is among the readings, and every reading agrees with what I could read.
 2. Bands are read from both ends, unless I say which band is first.
 3. A marking that I'm told to look for means exactly my part's value, and under "Look for" its tolerance, and that's its most usual meaning. Nothing is rounded.
-4. A spare is offered only if every value that it could have is one that the original could have had, and every such spare is offered.
+4. A spare is offered only if every value that it could have is one that the original could have had, and every such spare is offered, unless rule 9 holds it back.
 5. More common values come first, and ranking never hides a reading.
 6. A mistake in one of my lists is reported with its line, and is never skipped or rounded.
 7. Nothing that I give with `--tolerance` gets a spare offered that the marking's own tolerance rules out.
 8. Every spare in every list is checked, and only a row with nothing in it is passed over.
+9. If a reading has a voltage, a spare is offered if and only if its range fits and its voltage is known and at least as high.
+10. Nothing that I give with `--voltage` gets a spare offered that the marking's own voltage rules out.
+11. A suggestion for a reading with a voltage most usually means exactly that voltage.
 
 ## Other rules
 ### Markings
-- Several words, or one that's a color, are bands, so `? ? ?` is three bands and `???` is three characters. Spaces, commas or hyphens separate bands, and grey and purple are accepted.
+- Apart from a printed marking and its voltage word, several words, or one that's a color, are bands, so `? ? ?` is three bands and `???` is three characters. Spaces, commas or hyphens separate bands, and grey and purple are accepted.
 - A `?` stands for exactly one place. Printed characters are read in one direction only.
-- Letters are read in either case, except in an EIA-198 code, a millifarad code and the tolerances H, N and P, so 4m7 is 4700 µF and an old part's 10MF isn't read. An m or an F and one digit, such as f3, is only an EIA-198 code. A marking with an Ω isn't read, and nor is a voltage code.
+- Letters are read in either case, except in an EIA-198 code, a millifarad code, the tolerances H, N and P and a tantalum code's e and E, so 4m7 is 4700 µF and an old part's 10MF isn't read. An m or an F and one digit, such as f3, is only an EIA-198 code. A marking with an Ω isn't read.
 - A marking has at most three significant figures, with up to seven digits before its point and six after. Zeros that only place the point don't count, so 0.0047 and 47000 are read, and 4K700 isn't. Nor is a marking above 10^13 Ω.
 - A number doesn't start with a zero and then another digit, except for a jumper, an EIA-96 code, and 010 to 090, which mean 1 to 9.
 - A capacitor has no four-digit code, and its three-digit code is also read in microfarads only if it ends in 0, 1 or 2.
-- On a capacitor, three digits and then a capital H (±3%), N (±30%) or P (-0/+100%) are a three-digit code in picofarads, at any size. No other shape takes these letters. It's the least usual of all meanings, so 100N is first 100 nF, and 223H and 010N are suggested but 104P isn't.
+- On a capacitor, three digits and then a capital H (±3%), N (±30%) or P (-0/+100%) are a three-digit code in picofarads, at any size. No other shape takes these letters, though a voltage code may come first. Only a tantalum code below 10 µF is less usual, so 100N is first 100 nF, and 223H and 010N are suggested but 104P isn't.
 - A resistor's plain number takes only the tolerance letters J, K and M, so 10C is only an EIA-96 code.
 - An EIA-96 code means ±1%, and three bands on a resistor mean ±20%. `--tolerance` is compared with that for each reading, so one in ohms may tighten a large value and leave a small one alone. Nothing says that it was left unused.
 - Where makers differ, each meaning is listed: a capacitor's multiplier of 8 or 9, a resistor's gray tolerance band, and a tolerance code at exactly 10 pF. Below 10 pF such a code is in picofarads, and above it a percentage.
-- The first band is never black, except on a jumper. A band for a temperature coefficient or a voltage is accepted, but isn't decoded.
-- A value and tolerance that's found in several ways is one reading, which lists each way.
+- The first band is never black, except on a jumper. A band for a temperature coefficient is accepted, but isn't decoded.
+- A value, tolerance and voltage that's found in several ways is one reading, which lists each marking once, under its most usual scheme.
 - Plain numbers, microfarad codes and milliohm codes are read, but aren't suggested for a replacement, since they usually mean something else. Nor are rare shapes such as 47R5 on a capacitor, or 0.1uFK, nor millifarad and farad codes, so a capacitor of 10 F or more has no suggestion.
 - A marking may be suggested though it has a second meaning, so long as its most usual scheme gives the part.
 - If a scheme's best marking usually means something else, its next shape is suggested, or none. So 100 nF ±1% is µ10F, and not 100nF.
+
+### Voltages
+- A tantalum code is three digits in picofarads, from 1 to 9 first and a power from 4 to 8 last, with a letter after or before: e 2.5, G 4, J 6.3, A 10, C 16, D 20, E 25, V 35, H 50, T 50. It gives no tolerance. From 10 µF up it's the most usual of all meanings, and below that the least, so 476J isn't suggested for 47 µF ±5%.
+- A voltage code is 0E 2.5, 0G 4, 0J 6.3, 1A 10, 1C 16, 1D 20, 1E 25, 1V 35, 1H 50, 1J 63, 2A 100, 2D 200, 2E 250, 2G 400, 2J 630 or 3A 1000, before anything that's shown as a "three-digit code". So 1H4R7C and 2A104P are read, and 1C100 is 10 pF and never microfarads.
+- A capacitor's fifth band is brown 100, red 250, yellow 400 or blue 630. Other colors give no voltage, so a `?` there gives five readings.
+- A voltage word gives its voltage to the first word's readings, and drops those whose code says another. It needs its V, can't have a `?`, and follows a space, so 104-16V and 6,3V are refused. It's shown in volts, so `104 1kv` is shown as 104 1000V.
+- A voltage is a whole number of tenths from 0.1 V to 100 kV, in either case. In `--voltage` or a list, the V may be left off or follow a space, as in 16, 16 V, 1k and 1 kV. Only a V between digits stands for the point, so V5 and 1k5 are refused.
+- A voltage word or `--voltage` on a resistor is refused, and a spare resistor's voltage is ignored.
+- Every suggestion for a reading with a voltage says that voltage. The order is the tantalum code, the voltage code, the other printed markings with a voltage word, and five bands, whose fourth is a `?` if it can't say the tolerance. The tantalum letter goes after the digits, or before them where that would usually mean something else, and 50 V is H.
 
 ### Ranking
 - The order is the user's lists as given, jumpers, E6, E12, E24, E96 and E192 (resistors only), E24 at a rare size, and then values that are in no list.
@@ -41,7 +53,8 @@
 - Values are held to 10^-18 and up to 10^13 ohms or farads, and tolerances to 0.0001%. Anything beyond that is refused.
 - A list has to be UTF-8. In a list of common values, a # starts a comment. Lines end with LF or CR LF, and a list whose lines end with a lone CR is refused. The spares' columns may be in any order and either case, and other columns are ignored, but no two may have the same name.
 - After the header, a row whose cells are all empty or only spaces is passed over, however many cells it has, and later rows keep their line numbers. Tabs and quoted line breaks count as spaces, as they do around a value, but a no-break space doesn't. Such a row before the header is refused.
-- If there are several lists of spares, each spare is shown with its file's name. If `--tolerance` or `--top` is repeated, the last one counts.
+- If there are several lists of spares, each spare is shown with its file's name. If `--tolerance`, `--voltage` or `--top` is repeated, the last one counts.
 - A spare's range may touch the original's ends. No range goes below zero.
 - A jumper is exactly 0 Ω unless it's given a tolerance in ohms, such as 50m. A spare that has one is shown as "Can't judge" for a jumper that hasn't. A spare capacitor of 0 F is refused.
 - A spare of the same value is shown as "Can't judge" if either tolerance is unknown.
+- For a reading with a voltage, a spare of a lower one is never shown, and one whose range fits but whose voltage is unknown is shown as "Can't judge". For a reading without one, a spare's voltage is shown but isn't judged.
