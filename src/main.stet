@@ -18,7 +18,7 @@ data Options {
   marking: Words,    // such as 472 or red red brown gold, with ? for each place that you can't read
   first_band: Bool,  // the first color given is the first band, so don't try the other direction
   tolerance: Text?,  // the tolerance, such as 5%, for a marking with no letter or band for it
-  // a CSV list of spares, with the columns kind, value, tolerance and label
+  // a CSV list of spares, with the columns kind, value, tolerance, voltage and label
   spares: List<cli.File>,
   common: List<cli.File>,  // a list of common values, to rank ahead of the standard series
   top: Count?,             // print only the first N readings

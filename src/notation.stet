@@ -52,6 +52,11 @@ pub spec fn says_value(kind: Kind, text: [u8], count: Int) -> Bool {
   scale_of(kind, letters_in(text)) is some(scale) and says_number(text, count, -18 - scale)
 }
 
+// Whether the text's digits, in kilovolts if it has a k, come to exactly `tenths` × 0.1 V.
+pub spec fn says_voltage(text: [u8], tenths: Int) -> Bool {
+  says_number(text, tenths, if text.has('k') or text.has('K') { -4 } else { -1 })
+}
+
 // Returns the text without its signs and spaces.
 pub spec fn number_in(text: [u8]) -> [u8] { text.filter(c => is_digit(c) or c == '.') }
 

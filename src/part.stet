@@ -1,6 +1,7 @@
-// A part's value and tolerance, and the rule for when one part can replace another.
+// A part's value, tolerance and voltage, and the rule for when one part can replace another.
 import ./notation
 import ./value { Kind, Value }
+import ./voltage { Voltage }
 
 part proofs/part
 
@@ -12,8 +13,8 @@ pub type Above = Int where 0 <= it <= 10 * million
 
 pub type Tolerance = relative(below: Below, above: Above) | absolute(Value)
 
-// The tolerance is none if nothing says what it is.
-pub data Part { value: Value, tolerance: Tolerance? }
+// The tolerance or the voltage is none if nothing says what it is.
+pub data Part { value: Value, tolerance: Tolerance?, voltage: Voltage? = none }
 
 // Both ends count millionths of a Value's unit, so that no tolerance needs rounding.
 pub data Range { low: i128, high: i128 }
@@ -21,7 +22,7 @@ pub data Range { low: i128, high: i128 }
 pub fn plus_or_minus(share: Below) -> Tolerance { :relative(share, share) }
 
 // A jumper is a plain link, which is exactly 0 Ω unless it's given a tolerance in ohms.
-pub fn Part.new(value: Value, tolerance: Tolerance?) -> Part {
+pub fn Part.new(value: Value, tolerance: Tolerance?, voltage: Voltage? = none) -> Part {
   // The part may measure just what the tolerance that was given allows. A jumper needs none.
   claim result.value == value and (result.tolerance is none) == (tolerance is none and value > 0)
   claim tolerance is none or every actual: i128 {
@@ -29,9 +30,10 @@ pub fn Part.new(value: Value, tolerance: Tolerance?) -> Part {
   }
 
   claim if value == 0 and tolerance is none { result.is_exact_jumper() }
+  claim result.voltage == voltage
 
   is_exact = value == 0 and tolerance is not some(:absolute(_))
-  Part { value, tolerance: if is_exact { plus_or_minus(0) } else { tolerance } }
+  Part { value, tolerance: if is_exact { plus_or_minus(0) } else { tolerance }, voltage }
 }
 
 pub fn Part.is_exact_jumper(self) -> Bool { @value == 0 and @tolerance == plus_or_minus(0) }
@@ -112,8 +114,9 @@ pub fn Range.text(self, kind: Kind) -> Text {
 pub fn Part.text(self, kind: Kind) -> Text {
   nominal = value.text(kind, @value) + if @value == 0 { " jumper" } else { "" }
   if @is_exact_jumper() { return nominal }
-  tolerance = @tolerance else return "{nominal}, tolerance unknown"
-  "{nominal} {tolerance.text(kind)}"
+  rating = if @voltage is some(rated) { ", {voltage.in_volts(rated)} V" } else { "" }
+  tolerance = @tolerance else return "{nominal}, tolerance unknown{rating}"
+  "{nominal} {tolerance.text(kind)}{rating}"
 }
 
 // Reads a percentage, with or without its sign, as parts per million.

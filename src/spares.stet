@@ -3,6 +3,7 @@ import csv
 import ./notation
 import ./part { Part }
 import ./value { Kind }
+import ./voltage
 
 part proofs/spares
 
@@ -40,8 +41,17 @@ spec fn is_as_written(spare: Spare, kind: [u8], nominal: [u8], tolerance: [u8]) 
     }
 }
 
+// A resistor's voltage is ignored, and a capacitor's is unknown only if its cell is empty.
+spec fn is_rated_as_written(spare: Spare, rating: [u8]) -> Bool {
+  match spare.part.voltage {
+    some(tenths) => spare.kind == :capacitor and notation.says_voltage(rating, tenths)
+    none => spare.kind == :resistor or rating == ""
+  }
+}
+
 spec fn is_row(spare: Spare, header: [List<u8>], row: [List<u8>]) -> Bool {
   spare.label == cell_under("label", header, row)
+    and is_rated_as_written(spare, cell_under("voltage", header, row))
     and is_as_written(
       spare,
       cell_under("kind", header, row),
@@ -74,6 +84,7 @@ fn parse_row(names: [Text], row: [Text], line: Int) -> Spare {
   claim if succeeds {
     result.line == line
       and result.label == cell(names, row, "label")
+      and is_rated_as_written(result, cell(names, row, "voltage"))
       and is_as_written(
         result,
         cell(names, row, "kind"),
@@ -98,7 +109,13 @@ fn parse_row(names: [Text], row: [Text], line: Int) -> Spare {
     fail BadLine { line, message: part.tolerance_complaint(written) }
   }
 
-  Spare { kind, part: Part(nominal, tolerance), label: cell(names, row, "label"), line }
+  rating = if kind == :capacitor { cell(names, row, "voltage") } else { "" }
+  rated = voltage.parse(rating)
+  if rated is none and not rating.is_empty() {
+    fail BadLine { line, message: voltage.complaint(rating) }
+  }
+
+  Spare { kind, part: Part(nominal, tolerance, rated), label: cell(names, row, "label"), line }
 }
 
 // Returns the columns' names, in small letters.
@@ -142,6 +159,7 @@ fn parse_rows(text: Str) -> List<Spare> {
     proof cell_is_under(names, rows.row, "kind", all[0], cells)
     proof cell_is_under(names, rows.row, "value", all[0], cells)
     proof cell_is_under(names, rows.row, "tolerance", all[0], cells)
+    proof cell_is_under(names, rows.row, "voltage", all[0], cells)
     proof cell_is_under(names, rows.row, "label", all[0], cells)
     spares.push(parse_row(names, rows.row, rows.line))
   }
@@ -149,7 +167,8 @@ fn parse_rows(text: Str) -> List<Spare> {
   spares
 }
 
-// Reads CSV with the columns kind, value and tolerance, and perhaps label. Others are ignored.
+// Reads CSV with the columns kind, value and tolerance, and perhaps voltage and label. Others are
+// ignored.
 pub fn parse(text: Str) -> List<Spare> {
   // Only an empty row is skipped, and each other is taken exactly as it's written.
   claim if succeeds { are_rows(result, rows_in(text)) }

@@ -55,6 +55,23 @@ test "a mistake is reported with its line" {
   expect parse("{drawers}\n{row}\n") fails BadLine { line: 7, .. }
 }
 
+test "a capacitor's voltage is read if it has one, and a resistor's is ignored" {
+  text = """
+    kind,value,tolerance, Voltage
+    capacitor,1u,5%, 6V3
+    capacitor,1u,,1kV
+    capacitor,1u,5%,
+    resistor,1k,5%,200V
+    resistor,1k,5%,n/a
+    """
+  expect parse(text).map(spare => spare.part.text(spare.kind))
+    == ["1 µF ±5%, 6.3 V", "1 µF, tolerance unknown, 1000 V", "1 µF ±5%", "1 kΩ ±5%", "1 kΩ ±5%"]
+  expect parse("{text}\ncapacitor,1u,5%,{each("n/a", "250VAC", "0", "6.35")}") fails BadLine {
+    line: 7,
+    ..,
+  }
+}
+
 test "a missing column is reported" {
   expect parse(each("", "kind,value,tol\nresistor,1k,5%\n")) fails BadLine { line: 1, .. }
   expect parse("\n\nkind,value\n") fails BadLine { line: 3, .. }
@@ -78,27 +95,28 @@ data Row { kind: Kind, part: Part, empty_before: List<EmptyRow>, has_two_lines: 
 
 test "any good list is accepted, and its lines are counted as an editor would" (rows: List<Row>) {
   ending = each("\n", "\r\n")
-  var text = "label,tolerance,kind,value{ending}", expected = List<Spare>()
+  var text = "label,voltage,tolerance,kind,value{ending}", expected = List<Spare>()
   for row in rows {
     for empty in row.empty_before { text.add(row_text(empty) + ending) }
     label = if row.has_two_lines { "top,{ending}left" } else { "top" }
     line = text.count("\n") + 1
+    rated = if row.kind == :capacitor { row.part.voltage } else { none }
     expected.push(Spare {
       kind: row.kind,
-      part: Part(row.part.value, row.part.tolerance),
+      part: Part(row.part.value, row.part.tolerance, rated),
       label,
       line,
     })
 
     tolerance = row.part.tolerance?.text(row.kind) else ""
-    text.add(
-      "\"{label}\",{tolerance},{row.kind.name},{value.text(row.kind, row.part.value)}{ending}"
-    )
+    rating = row.part.voltage.map(tenths => voltage.in_volts(tenths)) else ""
+    nominal = value.text(row.kind, row.part.value)
+    text.add("\"{label}\",{rating},{tolerance},{row.kind.name},{nominal}{ending}")
   }
 
   expect parse(text) == expected
   next_line = text.count("\n") + 1
-  _ = parse("{text}top,5%,resistor,4.7.7k") catch bad {
+  _ = parse("{text}top,,5%,resistor,4.7.7k") catch bad {
     expect bad.line == next_line
     return
   }

@@ -190,7 +190,7 @@ table letter_exponent(kind: Kind, letter: Str) -> Int? {
 // The ohm has two signs in Unicode, which look the same.
 const ohm_names: List<Text> = ["\u{3a9}", "\u{2126}", "ohm", "ohms"]
 const digit_set = ascii_set("0123456789")
-const number_set = ascii_set("0123456789.")
+pub const number_set = ascii_set("0123456789.")
 
 spec fn is_ohm_name(text: [u8]) -> Bool {
   text == "\u{3a9}" or text == "\u{2126}" or text == "ohm" or text == "ohms"
