@@ -65,7 +65,7 @@ spec fn tolerance_of(signs: [Sign]) -> (Tolerance, Sizes)? {
 // The tolerance where no sign gives one. The user's counts only if the scheme implies none, or if
 // it allows no value that the scheme's doesn't.
 spec fn Layout.tolerance_at(self, nominal: Value, known: Tolerance?) -> Tolerance? {
-  is_as_tight = part.is_safe_swap(Part(nominal, known), Part(nominal, @tolerance))
+  is_as_tight = part.is_within(Part(nominal, known), Part(nominal, @tolerance))
   if known is not none and (@tolerance is none or is_as_tight) { known } else { @tolerance }
 }
 
@@ -183,7 +183,7 @@ fn Layout.part_for(self, signs: [Sign], known: Tolerance? = none) -> Part? {
   if marked is not none or known is none { return Part(nominal, marked else @tolerance) }
 
   (given, implied) = (Part(nominal, known), Part(nominal, @tolerance))
-  if @tolerance is none or given.can_replace(implied) { given } else { implied }
+  if @tolerance is none or given.lies_within(implied) { given } else { implied }
 }
 
 fn Layout.marking_for(self, signs: [Sign]) -> Marking {

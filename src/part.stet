@@ -50,16 +50,22 @@ pub spec fn could_measure(part: Part, actual: i128) -> Bool {
 }
 
 // Both tolerances are known, and the spare can't measure anything that the original couldn't.
-pub spec fn is_safe_swap(spare: Part, original: Part) -> Bool {
+pub spec fn is_within(spare: Part, original: Part) -> Bool {
   spare.tolerance is not none and original.tolerance is not none and every actual: i128 {
     if could_measure(spare, actual) { could_measure(original, actual) }
   }
 }
 
+// The spare's range fits, and it's known to stand any voltage that the original is known to.
+pub spec fn is_safe_swap(spare: Part, original: Part) -> Bool {
+  is_within(spare, original)
+    and if original.voltage is some(needed) { spare.voltage is some(rated) and rated >= needed }
+}
+
 // Whether a marking's own tolerance forbids the spare. A jumper's marking doesn't say how many ohms
 // it may have.
 pub spec fn rules_out(marked: Part, spare: Part) -> Bool {
-  marked.value > 0 and marked.tolerance is not none and not is_safe_swap(spare, marked)
+  marked.value > 0 and marked.tolerance is not none and not is_within(spare, marked)
 }
 
 // Returns the values that the part may really have, or none if its tolerance is unknown.
@@ -84,8 +90,8 @@ pub fn Part.range(self) -> Range? {
   }
 }
 
-pub fn Part.can_replace(self, original: Part) -> Bool {
-  claim result == is_safe_swap(self, original)
+pub fn Part.lies_within(self, original: Part) -> Bool {
+  claim result == is_within(self, original)
 
   inner = @range() else return false
   outer = original.range() else return false
@@ -93,6 +99,20 @@ pub fn Part.can_replace(self, original: Part) -> Bool {
   // If the spare's range sticks out, that end is a value that the original couldn't measure.
   prove could_measure(self, inner.low) and could_measure(self, inner.high)
   outer.low <= inner.low and inner.high <= outer.high
+}
+
+pub type Rating = enough | too_low | unknown
+
+pub fn Part.rating_for(self, original: Part) -> Rating {
+  needed = original.voltage else return :enough
+  rated = @voltage else return :unknown
+  if rated >= needed { :enough } else { :too_low }
+}
+
+pub fn Part.can_replace(self, original: Part) -> Bool {
+  claim result == is_safe_swap(self, original)
+
+  @lies_within(original) and @rating_for(original) == :enough
 }
 
 fn percent_text(share: Int) -> Text { value.scientific(share, -4).decimal_text() }

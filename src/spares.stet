@@ -190,18 +190,34 @@ pub fn replacements(spares: [Spare], kind: Kind, original: Part) -> List<Spare> 
   spares.filter(spare => spare.kind == kind and spare.part.can_replace(original))
 }
 
-// Returns the spares of the same value that can't be judged, because a tolerance is unknown. A
-// jumper's marking doesn't say how many ohms it may have, so that's unknown too.
+// Returns the spares that can't be judged: those of the same value where a tolerance is unknown,
+// and those that only lack a voltage. A jumper's marking doesn't say how many ohms it may have, so
+// that's unknown too.
 pub fn undecided(spares: [Spare], kind: Kind, original: Part) -> List<Spare> {
   // No spare is both offered and in doubt.
   claim every spare in result {
     spares.has(spare) and spare.kind == kind and not part.is_safe_swap(spare.part, original)
   }
 
-  spares.filter(
-    spare => spare.kind == kind
-      and spare.part.value == original.value
-      and (spare.part.tolerance is none or original.tolerance is none or original.is_exact_jumper())
-      and not spare.part.can_replace(original)
-  )
+  // A spare of too low a voltage is never shown, and one that may well do isn't hidden.
+  claim if original.voltage is some(needed) {
+    every spare in spares {
+      match spare.part.voltage {
+        some(rated) => if rated < needed { not result.has(spare) }
+        none => if spare.kind == kind and part.is_within(spare.part, original) { result.has(spare) }
+      }
+    }
+  }
+
+  spares.filter(spare => spare.kind == kind and is_in_doubt(spare.part, original))
+}
+
+fn is_in_doubt(spare: Part, original: Part) -> Bool {
+  lacks_tolerance = spare.value == original.value
+    and (spare.tolerance is none or original.tolerance is none or original.is_exact_jumper())
+  match spare.rating_for(original) {
+    :enough => lacks_tolerance and not spare.lies_within(original)
+    :unknown => lacks_tolerance or spare.lies_within(original)
+    :too_low => false
+  }
 }

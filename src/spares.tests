@@ -23,6 +23,34 @@ test "nothing qualifies while the original's tolerance is unknown" {
   expect labels(undecided(parse(drawers), :resistor, original(""))) == "same loose unknown"
 }
 
+const capacitors = """
+  kind,value,tolerance,voltage,label
+  capacitor,100uF,20%,9.9,low
+  capacitor,100uF,20%,10,equal
+  capacitor,100uF,20%,10.1,higher
+  capacitor,100uF,20%,,unmarked
+  capacitor,100uF,,9.9,loose-low
+  capacitor,100uF,,10,loose
+  capacitor,100uF,,,loose-unmarked
+  capacitor,100uF,30%,10,wide
+  capacitor,100uF,30%,,wide-unmarked
+  capacitor,110uF,5%,,near-unmarked
+  capacitor,110uF,,,other
+  """
+
+test "a spare of a lower voltage isn't shown, and one of an unknown voltage is in doubt" {
+  (tolerance, needed, offered, in_doubt) = each(
+    ("20%", "10", "equal higher", "unmarked loose loose-unmarked near-unmarked"),
+    ("", "10", "", "equal higher unmarked loose loose-unmarked wide wide-unmarked"),
+    ("20%", "", "low equal higher unmarked near-unmarked", "loose-low loose loose-unmarked"),
+  )
+
+  nominal = value.exact(100, -6) else panic("bad value")
+  wanted = Part(nominal, part.parse_tolerance(:capacitor, tolerance), voltage.parse(needed))
+  expect labels(replacements(parse(capacitors), :capacitor, wanted)) == offered
+  expect labels(undecided(parse(capacitors), :capacitor, wanted)) == in_doubt
+}
+
 test "a jumper that may have some resistance is judged against the original's, if that's given" {
   links = parse("kind,value,tolerance,label\nresistor,0,,plain\nresistor,0,50m,rated\n")
   (tolerance, offered, in_doubt) =
