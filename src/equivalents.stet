@@ -5,6 +5,7 @@ import ./readings
 import ./schemes { Scheme }
 import ./value { Kind }
 
+// Each marking says the part's voltage too, if it has one.
 pub data Equivalents {
   exact: List<Marking>,       // the same value and the same tolerance
   value_only: List<Marking>,  // the same value, but the tolerance has to be checked some other way
@@ -16,6 +17,7 @@ fn write(kind: Kind, scheme: Scheme, wanted: Part) -> Marking? {
   claim if result is some(marking) {
     readings.usual(kind, marking) is some(meant)
       and meant.value == wanted.value
+      and meant.voltage == wanted.voltage
       and (wanted.tolerance is none or meant == wanted)
   }
 
@@ -24,9 +26,8 @@ fn write(kind: Kind, scheme: Scheme, wanted: Part) -> Marking? {
     marking = form.layout.write(wanted) else continue
     if marking.style == :printed and marking.symbols.has(:unreadable) { continue }
     meant = readings.usual(kind, marking) else continue
-    if meant == wanted or (wanted.tolerance is none and meant.value == wanted.value) {
-      return marking
-    }
+    if meant.value != wanted.value or meant.voltage != wanted.voltage { continue }
+    if wanted.tolerance is none or meant == wanted { return marking }
   }
 
   none
@@ -39,10 +40,15 @@ pub fn of(kind: Kind, part: Part) -> Equivalents {
   claim every marking in result.value_only { readings.usual(kind, marking)?.value == part.value }
   claim part.tolerance is not none or result.exact.is_empty()
 
+  // No marking usually means another voltage, or leaves the part's unsaid.
+  claim every marking in result.exact + result.value_only {
+    readings.usual(kind, marking) is some(meant) and meant.voltage == part.voltage
+  }
+
   var found = Equivalents { exact: [], value_only: [] }
   for scheme in Scheme.all {
     if not scheme.is_suggested { continue }
-    bare = write(kind, scheme, Part { value: part.value, tolerance: none }) else continue
+    bare = write(kind, scheme, Part { ..part, tolerance: none }) else continue
     if part.tolerance is not none and write(kind, scheme, part) is some(full) {
       found.exact.push_unique(full)
 

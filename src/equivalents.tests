@@ -1,12 +1,25 @@
 import ./common
 import ./model
 import ./readings
+import ./voltage
 
 fn written(kind: Kind, nominal: Str, tolerance: Str = "") -> Text {
   wanted =
     Part(value.parse(kind, nominal) else panic("bad value"), part.parse_tolerance(kind, tolerance))
   found = of(kind, wanted)
   [found.exact, found.value_only].map(list => list.map(each => each.text()).join(" ")).join(" | ")
+}
+
+fn rated(nominal: Str, tolerance: Str, volts: Str) -> Text {
+  found = of(
+    :capacitor,
+    Part(
+      value.parse(:capacitor, nominal) else panic("bad value"),
+      part.parse_tolerance(:capacitor, tolerance),
+      voltage.parse(volts),
+    ),
+  )
+  [found.exact, found.value_only].map(list => list.map(each => each.text()).join(", ")).join(" | ")
 }
 
 test "a resistor's markings" {
@@ -56,6 +69,10 @@ test "a marking that usually means something else isn't suggested" {
   expect written(:resistor, "47", "10%").starts_with("47R0K 47RK yellow")
   expect written(:resistor, "470k").starts_with(" | 474 4703 470K yellow")
   expect written(:resistor, "102k").starts_with(" | 1023 M102 02D brown")
+}
+
+test "a voltage that has no code is said by a word, and not by bands" {
+  expect rated("100n", "10%", "6") == "104K 6V, 100nK 6V | 104 6V, 100n 6V, A5 6V, 100nF 6V"
 }
 
 test "a common part comes first when one of its markings is typed back in" {

@@ -3,6 +3,7 @@
 import ./marking { Marking, Style, Symbol }
 import ./part { Part, Tolerance }
 import ./value { Value }
+import ./voltage { Voltage }
 
 part proofs/layout
 
@@ -69,12 +70,19 @@ spec fn Layout.tolerance_at(self, nominal: Value, known: Tolerance?) -> Toleranc
   if known is not none and (@tolerance is none or is_as_tight) { known } else { @tolerance }
 }
 
-// Whether the signs stand for exactly this part.
-pub spec fn Layout.means(self, signs: [Sign], known: Tolerance?, meant: Part) -> Bool {
+// Whether the signs, and any voltage word after them, stand for exactly this part.
+pub spec fn Layout.means(
+  self,
+  signs: [Sign],
+  word: Voltage?,
+  known: Tolerance?,
+  meant: Part,
+) -> Bool {
   value.are_equal(meant.value, value.unit_exponent, figures_of(signs), @exponent + power_of(signs))
     and match tolerance_of(signs) {
-      some((tolerance, sizes)) => sizes.has(meant.value) and meant == Part(meant.value, tolerance)
-      none => meant == Part(meant.value, @tolerance_at(meant.value, known))
+      some((tolerance, sizes)) =>
+        sizes.has(meant.value) and meant == Part(meant.value, tolerance, word)
+      none => meant == Part(meant.value, @tolerance_at(meant.value, known), word)
     }
 }
 
@@ -92,7 +100,9 @@ pub spec fn Layout.could_show(self, signs: [Sign], seen: Marking) -> Bool {
 
 // Whether some marking in this layout stands for the part, and could have been seen that way.
 pub spec fn Layout.allows(self, seen: Marking, known: Tolerance?, meant: Part) -> Bool {
-  any signs: List<Sign> { @could_show(signs, seen) and @means(signs, known, meant) }
+  any signs: List<Sign> {
+    @could_show(signs, seen) and @means(signs, seen.voltage_word, known, meant)
+  }
 }
 
 // Whether `kept` has the meaning of every sign that could have been seen that way, and no other. A
@@ -154,8 +164,8 @@ fn extended(starts: [List<Sign>], place: [Sign]) -> List<List<Sign>> {
 // `known` is the tolerance to use if no sign gives one, but it never loosens the scheme's own.
 // Returns none if the value is too large to hold, as 47000G is, or if the tolerance sign isn't used
 // on a part of that size.
-fn Layout.part_for(self, signs: [Sign], known: Tolerance? = none) -> Part? {
-  claim every meant: Part { (result == meant) == @means(signs, known, meant) }
+fn Layout.part_for(self, signs: [Sign], word: Voltage? = none, known: Tolerance? = none) -> Part? {
+  claim every meant: Part { (result == meant) == @means(signs, word, known, meant) }
 
   var figures = 0, exponent = @exponent
   var marked: Tolerance? = none, sizes = Sizes.any
@@ -180,14 +190,14 @@ fn Layout.part_for(self, signs: [Sign], known: Tolerance? = none) -> Part? {
 
   nominal = try value.exact(figures, exponent)
   if not sizes.has(nominal) { return none }
-  if marked is not none or known is none { return Part(nominal, marked else @tolerance) }
+  if marked is not none or known is none { return Part(nominal, marked else @tolerance, word) }
 
-  (given, implied) = (Part(nominal, known), Part(nominal, @tolerance))
+  (given, implied) = (Part(nominal, known, word), Part(nominal, @tolerance, word))
   if @tolerance is none or given.lies_within(implied) { given } else { implied }
 }
 
-fn Layout.marking_for(self, signs: [Sign]) -> Marking {
-  Marking { style: @style, symbols: signs.map(sign => sign.symbol) }
+fn Layout.marking_for(self, signs: [Sign], voltage_word: Voltage?) -> Marking {
+  Marking { style: @style, symbols: signs.map(sign => sign.symbol), voltage_word }
 }
 
 pub fn Layout.read(self, seen: Marking, known: Tolerance?) -> List<Decoded> {
@@ -216,13 +226,14 @@ pub fn Layout.read(self, seen: Marking, known: Tolerance?) -> List<Decoded> {
 
   picks = combinations(choices)
   found = picks.filter_map(signs => {
-    Decoded { part: try @part_for(signs, known), marking: @marking_for(signs) }
+    meant = try @part_for(signs, seen.voltage_word, known)
+    Decoded { part: meant, marking: @marking_for(signs, seen.voltage_word) }
   })
 
   // Every marking that fits has a pick with its meanings, and every pick has such a marking.
   prove every meant: Part {
     if @allows(seen, known, meant) {
-      any signs in picks { @means(signs, known, meant) }
+      any signs in picks { @means(signs, seen.voltage_word, known, meant) }
     }
   } by {
     some_pick_means(self, seen, known, choices, picks, meant)
@@ -230,7 +241,8 @@ pub fn Layout.read(self, seen: Marking, known: Tolerance?) -> List<Decoded> {
 
   prove every signs in picks {
     every decoded in found {
-      if @means(signs, known, decoded.part) and @spells(signs, decoded.marking) {
+      if @means(signs, seen.voltage_word, known, decoded.part)
+          and @spells(signs, seen.voltage_word, decoded.marking) {
         @allows(seen, known, decoded.part)
           and @allows(decoded.marking, known, decoded.part)
           and seen.could_be(decoded.marking)
@@ -242,7 +254,8 @@ pub fn Layout.read(self, seen: Marking, known: Tolerance?) -> List<Decoded> {
 
   prove every decoded in found {
     any signs in picks {
-      @means(signs, known, decoded.part) and @spells(signs, decoded.marking)
+      @means(signs, seen.voltage_word, known, decoded.part)
+        and @spells(signs, seen.voltage_word, decoded.marking)
     }
   }
 
@@ -303,5 +316,9 @@ fn Layout.signs_for(self, wanted: Part) -> List<Sign>? {
   none
 }
 
-// If the part has no tolerance, a place for one is written as a question mark.
-pub fn Layout.write(self, wanted: Part) -> Marking? { @marking_for(try @signs_for(wanted)) }
+// If the part has no tolerance, a place for one is written as a question mark. Printed characters
+// get its voltage as a word.
+pub fn Layout.write(self, wanted: Part) -> Marking? {
+  signs = try @signs_for(wanted)
+  @marking_for(signs, if @style == :printed { wanted.voltage } else { none })
+}

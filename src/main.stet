@@ -15,7 +15,7 @@ import ./value { Kind }
 // Lists every reading of a resistor's or a capacitor's marking.
 data Options {
   kind: Kind,        // resistor or capacitor
-  marking: Words,    // such as 472 or red red brown gold, with ? for each place that you can't read
+  marking: Words,    // such as 472, 100 6V or red red brown, with ? for each unreadable place
   first_band: Bool,  // the first color given is the first band, so don't try the other direction
   tolerance: Text?,  // the tolerance, such as 5%, for a marking with no letter or band for it
   // a CSV list of spares, with the columns kind, value, tolerance, voltage and label
@@ -74,6 +74,10 @@ fn run(options: Options) {
   seen = marking.parse(options.marking.join(" ")) catch e { fail bad_input("{e}") }
   if options.first_band and seen.style != :bands {
     fail bad_input("--first-band is only for color bands")
+  }
+
+  if kind == :resistor and seen.voltage_word is not none {
+    fail bad_input("a voltage is only for a capacitor")
   }
 
   known = Known {

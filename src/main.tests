@@ -8,6 +8,9 @@ const drawers = """
   resistor,4.7k,,loose\u{1b}[2J
   """
 
+const not_dc =
+  "'250VAC' isn't a voltage in whole tenths from 0.1V to 100kV, such as 16V, 6.3V or 6V3"
+
 fn with_tool(scene: fn()) {
   files = [
     ("board.txt", "472\n"),
@@ -382,6 +385,45 @@ test "a spreadsheet's empty rows are passed over" with scenarios {
         + "resistor,4.7k,1%,drawer 2\r\n, ,,\r\n",
     )
     expect run_command("resistor 472J --top 1 --spares s.csv") == CommandResult { stdout: expected }
+  })
+}
+
+test "a second word gives a capacitor's voltage" with scenarios {
+  expected = """
+    4 readings of the capacitor marked 100 6V (showing 1)
+
+    1. 100 µF, tolerance unknown, 6 V
+       Listed in:   c.txt
+       Read as:     100 6V (microfarad code)
+       Same value:  107 6V, 100µ 6V, A8 6V, 100µF 6V
+
+    """
+  with_tool(() => {
+    write_file("c.txt", "100uF\n")
+    expect run_command("capacitor 100 6V --common c.txt --top 1")
+      == CommandResult { stdout: expected }
+  })
+}
+
+test "a voltage word that can't be used exits with 2" with scenarios {
+  with_tool(() => {
+    expect run_command("resistor 472 16V") == refusal(2, "a voltage is only for a capacitor")
+    expect run_command("capacitor 104 250VAC") == refusal(2, not_dc)
+    expect run_command("capacitor 104 '1?V'")
+      == refusal(2, "a voltage word can't have a ?. Leave it off if you can't read it")
+  })
+}
+
+test "a spare's bad voltage is reported with its line" with scenarios {
+  stock = """
+    kind,value,tolerance,voltage,label
+    capacitor,100uF,20%,16V,good
+    capacitor,100nF,10%,250VAC,mains
+
+    """
+  with_tool(() => {
+    write_file("s.csv", stock)
+    expect run_command("capacitor 107A --spares s.csv") == refusal(2, "s.csv:3: {not_dc}")
   })
 }
 

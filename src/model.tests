@@ -6,13 +6,14 @@ import ./part { Part }
 import ./value { Kind }
 
 // The value counts 10^-18 ohms or farads. The tolerance is empty if the marking gives none.
-pub data Meant { value: i128, tolerance: Text }
+pub data Meant { value: i128, tolerance: Text, decivolts: Int? = none }
 
 pub fn of_part(kind: Kind, part: Part) -> Meant {
   is_marked = part.value > 0 and part.tolerance is not none
   Meant {
     value: part.value,
     tolerance: if is_marked { part.tolerance?.text(kind) else "" } else { "" },
+    decivolts: part.voltage,
   }
 }
 
@@ -34,6 +35,11 @@ fn numbers(listing: Str, key: Str) -> List<Int> {
 }
 
 fn digits(text: Str) -> Int? { text.parse_digits(10).map(number => Int(number)) }
+
+fn to_decivolts(volts: Str) -> Int {
+  digits(if volts.has('.') { volts.replace(".", "") } else { "{volts}0" })
+    else panic("not a voltage")
+}
 
 // Reads a number that has at most three significant figures, and no zero in front of another digit
 // before its point.
@@ -225,7 +231,13 @@ fn bands(kind: Kind, shown: Str) -> List<Meant> {
 }
 
 pub fn decode(kind: Kind, marking: Marking) -> List<Meant> {
-  if marking.style == :bands { bands(kind, marking.text()) } else { printed(kind, marking.text()) }
+  shown = marking.text()
+  if marking.style == :bands { return bands(kind, shown) }
+  (first, some(second)) = shown.cut(' ') else return printed(kind, shown)
+  decivolts = to_decivolts(second.trim_suffix("V"))
+  printed(kind, first)
+    .filter(meant => meant.decivolts is none or meant.decivolts == decivolts)
+    .map(meant => Meant { ..meant, decivolts })
 }
 
 pub fn unreadable(style: Style, places: Int) -> Marking {

@@ -236,6 +236,7 @@ pub proof fn doubt_loses_nothing(
 // Whether the two differ only in places that are unreadable in `worn`.
 spec fn is_worn_from(worn: Marking, clear: Marking) -> Bool {
   worn.style == clear.style
+    and worn.voltage_word == clear.voltage_word
     and worn.symbols.size == clear.symbols.size
     and every at, symbol in worn.symbols { symbol == :unreadable or symbol == clear.symbols[at] }
 }

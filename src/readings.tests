@@ -3,7 +3,7 @@ import ./model { Meant }
 
 fn parts(kind: Kind, typed: Str, is_first_band: Bool = false) -> Text {
   read(kind, marking.parse(typed), Known { is_first_band })
-    .map(reading => reading.part.text(kind).trim_suffix(", tolerance unknown") + "")
+    .map(reading => reading.part.text(kind).replace(", tolerance unknown", ""))
     .join("; ")
 }
 
@@ -109,6 +109,11 @@ test "a small capacitor's tolerance is in picofarads" {
   expect parts(:capacitor, "4p7C") == "4.7 pF ±0.25 pF"
   expect parts(:capacitor, "10pD") == "10 pF ±0.5 pF; 10 pF ±0.5%"
   expect parts(:capacitor, "11pD") == "11 pF ±0.5%"
+}
+
+test "each reading takes a voltage word" {
+  expect parts(:capacitor, "100 6V") == "10 pF, 6 V; 100 pF, 6 V; 100 µF, 6 V; 10 µF, 6 V"
+  expect parts(:capacitor, "4n7K 1kV") == "4.7 nF ±10%, 1000 V"
 }
 
 test "an EIA-96 code is a 1% value" {
@@ -379,6 +384,7 @@ test "a question mark gives just what all of the symbols would give in its place
       "?0?",
       "0.1uF",
       "R0?7",
+      "476J 16V",
       "red red red",
       "yellow ? red gold",
       "brown black ? red brown",

@@ -16,8 +16,10 @@ spec fn Layout.are_choices(self, choices: [Place], seen: Marking) -> Bool {
     and every at, kept in choices { @are_candidates(kept, @places[at], seen.symbols[at]) }
 }
 
-spec fn Layout.spells(self, signs: [Sign], shown: Marking) -> Bool {
-  shown.style == @style and shown.symbols == signs.map(sign => sign.symbol)
+spec fn Layout.spells(self, signs: [Sign], word: Voltage?, shown: Marking) -> Bool {
+  shown.style == @style
+    and shown.symbols == signs.map(sign => sign.symbol)
+    and shown.voltage_word == word
 }
 
 // Whatever signs a part really has, some pick of the candidates has the same meanings.
@@ -31,11 +33,11 @@ proof fn some_pick_means(
 ) {
   require layout.are_choices(choices, seen), layout.allows(seen, known, meant)
   require every signs: List<Sign> { picks.has(signs) == is_one_from_each(signs, choices) }
-  claim any signs in picks { layout.means(signs, known, meant) }
+  claim any signs in picks { layout.means(signs, seen.voltage_word, known, meant) }
 
   prove every actual: List<Sign> {
-    if layout.could_show(actual, seen) and layout.means(actual, known, meant) {
-      any signs in picks { layout.means(signs, known, meant) }
+    if layout.could_show(actual, seen) and layout.means(actual, seen.voltage_word, known, meant) {
+      any signs in picks { layout.means(signs, seen.voltage_word, known, meant) }
     }
   } by {
     pick = range_list(0, actual.size).map(at => with_meaning(choices[at], actual[at].meaning))
@@ -66,7 +68,8 @@ proof fn pick_is_allowed(
   decoded: Decoded,
 ) {
   require layout.are_choices(choices, seen), is_one_from_each(pick, choices)
-  require layout.means(pick, known, decoded.part), layout.spells(pick, decoded.marking)
+  require layout.means(pick, seen.voltage_word, known, decoded.part)
+  require layout.spells(pick, seen.voltage_word, decoded.marking)
   claim layout.allows(seen, known, decoded.part)
   claim layout.allows(decoded.marking, known, decoded.part)
   claim seen.could_be(decoded.marking)
