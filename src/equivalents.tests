@@ -1,4 +1,5 @@
 import ./common
+import ./layout { Known }
 import ./model
 import ./readings
 import ./voltage
@@ -88,9 +89,7 @@ test "a common part comes first when one of its markings is typed back in" {
       found = of(kind, Part(nominal, tolerance))
       expect not found.value_only.is_empty()
       for written in found.exact + found.value_only {
-        all = readings.read(kind, marking.parse(written.text()), readings.Known {
-          is_first_band: true,
-        })
+        all = readings.read(kind, marking.parse(written.text()), Known { is_first_band: true })
 
         expect all[0].part.value == nominal
         expect all[0].part.tolerance == tolerance or not found.exact.has(written)

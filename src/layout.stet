@@ -41,6 +41,12 @@ pub data Layout {
   is_case_sensitive: Bool = false,
 }
 
+// What the user knows, besides the marking.
+pub data Known {
+  is_first_band: Bool = false,   // the marking starts from its true first band
+  tolerance: Tolerance? = none,  // used where no letter or band gives one, but never to loosen
+}
+
 // A marking with its unreadable places filled in, and the part that it stands for.
 pub data Decoded { marking: Marking, part: Part }
 
@@ -71,18 +77,12 @@ spec fn Layout.tolerance_at(self, nominal: Value, known: Tolerance?) -> Toleranc
 }
 
 // Whether the signs, and any voltage word after them, stand for exactly this part.
-pub spec fn Layout.means(
-  self,
-  signs: [Sign],
-  word: Voltage?,
-  known: Tolerance?,
-  meant: Part,
-) -> Bool {
+pub spec fn Layout.means(self, signs: [Sign], word: Voltage?, known: Known, meant: Part) -> Bool {
   value.are_equal(meant.value, value.unit_exponent, figures_of(signs), @exponent + power_of(signs))
     and match tolerance_of(signs) {
       some((tolerance, sizes)) =>
         sizes.has(meant.value) and meant == Part(meant.value, tolerance, word)
-      none => meant == Part(meant.value, @tolerance_at(meant.value, known), word)
+      none => meant == Part(meant.value, @tolerance_at(meant.value, known.tolerance), word)
     }
 }
 
@@ -99,7 +99,7 @@ pub spec fn Layout.could_show(self, signs: [Sign], seen: Marking) -> Bool {
 }
 
 // Whether some marking in this layout stands for the part, and could have been seen that way.
-pub spec fn Layout.allows(self, seen: Marking, known: Tolerance?, meant: Part) -> Bool {
+pub spec fn Layout.allows(self, seen: Marking, known: Known, meant: Part) -> Bool {
   any signs: List<Sign> {
     @could_show(signs, seen) and @means(signs, seen.voltage_word, known, meant)
   }
@@ -161,10 +161,10 @@ fn extended(starts: [List<Sign>], place: [Sign]) -> List<List<Sign>> {
   starts.flat_map(start => place.map(sign => start + [sign]))
 }
 
-// `known` is the tolerance to use if no sign gives one, but it never loosens the scheme's own.
+// A known tolerance is used if no sign gives one, but it never loosens the scheme's own.
 // Returns none if the value is too large to hold, as 47000G is, or if the tolerance sign isn't used
 // on a part of that size.
-fn Layout.part_for(self, signs: [Sign], word: Voltage? = none, known: Tolerance? = none) -> Part? {
+fn Layout.part_for(self, signs: [Sign], word: Voltage? = none, known: Known = Known {}) -> Part? {
   claim every meant: Part { (result == meant) == @means(signs, word, known, meant) }
 
   var figures = 0, exponent = @exponent
@@ -190,9 +190,11 @@ fn Layout.part_for(self, signs: [Sign], word: Voltage? = none, known: Tolerance?
 
   nominal = try value.exact(figures, exponent)
   if not sizes.has(nominal) { return none }
-  if marked is not none or known is none { return Part(nominal, marked else @tolerance, word) }
+  if marked is not none or known.tolerance is none {
+    return Part(nominal, marked else @tolerance, word)
+  }
 
-  (given, implied) = (Part(nominal, known, word), Part(nominal, @tolerance, word))
+  (given, implied) = (Part(nominal, known.tolerance, word), Part(nominal, @tolerance, word))
   if @tolerance is none or given.lies_within(implied) { given } else { implied }
 }
 
@@ -200,7 +202,7 @@ fn Layout.marking_for(self, signs: [Sign], voltage_word: Voltage?) -> Marking {
   Marking { style: @style, symbols: signs.map(sign => sign.symbol), voltage_word }
 }
 
-pub fn Layout.read(self, seen: Marking, known: Tolerance?) -> List<Decoded> {
+pub fn Layout.read(self, seen: Marking, known: Known) -> List<Decoded> {
   claim every meant: Part {
     if @allows(seen, known, meant) {
       any decoded in result { decoded.part == meant }

@@ -5,9 +5,10 @@ import cli
 import io
 import system
 import ./common { CommonList }
+import ./layout { Known }
 import ./marking
 import ./part { Tolerance }
-import ./readings { Known }
+import ./readings
 import ./report
 import ./spares { SpareList }
 import ./value { Kind }

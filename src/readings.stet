@@ -1,7 +1,7 @@
 // Finds every part that a marking could stand for.
-import ./layout { Sign }
+import ./layout { Known, Sign }
 import ./marking { Marking }
-import ./part { Part, Tolerance }
+import ./part { Part }
 import ./schemes { Form, Scheme }
 import ./value { Kind }
 
@@ -14,17 +14,14 @@ pub data Source { marking: Marking, scheme: Scheme, direction: Direction }
 
 pub data Reading { part: Part, sources: List<Source> }
 
-// What the user knows, besides the marking.
-pub data Known {
-  is_first_band: Bool = false,   // the marking starts from its true first band
-  tolerance: Tolerance? = none,  // used where no letter or band gives one, but never to loosen
-}
+// A marking's usual meaning is read from its first place, with nothing else known.
+const from_first = Known { is_first_band: true }
 
 // Whether some scheme gives the part a marking that could have been seen this way, from its first
 // place to its last.
-pub spec fn fits(kind: Kind, seen: Marking, tolerance: Tolerance?, part: Part) -> Bool {
+pub spec fn fits(kind: Kind, seen: Marking, known: Known, part: Part) -> Bool {
   (kind == :resistor or part.value > 0)
-    and any form in schemes.forms_for(kind) { form.layout.allows(seen, tolerance, part) }
+    and any form in schemes.forms_for(kind) { form.layout.allows(seen, known, part) }
 }
 
 spec fn from_other_end(seen: Marking) -> Marking {
@@ -37,7 +34,7 @@ spec fn may_be_turned(seen: Marking, known: Known) -> Bool {
 
 // Whether the source means the part, and has what was seen in every readable place.
 spec fn explains(source: Source, kind: Kind, seen: Marking, known: Known, part: Part) -> Bool {
-  fits(kind, source.marking, known.tolerance, part) and match source.direction {
+  fits(kind, source.marking, known, part) and match source.direction {
     :as_given => seen.could_be(source.marking)
     :reversed => may_be_turned(seen, known) and from_other_end(seen).could_be(source.marking)
   }
@@ -81,13 +78,13 @@ fn add_readings(edit found: Found, kind: Kind, seen: Marking, known: Known, dire
         or fits(
           kind,
           if direction == :as_given { seen } else { from_other_end(seen) },
-          known.tolerance,
+          known,
           part,
         ))
   }
 
   claim if direction == :as_given and (old found).is_empty() {
-    is_first(found.entry_list().first()?.key, schemes.forms_for(kind), kind, seen, known.tolerance)
+    is_first(found.entry_list().first()?.key, schemes.forms_for(kind), kind, seen, known)
   }
 
   var oriented = copy seen
@@ -99,15 +96,15 @@ fn add_readings(edit found: Found, kind: Kind, seen: Marking, known: Known, dire
       found.has(part)
         == ((old found).has(part)
           or (is_made(kind, part)
-            and any done in forms[..at] { done.layout.allows(oriented, known.tolerance, part) }))
+            and any done in forms[..at] { done.layout.allows(oriented, known, part) }))
     }
 
     invariant if (old found).is_empty() {
-      is_first(found.entry_list().first()?.key, forms[..at], kind, oriented, known.tolerance)
+      is_first(found.entry_list().first()?.key, forms[..at], kind, oriented, known)
     }
 
     spec before = found
-    matches = form.layout.read(oriented, known.tolerance)
+    matches = form.layout.read(oriented, known)
     for next, decoded in matches {
       invariant are_explained(found, kind, seen, known)
       invariant every part: Part {
@@ -134,8 +131,8 @@ pub fn read(kind: Kind, seen: Marking, known: Known = Known {}) -> List<Reading>
   // seen from either end, unless the first is known.
   claim every part: Part {
     lists(result, part)
-      == (fits(kind, seen, known.tolerance, part)
-        or (may_be_turned(seen, known) and fits(kind, from_other_end(seen), known.tolerance, part)))
+      == (fits(kind, seen, known, part)
+        or (may_be_turned(seen, known) and fits(kind, from_other_end(seen), known, part)))
   }
 
   // Every reading says how it was read, and that agrees with each place that could be read.
@@ -150,7 +147,7 @@ pub fn read(kind: Kind, seen: Marking, known: Known = Known {}) -> List<Reading>
   }
 
   claim if known.is_first_band {
-    is_first(result.first()?.part, schemes.forms_for(kind), kind, seen, known.tolerance)
+    is_first(result.first()?.part, schemes.forms_for(kind), kind, seen, known)
   }
 
   var found = Found()
@@ -162,31 +159,25 @@ pub fn read(kind: Kind, seen: Marking, known: Known = Known {}) -> List<Reading>
   found.map((part, sources) => Reading { part, sources })
 }
 
-fn first_in(form: Form, kind: Kind, seen: Marking, tolerance: Tolerance?) -> Part? {
-  form.layout.read(seen, tolerance).first_where(decoded => is_made(kind, decoded.part))?.part
+fn first_in(form: Form, kind: Kind, seen: Marking, known: Known) -> Part? {
+  form.layout.read(seen, known).first_where(decoded => is_made(kind, decoded.part))?.part
 }
 
 // Whether `first` is the first part that any of the forms gives, or none if they give none.
-spec fn is_first(
-  first: Part?,
-  forms: [Form],
-  kind: Kind,
-  seen: Marking,
-  tolerance: Tolerance?,
-) -> Bool {
-  at = forms.find_where(form => first_in(form, kind, seen, tolerance) is not none)
+spec fn is_first(first: Part?, forms: [Form], kind: Kind, seen: Marking, known: Known) -> Bool {
+  at = forms.find_where(form => first_in(form, kind, seen, known) is not none)
     else return first is none
-  first == first_in(forms[at], kind, seen, tolerance)
+  first == first_in(forms[at], kind, seen, known)
 }
 
 // Returns what a marking usually means, which is its first reading from its first place. It stops
 // there, so it's much quicker than `read`.
 pub fn usual(kind: Kind, seen: Marking) -> Part? {
-  claim is_first(result, schemes.forms_for(kind), kind, seen, none)
-  claim if result is some(part) { fits(kind, seen, none, part) }
+  claim is_first(result, schemes.forms_for(kind), kind, seen, from_first)
+  claim if result is some(part) { fits(kind, seen, from_first, part) }
 
   for form in schemes.forms_for(kind) {
-    if first_in(form, kind, seen, none) is some(part) { return part }
+    if first_in(form, kind, seen, from_first) is some(part) { return part }
   }
 
   none
@@ -213,8 +204,8 @@ pub proof fn given_tolerance_passes_no_bad_spare(
     }
   }
 
-  own_fit_allows_spare(kind, seen, known.tolerance, original, spare)
-  own_fit_allows_spare(kind, from_other_end(seen), known.tolerance, original, spare)
+  own_fit_allows_spare(kind, seen, known, original, spare)
+  own_fit_allows_spare(kind, from_other_end(seen), known, original, spare)
 }
 
 // Whatever a place really says, putting a ? there loses no reading.
@@ -229,8 +220,8 @@ pub proof fn doubt_loses_nothing(
   claim if lists(read(kind, clear, known), part) { lists(read(kind, worn, known), part) }
 
   // The signs that fit the clear marking fit the worn one too, from either end.
-  wear_keeps_fit(kind, clear, worn, known.tolerance, part)
-  wear_keeps_fit(kind, from_other_end(clear), from_other_end(worn), known.tolerance, part)
+  wear_keeps_fit(kind, clear, worn, known, part)
+  wear_keeps_fit(kind, from_other_end(clear), from_other_end(worn), known, part)
 }
 
 // Whether the two differ only in places that are unreadable in `worn`.

@@ -26,7 +26,7 @@ spec fn Layout.spells(self, signs: [Sign], word: Voltage?, shown: Marking) -> Bo
 proof fn some_pick_means(
   layout: Layout,
   seen: Marking,
-  known: Tolerance?,
+  known: Known,
   choices: [Place],
   picks: [List<Sign>],
   meant: Part,
@@ -62,7 +62,7 @@ spec fn Layout.sign_behind(self, kept: Sign, place: [Sign], seen: Symbol) -> Sig
 proof fn pick_is_allowed(
   layout: Layout,
   seen: Marking,
-  known: Tolerance?,
+  known: Known,
   choices: [Place],
   pick: [Sign],
   decoded: Decoded,
@@ -89,13 +89,13 @@ proof fn pick_is_allowed(
 pub proof fn own_meaning_allows_spare(
   layout: Layout,
   seen: Marking,
-  known: Tolerance?,
+  known: Known,
   original: Part,
   spare: Part,
 ) {
   require part.is_safe_swap(spare, original), layout.allows(seen, known, original)
   claim any own: Part {
-    layout.allows(seen, none, own)
+    layout.allows(seen, Known { ..known, tolerance: none }, own)
       and own.value == original.value
       and not part.rules_out(own, spare)
   }

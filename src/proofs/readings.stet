@@ -1,14 +1,8 @@
 part of readings
 
-proof fn wear_keeps_fit(
-  kind: Kind,
-  clear: Marking,
-  worn: Marking,
-  tolerance: Tolerance?,
-  part: Part,
-) {
+proof fn wear_keeps_fit(kind: Kind, clear: Marking, worn: Marking, known: Known, part: Part) {
   require is_worn_from(worn, clear)
-  claim if fits(kind, clear, tolerance, part) { fits(kind, worn, tolerance, part) }
+  claim if fits(kind, clear, known, part) { fits(kind, worn, known, part) }
 
   prove every form in schemes.forms_for(kind) {
     every signs: List<Sign> {
@@ -20,26 +14,28 @@ proof fn wear_keeps_fit(
 proof fn own_fit_allows_spare(
   kind: Kind,
   seen: Marking,
-  tolerance: Tolerance?,
+  known: Known,
   original: Part,
   spare: Part,
 ) {
   require part.is_safe_swap(spare, original)
-  claim if fits(kind, seen, tolerance, original) {
+  claim if fits(kind, seen, known, original) {
     any own: Part {
-      fits(kind, seen, none, own) and own.value == original.value and not part.rules_out(own, spare)
+      fits(kind, seen, Known { ..known, tolerance: none }, own)
+        and own.value == original.value
+        and not part.rules_out(own, spare)
     }
   }
 
   prove every form in schemes.forms_for(kind) {
-    if form.layout.allows(seen, tolerance, original) {
+    if form.layout.allows(seen, known, original) {
       any own: Part {
-        form.layout.allows(seen, none, own)
+        form.layout.allows(seen, Known { ..known, tolerance: none }, own)
           and own.value == original.value
           and not part.rules_out(own, spare)
       }
     }
   } by {
-    layout.own_meaning_allows_spare(form.layout, seen, tolerance, original, spare)
+    layout.own_meaning_allows_spare(form.layout, seen, known, original, spare)
   }
 }
