@@ -45,6 +45,7 @@ pub data Layout {
 pub data Known {
   is_first_band: Bool = false,   // the marking starts from its true first band
   tolerance: Tolerance? = none,  // used where no letter or band gives one, but never to loosen
+  voltage: Voltage? = none,      // the least that's needed, used unless a reading's own is higher
 }
 
 // A marking with its unreadable places filled in, and the part that it stands for.
@@ -76,13 +77,20 @@ spec fn Layout.tolerance_at(self, nominal: Value, known: Tolerance?) -> Toleranc
   if known is not none and (@tolerance is none or is_as_tight) { known } else { @tolerance }
 }
 
+// Whether `rated` is the higher of the two voltages, or the only one.
+pub spec fn is_higher_of(rated: Voltage?, own: Voltage?, least: Voltage?) -> Bool {
+  (some(a), some(b)) = (own, least) else return rated == (own else least)
+  rated == max(a, b)
+}
+
 // Whether the signs, and any voltage word after them, stand for exactly this part.
 pub spec fn Layout.means(self, signs: [Sign], word: Voltage?, known: Known, meant: Part) -> Bool {
   value.are_equal(meant.value, value.unit_exponent, figures_of(signs), @exponent + power_of(signs))
+    and is_higher_of(meant.voltage, word, known.voltage)
     and match tolerance_of(signs) {
       some((tolerance, sizes)) =>
-        sizes.has(meant.value) and meant == Part(meant.value, tolerance, word)
-      none => meant == Part(meant.value, @tolerance_at(meant.value, known.tolerance), word)
+        sizes.has(meant.value) and meant == Part(meant.value, tolerance, meant.voltage)
+      none => meant == Part(meant.value, @tolerance_at(meant.value, known.tolerance), meant.voltage)
     }
 }
 
@@ -190,11 +198,12 @@ fn Layout.part_for(self, signs: [Sign], word: Voltage? = none, known: Known = Kn
 
   nominal = try value.exact(figures, exponent)
   if not sizes.has(nominal) { return none }
+  rated = voltage.at_least(word, known.voltage)
   if marked is not none or known.tolerance is none {
-    return Part(nominal, marked else @tolerance, word)
+    return Part(nominal, marked else @tolerance, rated)
   }
 
-  (given, implied) = (Part(nominal, known.tolerance, word), Part(nominal, @tolerance, word))
+  (given, implied) = (Part(nominal, known.tolerance, rated), Part(nominal, @tolerance, rated))
   if @tolerance is none or given.lies_within(implied) { given } else { implied }
 }
 

@@ -12,6 +12,7 @@ import ./readings
 import ./report
 import ./spares { SpareList }
 import ./value { Kind }
+import ./voltage { Voltage }
 
 // Lists every reading of a resistor's or a capacitor's marking.
 data Options {
@@ -19,6 +20,7 @@ data Options {
   marking: Words,    // such as 472, 100 6V or red red brown, with ? for each unreadable place
   first_band: Bool,  // the first color given is the first band, so don't try the other direction
   tolerance: Text?,  // the tolerance, such as 5%, for a marking with no letter or band for it
+  voltage: Text?,    // the least voltage that you need of a capacitor, such as 16V
   // a CSV list of spares, with the columns kind, value, tolerance, voltage and label
   spares: List<cli.File>,
   common: List<cli.File>,  // a list of common values, to rank ahead of the standard series
@@ -70,6 +72,10 @@ fn read_tolerance(kind: Kind, written: Str) -> Tolerance {
   part.parse_tolerance(kind, written) else fail bad_input(part.tolerance_complaint(written))
 }
 
+fn read_voltage(written: Str) -> Voltage {
+  voltage.parse(written) else fail bad_input(voltage.complaint(written))
+}
+
 fn run(options: Options) {
   kind = options.kind
   seen = marking.parse(options.marking.join(" ")) catch e { fail bad_input("{e}") }
@@ -77,13 +83,14 @@ fn run(options: Options) {
     fail bad_input("--first-band is only for color bands")
   }
 
-  if kind == :resistor and seen.voltage_word is not none {
+  if kind == :resistor and (seen.voltage_word is not none or options.voltage is not none) {
     fail bad_input("a voltage is only for a capacitor")
   }
 
   known = Known {
     is_first_band: options.first_band,
     tolerance: options.tolerance.map(written => read_tolerance(kind, written)),
+    voltage: options.voltage.map(written => read_voltage(written)),
   }
 
   lists = options.common.map(file => read_common(kind, file)) + common.built_in(kind)

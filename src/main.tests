@@ -427,6 +427,37 @@ test "a spare's bad voltage is reported with its line" with scenarios {
   })
 }
 
+test "--voltage raises a reading's voltage and never lowers it, and the last one counts"
+    with scenarios {
+  (given, volts, offered) = each(
+    ("--voltage 10", "10", 3),
+    ("--voltage '25 V'", "25", 1),
+    ("16V --voltage 10", "16", 2),
+    ("16V --voltage 16v", "16", 2),
+    ("16V --voltage 16V1", "16.1", 1),
+    ("16V --voltage 100kV", "100000", 0),
+    ("--voltage 25 --voltage 10", "10", 3),
+  )
+
+  with_tool(() => {
+    rows = [10, 16, 25].map(rated => "capacitor,4n7,10%,{rated}\n")
+    write_file("s.csv", "kind,value,tolerance,voltage\n" + rows.join(""))
+    output = run_command("capacitor 4n7K {given} --spares s.csv").stdout
+    expect output.lines()[2] == "1. 4.7 nF ±10%, {volts} V"
+    expect output.count("(line ") == offered
+    expect output.contains("none qualifies") == (offered == 0)
+  })
+}
+
+test "a --voltage that can't be used exits with 2" with scenarios {
+  with_tool(() => {
+    expect run_command("resistor 472 --voltage 16")
+      == refusal(2, "a voltage is only for a capacitor")
+    expect run_command("capacitor 104 --voltage 250VAC") == refusal(2, not_dc)
+    expect run_command("capacitor 104 --voltage ''").exit_code == 2
+  })
+}
+
 test "a list that can't be used exits with 2" with scenarios {
   with_tool(() => {
     expect run_command("resistor 472 --spares typo.csv") == refusal(

@@ -208,6 +208,40 @@ pub proof fn given_tolerance_passes_no_bad_spare(
   own_fit_allows_spare(kind, from_other_end(seen), known, original, spare)
 }
 
+// Whatever voltage the user gives, a spare that suits a reading also suits one of the same value
+// and tolerance that the marking gives without it.
+pub proof fn given_voltage_passes_no_bad_spare(
+  kind: Kind,
+  seen: Marking,
+  known: Known,
+  original: Part,
+  spare: Part,
+) {
+  require part.is_safe_swap(spare, original)
+  claim if lists(read(kind, seen, known), original) {
+    any own in read(kind, seen, Known { ..known, voltage: none }) {
+      own.part == Part { ..original, voltage: own.part.voltage }
+        and part.is_safe_swap(spare, own.part)
+    }
+  }
+}
+
+// A spare that suits a reading stands the voltage that the user needs, and any voltage word's.
+pub proof fn no_spare_is_underrated(
+  kind: Kind,
+  seen: Marking,
+  known: Known,
+  original: Part,
+  spare: Part,
+) {
+  require part.is_safe_swap(spare, original)
+  claim if lists(read(kind, seen, known), original) {
+    every stated in [known.voltage, seen.voltage_word] {
+      if stated is some(needed) { spare.voltage is some(rated) and rated >= needed }
+    }
+  }
+}
+
 // Whatever a place really says, putting a ? there loses no reading.
 pub proof fn doubt_loses_nothing(
   kind: Kind,

@@ -8,6 +8,11 @@ pub type Voltage = Int where 1 <= it <= 1_000_000
 // Writes the number of volts, as in "6.3" or "1000".
 pub fn in_volts(tenths: Voltage) -> Text { value.scientific(tenths, -1).decimal_text() }
 
+pub fn at_least(own: Voltage?, least: Voltage?) -> Voltage? {
+  needed = least else return own
+  if own is some(marked) and marked > needed { marked } else { needed }
+}
+
 table unit_exponent(unit: Str) -> Int? {
   "" or "v" or " v"    => 0
   "k" or "kv" or "k v" => 3
