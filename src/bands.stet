@@ -1,9 +1,10 @@
-// The layouts of color bands. A band after the tolerance is a temperature coefficient or a voltage,
-// which isn't decoded.
+// The layouts of color bands. A band after the tolerance is a capacitor's voltage, or a resistor's
+// temperature coefficient, which isn't decoded.
 import ./layout { Layout, Place, Sign }
 import ./marking { Color }
 import ./part
 import ./tolerance_codes
+import ./voltage_codes
 
 fn digit_band(lowest: Int) -> Place {
   List.filled_by(10 - lowest, at => Sign {
@@ -48,10 +49,8 @@ pub const three_figure_resistor: List<Layout> = [
 const picofarads: Place =
   powers_up_to(6) + [power(:white, -1), power(:gray, -2), power(:gold, -1), power(:silver, -2)]
 
-const voltage: Place = undecoded(Color.all)
-
 pub const capacitor: List<Layout> = [
   banded([first, digit, picofarads, tolerance_codes.capacitor_bands], -12),
   banded([first, digit, picofarads], -12),
-  banded([first, digit, picofarads, tolerance_codes.capacitor_bands, voltage], -12),
+  banded([first, digit, picofarads, tolerance_codes.capacitor_bands, voltage_codes.bands], -12),
 ]

@@ -76,6 +76,11 @@ test "a voltage that has no code is said by a word, and not by bands" {
   expect rated("100n", "10%", "6") == "104K 6V, 100nK 6V | 104 6V, 100n 6V, A5 6V, 100nF 6V"
 }
 
+test "bands are suggested if a fifth can say the voltage" {
+  expect rated("100n", "10%", "400").contains(", brown-black-yellow-white-yellow | ")
+  expect rated("100n", each("", "3%"), "630").ends_with(", 100nF 630V, brown-black-yellow-?-blue")
+}
+
 test "a common part comes first when one of its markings is typed back in" {
   set_time_limit(120s)
   kind = each(Kind.all)

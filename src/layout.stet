@@ -25,6 +25,7 @@ pub type Meaning =
   | figures(Int)  // gives all of the figures
   | power(Int)    // multiplies by this power of ten
   | tolerance(Tolerance, Sizes)
+  | voltage(Voltage?)  // none for a color that gives no voltage
   | nothing
 
 pub data Sign { symbol: Symbol, meaning: Meaning }
@@ -70,6 +71,11 @@ spec fn tolerance_of(signs: [Sign]) -> (Tolerance, Sizes)? {
   tolerance_of(signs[..signs.size - 1])
 }
 
+spec fn voltage_of(signs: [Sign]) -> Voltage? {
+  if (try signs.last()).meaning is :voltage(meant) { return meant }
+  voltage_of(signs[..signs.size - 1])
+}
+
 // The tolerance where no sign gives one. The user's counts only if the scheme implies none, or if
 // it allows no value that the scheme's doesn't.
 spec fn Layout.tolerance_at(self, nominal: Value, known: Tolerance?) -> Tolerance? {
@@ -78,7 +84,7 @@ spec fn Layout.tolerance_at(self, nominal: Value, known: Tolerance?) -> Toleranc
 }
 
 // Whether `rated` is the higher of the two voltages, or the only one.
-pub spec fn is_higher_of(rated: Voltage?, own: Voltage?, least: Voltage?) -> Bool {
+spec fn is_higher_of(rated: Voltage?, own: Voltage?, least: Voltage?) -> Bool {
   (some(a), some(b)) = (own, least) else return rated == (own else least)
   rated == max(a, b)
 }
@@ -86,7 +92,8 @@ pub spec fn is_higher_of(rated: Voltage?, own: Voltage?, least: Voltage?) -> Boo
 // Whether the signs, and any voltage word after them, stand for exactly this part.
 pub spec fn Layout.means(self, signs: [Sign], word: Voltage?, known: Known, meant: Part) -> Bool {
   value.are_equal(meant.value, value.unit_exponent, figures_of(signs), @exponent + power_of(signs))
-    and is_higher_of(meant.voltage, word, known.voltage)
+    and (word is none or voltage_of(signs) is none or voltage_of(signs) == word)
+    and is_higher_of(meant.voltage, voltage_of(signs) else word, known.voltage)
     and match tolerance_of(signs) {
       some((tolerance, sizes)) =>
         sizes.has(meant.value) and meant == Part(meant.value, tolerance, meant.voltage)
@@ -170,15 +177,16 @@ fn extended(starts: [List<Sign>], place: [Sign]) -> List<List<Sign>> {
 }
 
 // A known tolerance is used if no sign gives one, but it never loosens the scheme's own.
-// Returns none if the value is too large to hold, as 47000G is, or if the tolerance sign isn't used
-// on a part of that size.
+// Returns none if the value is too large to hold, as 47000G is, if the tolerance sign isn't used on
+// a part of that size, or if a sign and the voltage word disagree.
 fn Layout.part_for(self, signs: [Sign], word: Voltage? = none, known: Known = Known {}) -> Part? {
   claim every meant: Part { (result == meant) == @means(signs, word, known, meant) }
 
   var figures = 0, exponent = @exponent
-  var marked: Tolerance? = none, sizes = Sizes.any
+  var marked: Tolerance? = none, sizes = Sizes.any, coded: Voltage? = none
   for at, sign in signs {
     invariant figures == figures_of(signs[..at]) and exponent == @exponent + power_of(signs[..at])
+    invariant coded == voltage_of(signs[..at])
     invariant match tolerance_of(signs[..at]) {
       some((meant, used_on)) => marked == meant and sizes == used_on
       none => marked is none and sizes == :any
@@ -192,13 +200,15 @@ fn Layout.part_for(self, signs: [Sign], word: Voltage? = none, known: Known = Kn
         marked = meant
         sizes = used_on
       }
+      :voltage(meant) => coded = meant
       :nothing => {}
     }
   }
 
   nominal = try value.exact(figures, exponent)
   if not sizes.has(nominal) { return none }
-  rated = voltage.at_least(word, known.voltage)
+  if word is not none and coded is not none and coded != word { return none }
+  rated = voltage.at_least(coded else word, known.voltage)
   if marked is not none or known.tolerance is none {
     return Part(nominal, marked else @tolerance, rated)
   }
@@ -287,6 +297,7 @@ fn Layout.propose(self, figures: Int, power: Int, wanted: Part) -> List<Sign>? {
       :figures(all) => all == rest
       :power(given) => given == power
       :tolerance(meant, sizes) => wanted.tolerance == meant and sizes.has(wanted.value)
+      :voltage(meant) => wanted.voltage == meant
       :nothing => true
     })
 

@@ -41,6 +41,8 @@ fn to_decivolts(volts: Str) -> Int {
     else panic("not a voltage")
 }
 
+fn voltage_in(listing: Str, key: Str) -> Int? { to_decivolts(try entries(listing, key).first()) }
+
 // Reads a number that has at most three significant figures, and no zero in front of another digit
 // before its point.
 fn decimal(text: Str, exponent: Int) -> i128? {
@@ -226,8 +228,10 @@ fn bands(kind: Kind, shown: Str) -> List<Meant> {
     return [Meant { value: nominal, tolerance: if is_resistor { "±20%" } else { "" } }]
   }
 
+  fifth = if is_resistor { "" } else { colors.get(4) else "" }
+  decivolts = voltage_in("brown=100|red=250|yellow=400|blue=630", fifth)
   band_tolerances(kind, nominal, colors[count + 1])
-    .map(tolerance => Meant { value: nominal, tolerance })
+    .map(tolerance => Meant { value: nominal, tolerance, decivolts })
 }
 
 pub fn decode(kind: Kind, marking: Marking) -> List<Meant> {

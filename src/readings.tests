@@ -145,8 +145,21 @@ test "a resistor's bands" {
 
 test "a capacitor's bands" {
   expect parts(:capacitor, "brown black yellow", true) == "100 nF"
-  expect parts(:capacitor, "yellow violet orange white red", true) == "47 nF ±10%"
+  expect parts(:capacitor, "yellow violet orange white red", true) == "47 nF ±10%, 250 V"
+  expect parts(:capacitor, "yellow violet orange white green", true) == "47 nF ±10%"
   expect parts(:capacitor, "yellow violet white green", true) == "4.7 pF ±0.5 pF"
+}
+
+test "an unreadable fifth band gives each voltage, or none" {
+  expect parts(:capacitor, "brown black red white ?", true)
+    == "1 nF ±10%; 1 nF ±10%, 100 V; 1 nF ±10%, 250 V; 1 nF ±10%, 400 V; 1 nF ±10%, 630 V"
+}
+
+test "readings that a known voltage makes alike are one" {
+  known = Known { is_first_band: true, voltage: 4000 }
+  found = read(:capacitor, marking.parse("brown black red white ?"), known)
+  expect found.map(reading => "{reading.part.text(:capacitor)} in {reading.sources.size}")
+    == ["1 nF ±10%, 400 V in 12", "1 nF ±10%, 630 V in 1"]
 }
 
 test "bands are read from both ends, unless the first is known" {

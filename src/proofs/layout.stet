@@ -4,7 +4,7 @@ part of layout
 proof fn only_meanings_matter(a: [Sign], b: [Sign]) {
   require a.size == b.size, every at in 0..a.size { a[at].meaning == b[at].meaning }
   claim figures_of(a) == figures_of(b) and power_of(a) == power_of(b)
-  claim tolerance_of(a) == tolerance_of(b)
+  claim tolerance_of(a) == tolerance_of(b) and voltage_of(a) == voltage_of(b)
 
   if a.size > 0 { only_meanings_matter(a[..a.size - 1], b[..b.size - 1]) }
 }
