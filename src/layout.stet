@@ -28,7 +28,7 @@ pub type Meaning =
   | voltage(Voltage?)  // none for a color that gives no voltage
   | nothing
 
-pub data Sign { symbol: Symbol, meaning: Meaning }
+pub data Sign { symbol: Symbol, meaning: Meaning, is_case_sensitive: Bool = false }
 pub type Place = List<Sign>
 
 const left_open = Sign { symbol: :unreadable, meaning: :nothing }
@@ -39,7 +39,6 @@ pub data Layout {
   places: List<Place>,
   exponent: Int,
   tolerance: Tolerance? = none,  // what the scheme implies, if no sign gives one
-  is_case_sensitive: Bool = false,
 }
 
 // What the user knows, besides the marking.
@@ -110,7 +109,9 @@ pub spec fn Layout.could_show(self, signs: [Sign], seen: Marking) -> Bool {
   is_one_from_each(signs, @places)
     and seen.style == @style
     and seen.symbols.size == signs.size
-    and every at, sign in signs { seen.symbols[at].could_be(sign.symbol, @is_case_sensitive) }
+    and every at, sign in signs {
+      seen.symbols[at].could_be(sign.symbol, sign.is_case_sensitive)
+    }
 }
 
 // Whether some marking in this layout stands for the part, and could have been seen that way.
@@ -122,26 +123,26 @@ pub spec fn Layout.allows(self, seen: Marking, known: Known, meant: Part) -> Boo
 
 // Whether `kept` has the meaning of every sign that could have been seen that way, and no other. A
 // kept sign's symbol may be left open.
-spec fn Layout.are_candidates(self, kept: [Sign], place: [Sign], seen: Symbol) -> Bool {
+spec fn are_candidates(kept: [Sign], place: [Sign], seen: Symbol) -> Bool {
   none_is_missed = every sign in place {
-    if seen.could_be(sign.symbol, @is_case_sensitive) {
+    if seen.could_be(sign.symbol, sign.is_case_sensitive) {
       any each in kept { each.meaning == sign.meaning }
     }
   }
 
   none_is_missed and every each in kept {
-    any sign in place { @stands_for(each, sign, seen) }
+    any sign in place { stands_for(each, sign, seen) }
   }
 }
 
-spec fn Layout.stands_for(self, kept: Sign, sign: Sign, seen: Symbol) -> Bool {
-  seen.could_be(sign.symbol, @is_case_sensitive)
+spec fn stands_for(kept: Sign, sign: Sign, seen: Symbol) -> Bool {
+  seen.could_be(sign.symbol, sign.is_case_sensitive)
     and (kept == sign or (seen == :unreadable and kept == Sign { ..sign, symbol: :unreadable }))
 }
 
 // Returns the signs of a place that agree with what was seen there.
-fn Layout.candidates(self, place: [Sign], seen: Symbol) -> List<Sign> {
-  claim @are_candidates(result, place, seen)
+fn candidates(place: [Sign], seen: Symbol) -> List<Sign> {
+  claim are_candidates(result, place, seen)
 
   if seen == :unreadable {
     // There's no use in guessing at a place that has no bearing on the part.
@@ -150,8 +151,10 @@ fn Layout.candidates(self, place: [Sign], seen: Symbol) -> List<Sign> {
     return copy place
   }
 
-  if @is_case_sensitive { return place.filter(sign => sign.symbol == seen) }
-  place.filter(sign => sign.symbol.upper_case() == seen.upper_case())
+  place.filter(sign => {
+    if sign.is_case_sensitive { return sign.symbol == seen }
+    sign.symbol.upper_case() == seen.upper_case()
+  })
 }
 
 // Returns each way to pick one sign for every place.
@@ -239,7 +242,7 @@ pub fn Layout.read(self, seen: Marking, known: Known) -> List<Decoded> {
   for at, place in @places {
     invariant choices.size == at
 
-    kept = @candidates(place, seen.symbols[at])
+    kept = candidates(place, seen.symbols[at])
     if kept.is_empty() { return [] }
 
     choices.push(kept)

@@ -86,8 +86,15 @@ fn Form.followed_by(self, last: Place) -> Form {
   Form { ..self, layout: Layout { ..@layout, places: @layout.places + [last] } }
 }
 
+fn in_one_case(place: Place) -> Place {
+  place.map(sign => Sign { ..sign, is_case_sensitive: true })
+}
+
 fn Form.case_sensitive(self) -> Form {
-  Form { ..self, layout: Layout { ..@layout, is_case_sensitive: true } }
+  Form {
+    ..self,
+    layout: Layout { ..@layout, places: @layout.places.map(place => in_one_case(place)) },
+  }
 }
 
 // Returns each form as it is, and then with a tolerance letter at its end.
@@ -137,7 +144,7 @@ fn eia_198_form() -> Form {
   })
 
   places: List<Place> = [first, power_place("0123456789", [0, 1, 2, 3, 4, 5, 6, 7, 8, -1])]
-  Form { scheme: :eia_198, layout: Layout { places, exponent: pico - 2, is_case_sensitive: true } }
+  Form { scheme: :eia_198, layout: Layout { places, exponent: pico - 2 } }.case_sensitive()
 }
 
 // These are the shapes of a number that has up to three significant figures, with up to seven
@@ -213,7 +220,7 @@ fn millifarad_forms() -> List<Form> {
 
 // Only a capital is a tolerance here, so that the everyday 100n and 100p keep their one meaning.
 const rare_tolerance_codes: List<Form> =
-  capacitor_three_digits.map(form => form.followed_by(rare_capacitor_letters).case_sensitive())
+  capacitor_three_digits.map(form => form.followed_by(in_one_case(rare_capacitor_letters)))
 
 // The unit comes before the letter code, so that the F in 100nF is first taken for farads.
 const capacitor_forms: List<Form> = with_tolerance(capacitor_letters, capacitor_digit_codes)

@@ -13,7 +13,7 @@ spec fn Layout.are_choices(self, choices: [Place], seen: Marking) -> Bool {
   seen.style == @style
     and choices.size == @places.size
     and seen.symbols.size == @places.size
-    and every at, kept in choices { @are_candidates(kept, @places[at], seen.symbols[at]) }
+    and every at, kept in choices { are_candidates(kept, @places[at], seen.symbols[at]) }
 }
 
 spec fn Layout.spells(self, signs: [Sign], word: Voltage?, shown: Marking) -> Bool {
@@ -54,8 +54,8 @@ spec fn with_meaning(place: [Sign], meaning: Meaning) -> Sign {
   place.first_where(sign => sign.meaning == meaning) else left_open
 }
 
-spec fn Layout.sign_behind(self, kept: Sign, place: [Sign], seen: Symbol) -> Sign {
-  place.first_where(sign => @stands_for(kept, sign, seen)) else kept
+spec fn sign_behind(kept: Sign, place: [Sign], seen: Symbol) -> Sign {
+  place.first_where(sign => stands_for(kept, sign, seen)) else kept
 }
 
 // Each pick of the candidates stands for signs that a part could really have.
@@ -74,10 +74,10 @@ proof fn pick_is_allowed(
   claim layout.allows(decoded.marking, known, decoded.part)
   claim seen.could_be(decoded.marking)
 
-  actual = range_list(0, pick.size)
-    .map(at => layout.sign_behind(pick[at], layout.places[at], seen.symbols[at]))
+  actual =
+    range_list(0, pick.size).map(at => sign_behind(pick[at], layout.places[at], seen.symbols[at]))
   prove every at in 0..pick.size {
-    layout.places[at].has(actual[at]) and layout.stands_for(pick[at], actual[at], seen.symbols[at])
+    layout.places[at].has(actual[at]) and stands_for(pick[at], actual[at], seen.symbols[at])
   }
 
   only_meanings_matter(pick, actual)
