@@ -81,6 +81,12 @@ test "bands are suggested if a fifth can say the voltage" {
   expect rated("100n", each("", "3%"), "630").ends_with(", 100nF 630V, brown-black-yellow-?-blue")
 }
 
+test "a voltage code is suggested unless it usually means something else" {
+  expect rated("4.7p", "0.25pF", "50").starts_with("1H4R7C, 4R7C 50V, 4p7C 50V | 1H4R7, 4R7 50V, ")
+  expect rated("1n", "-0/+100%", "63").starts_with("1J102P | 1J102, ")
+  expect rated("10000u", "20%", "16") == "10000µM 16V | 10000µ 16V, 10000µF 16V"
+}
+
 test "a common part comes first when one of its markings is typed back in" {
   set_time_limit(120s)
   kind = each(Kind.all)

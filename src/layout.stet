@@ -342,8 +342,9 @@ fn Layout.signs_for(self, wanted: Part) -> List<Sign>? {
 }
 
 // If the part has no tolerance, a place for one is written as a question mark. Printed characters
-// get its voltage as a word.
+// that don't say its voltage get it as a word.
 pub fn Layout.write(self, wanted: Part) -> Marking? {
   signs = try @signs_for(wanted)
-  @marking_for(signs, if @style == :printed { wanted.voltage } else { none })
+  needs_word = @style == :printed and not signs.any(sign => sign.meaning is :voltage(_))
+  @marking_for(signs, if needs_word { wanted.voltage } else { none })
 }

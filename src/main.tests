@@ -458,6 +458,57 @@ test "a --voltage that can't be used exits with 2" with scenarios {
   })
 }
 
+test "voltage codes that --voltage makes alike are one reading" with scenarios {
+  expected = """
+    2 readings of the capacitor marked ?A104J
+
+    1. 100 nF ±5%, 100 V
+       Range:       95 nF to 105 nF
+       Listed in:   E6
+       Read as:     1A104J (voltage code)
+       Read as:     2A104J (voltage code)
+       Look for:    2A104J, 104J 100V, 100nJ 100V, brown-black-yellow-green-brown
+       Same value:  2A104, 104 100V, 100n 100V, A5 100V, 100nF 100V
+
+    2. 100 nF ±5%, 1000 V
+       Range:       95 nF to 105 nF
+       Listed in:   E6
+       Read as:     3A104J (voltage code)
+       Look for:    3A104J, 104J 1000V, 100nJ 1000V
+       Same value:  3A104, 104 1000V, 100n 1000V, A5 1000V, 100nF 1000V
+
+    """
+  with_tool(() => {
+    expect run_command("capacitor '?A104J' --voltage 100") == CommandResult { stdout: expected }
+  })
+}
+
+test "a fifth band's voltage rules out a spare" with scenarios {
+  stock = """
+    kind,value,tolerance,voltage,label
+    capacitor,100nF,5%,50V,ceramic
+    capacitor,100nF,10%,1kV,film
+
+    """
+  expected = """
+    1 reading of the capacitor marked brown-black-yellow-white-red
+
+    1. 100 nF ±10%, 250 V
+       Range:       90 nF to 110 nF
+       Listed in:   E6
+       Read as:     brown-black-yellow-white-red (two-figure bands)
+       Look for:    2E104K, 104K 250V, 100nK 250V, brown-black-yellow-white-red
+       Same value:  2E104, 104 250V, 100n 250V, A5 250V, 100nF 250V
+       Spare:       100 nF ±10%, 1000 V, film (line 3)
+
+    """
+  with_tool(() => {
+    write_file("s.csv", stock)
+    expect run_command("capacitor brown black yellow white red --first-band --spares s.csv")
+      == CommandResult { stdout: expected }
+  })
+}
+
 test "a list that can't be used exits with 2" with scenarios {
   with_tool(() => {
     expect run_command("resistor 472 --spares typo.csv") == refusal(

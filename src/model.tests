@@ -168,13 +168,39 @@ fn rare_tolerance_code(text: Str) -> List<Meant> {
   digit_code_values(:capacitor, text[..3]).map(nominal => Meant { value: nominal, tolerance })
 }
 
+// A capacitor's three-digit code counts picofarads, and its first or second place may be an R.
+fn three_digit_code(text: Str) -> List<Meant> {
+  if not (3 <= text.size <= 4) { return [] }
+  (code, letter) = (text[..3].upper_ascii(), text[3..].upper_ascii())
+  var nominals = digit_code_values(:capacitor, code), found = rare_tolerance_code(text)
+  if code[..2].has('R') and decimal(code.replace("R", "."), -12) is some(small) {
+    nominals.push(small)
+  }
+
+  for nominal in nominals {
+    if letter == "" { found.push(Meant { value: nominal, tolerance: "" }) }
+    for tolerance in letter_tolerances(:capacitor, nominal, letter) {
+      found.push(Meant { value: nominal, tolerance })
+    }
+  }
+
+  found
+}
+
+fn voltage_code(text: Str) -> List<Meant> {
+  listing = "0E=2.5|0G=4|0J=6.3|1A=10|1C=16|1D=20|1E=25|1V=35|1H=50|1J=63|2A=100|2D=200|2E=250|"
+    + "2G=400|2J=630|3A=1000"
+  decivolts = voltage_in(listing, text.first_bytes(2).upper_ascii()) else return []
+  three_digit_code(text[2..]).map(meant => Meant { ..meant, decivolts })
+}
+
 fn printed(kind: Kind, shown: Str) -> List<Meant> {
   typed = shown.replace("µ", "u")
   text = typed.upper_ascii()
   var found = if kind == :resistor {
     eia_96(text)
   } else {
-    eia_198(typed) + rare_tolerance_code(typed)
+    eia_198(typed) + rare_tolerance_code(typed) + voltage_code(typed)
   }
 
   found += value_and_tolerance(kind, text)

@@ -116,6 +116,23 @@ test "each reading takes a voltage word" {
   expect parts(:capacitor, "4n7K 1kV") == "4.7 nF ±10%, 1000 V"
 }
 
+test "a voltage code may come before any three-digit code" {
+  expect parts(:capacitor, each("2A104J", "2a104j")) == "100 nF ±5%, 100 V"
+  expect parts(:capacitor, each("0E107", "0e107")) == "100 µF, 2.5 V"
+  expect parts(:capacitor, "1H4R7C") == "4.7 pF ±0.25 pF, 50 V"
+  expect parts(:capacitor, "1H010") == "1 pF, 50 V"
+  expect parts(:capacitor, "1C100") == "10 pF, 16 V"
+  expect parts(:capacitor, "1C109") == "1 pF, 16 V; 10000 µF, 16 V"
+  expect parts(:capacitor, "2a104P") == "100 nF -0/+100%, 100 V"
+  expect parts(:capacitor, each("2A104p", "2A4n7", "2A47", "2B104", "1042A")) == ""
+  expect parts(:resistor, "2A104J") == ""
+}
+
+test "a voltage word drops the readings whose code says another" {
+  expect parts(:capacitor, each("2A104J 100V", "?A104J 100V")) == "100 nF ±5%, 100 V"
+  expect parts(:capacitor, each("2A104J 50V", "2A104J 250V")) == ""
+}
+
 test "an EIA-96 code is a 1% value" {
   expect parts(:resistor, "01C") == "10 kΩ ±1%"
   expect parts(:resistor, each("68X", "68S", "68x")) == "49.9 Ω ±1%"
@@ -298,6 +315,16 @@ test "three digits and any letter, in either case, give just what the standards 
   }
 }
 
+test "any two characters before three digits give just what the standards say" {
+  for start in spellings(all_characters, 2) { expect_standard_meanings(:capacitor, "{start}104") }
+}
+
+test "whatever follows a voltage code gives just what the standards say" {
+  set_time_limit(120s)
+  ending = each("", "0", "J", "k", "C", "F", "Z", "H", "N", "P", "p", "A")
+  for code in spellings(".01489Rrn", 3) { expect_standard_meanings(:capacitor, "1e{code}{ending}") }
+}
+
 // Returns runs of up to eight digits, with up to four figures at each position among zeros.
 fn digit_runs() -> List<Text> {
   var runs = List<Text>()
@@ -398,6 +425,8 @@ test "a question mark gives just what all of the symbols would give in its place
       "0.1uF",
       "R0?7",
       "476J 16V",
+      "2a104P",
+      "1H4R7",
       "red red red",
       "yellow ? red gold",
       "brown black ? red brown",

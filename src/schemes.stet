@@ -5,10 +5,12 @@ import ./part
 import ./series
 import ./tolerance_codes { capacitor_letters, rare_capacitor_letters, resistor_letters }
 import ./value { Kind }
+import ./voltage_codes
 
 // A scheme isn't suggested for a replacement if its markings are rare, or usually mean something
-// else.
+// else. Suggestions are in this order.
 pub table Scheme     | title: Str                          | is_suggested: Bool {
+  voltage_code       | "voltage code"                      | true
   three_digit        | "three-digit code"                  | true
   four_digit         | "four-digit code"                   | true
   letter             | "letter code"                       | true
@@ -84,6 +86,10 @@ fn band_forms(scheme: Scheme, layouts: [Layout]) -> List<Form> {
 
 fn Form.followed_by(self, last: Place) -> Form {
   Form { ..self, layout: Layout { ..@layout, places: @layout.places + [last] } }
+}
+
+fn Form.after(self, first: List<Place>) -> Form {
+  Form { ..self, layout: Layout { ..@layout, places: first + @layout.places } }
 }
 
 fn in_one_case(place: Place) -> Place {
@@ -222,8 +228,17 @@ fn millifarad_forms() -> List<Form> {
 const rare_tolerance_codes: List<Form> =
   capacitor_three_digits.map(form => form.followed_by(in_one_case(rare_capacitor_letters)))
 
+const three_digit_codes: List<Form> = with_tolerance(capacitor_letters, capacitor_digit_codes)
+
+fn voltage_code_forms(prefix: List<Place>) -> List<Form> {
+  (three_digit_codes + rare_tolerance_codes).map(form => Form {
+    ..form.after(prefix),
+    scheme: :voltage_code,
+  })
+}
+
 // The unit comes before the letter code, so that the F in 100nF is first taken for farads.
-const capacitor_forms: List<Form> = with_tolerance(capacitor_letters, capacitor_digit_codes)
+const capacitor_forms: List<Form> = three_digit_codes
   + [eia_198_form()]
   + unit_forms(:with_unit)
   + unit_forms(:unit_and_tolerance).map(form => form.followed_by(capacitor_letters))
@@ -231,6 +246,7 @@ const capacitor_forms: List<Form> = with_tolerance(capacitor_letters, capacitor_
   + millifarad_forms()
   + with_tolerance(capacitor_letters, large_letter_forms(:farad, power_place("F", [0])))
   + rare_tolerance_codes
+  + voltage_codes.prefixes.flat_map(prefix => voltage_code_forms(prefix))
   + band_forms(:two_figure_bands, bands.capacitor)
 
 // The forms are in order from the most usual scheme to the least.

@@ -8,6 +8,25 @@ fn sign(symbol: Symbol, volts: Str?) -> Sign {
   Sign { symbol, meaning: :voltage(meant) }
 }
 
+// Each of the characters stands for the voltage at the same position.
+fn letter_place(characters: Str, volts: [Str]) -> Place {
+  require characters.size == volts.size
+
+  List.filled_by(volts.size, at => sign(:character(characters[at]), volts[at]))
+}
+
+fn prefix(digit: u8, letters: Str, volts: [Str]) -> List<Place> {
+  [[Sign { symbol: :character(digit), meaning: :nothing }], letter_place(letters, volts)]
+}
+
+// The two places of a voltage code. What its letter means depends on its digit.
+pub const prefixes: List<List<Place>> = [
+  prefix('0', "EGJ", ["2.5", "4", "6.3"]),
+  prefix('1', "ACDEVHJ", ["10", "16", "20", "25", "35", "50", "63"]),
+  prefix('2', "ADEGJ", ["100", "200", "250", "400", "630"]),
+  prefix('3', "A", ["1000"]),
+]
+
 table band_volts(color: Color) -> Str? {
   :brown  => "100"
   :red    => "250"
