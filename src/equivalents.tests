@@ -87,6 +87,48 @@ test "a voltage code is suggested unless it usually means something else" {
   expect rated("10000u", "20%", "16") == "10000µM 16V | 10000µ 16V, 10000µF 16V"
 }
 
+test "a tantalum letter goes after the digits, unless that usually means something else" {
+  (nominal, volts, expected) = each(
+    ("10u", "50", "106H"),
+    ("1u", "50", "H105"),
+    ("1u", "16", "C105"),
+    ("1u", "10", "105A"),
+    ("1u", "2.5", "105e"),
+    ("100n", "25", "104E"),
+    ("47n", "25", "1E473"),
+  )
+
+  expect rated(nominal, "", volts).starts_with(" | {expected}, ")
+}
+
+test "a tolerance letter isn't suggested where it's usually a tantalum letter" {
+  expect written(:capacitor, "47u", "5%").starts_with("47µJ yellow")
+  expect written(:capacitor, "10u", "3%").starts_with(" | 106 ")
+  expect rated("47u", "5%", "6.3").starts_with("0J476J, 47µJ 6.3V | 476J, ")
+}
+
+test "each suggestion for a part with a voltage gives that voltage when it's typed back in" {
+  set_time_limit(120s)
+  volts = "0.1 2.5 4 6.3 10 16 20 25 35 50 63 100 200 250 400 630 1000 100000"
+  needed = voltage.parse(each(volts.words().list()))
+  for nominal in common.built_in(:capacitor)[0].values {
+    for written_tolerance in ["", "2%", "3%", "5%", "30%", "0.25pF"] {
+      wanted = Part(nominal, part.parse_tolerance(:capacitor, written_tolerance), needed)
+      found = of(:capacitor, wanted)
+      expect not found.value_only.is_empty()
+      for written in found.exact + found.value_only {
+        meant = if found.exact.has(written) { wanted } else { Part(nominal, none, needed) }
+        expect model.decode(:capacitor, written).has(model.of_part(:capacitor, meant))
+
+        typed = marking.parse(written.text())
+        first = readings.read(:capacitor, typed, Known { is_first_band: true })[0].part
+        expect (first.value, first.voltage) == (nominal, needed)
+        expect first == meant or typed.symbols.has(:unreadable)
+      }
+    }
+  }
+}
+
 test "a common part comes first when one of its markings is typed back in" {
   set_time_limit(120s)
   kind = each(Kind.all)

@@ -509,6 +509,104 @@ test "a fifth band's voltage rules out a spare" with scenarios {
   })
 }
 
+test "spares are judged by a tantalum code's voltage, though --voltage is lower" with scenarios {
+  stock = """
+    kind,value,tolerance,voltage,label
+    capacitor,100uF,20%,6V3,low
+    capacitor,100uF,20%,10,equal
+    capacitor,100uF,10%,16 V,higher
+    capacitor,100uF,20%,,unmarked
+    capacitor,100uF,,4V,loose and low
+    capacitor,100uF,,25v,loose
+    capacitor,100uF,-20/+80%,,wide
+    capacitor,110uF,5%,,near
+    resistor,100,5%,n/a,other
+
+    """
+  expected = """
+    1 reading of the capacitor marked 107A
+
+    1. 100 µF ±20%, 10 V
+       Range:       80 µF to 120 µF
+       Listed in:   E6
+       Read as:     107A (tantalum code)
+       Look for:    1A107M, 107M 10V, 100µM 10V
+       Same value:  107A, 1A107, 107 10V, 100µ 10V, A8 10V, 100µF 10V
+       Spare:       100 µF ±20%, 10 V, equal (line 3)
+       Spare:       100 µF ±10%, 16 V, higher (line 4)
+       Can't judge: 100 µF ±20%, unmarked (line 5)
+       Can't judge: 100 µF, tolerance unknown, 25 V, loose (line 7)
+       Can't judge: 110 µF ±5%, near (line 9)
+
+    """
+  with_tool(() => {
+    write_file("s.csv", stock)
+    expect run_command("capacitor 107A --tolerance 20% --voltage 4V --spares s.csv")
+      == CommandResult { stdout: expected }
+  })
+}
+
+test "a large capacitor's J is first its voltage" with scenarios {
+  expected = """
+    4 readings of the capacitor marked 476J (showing 2)
+
+    1. 47 µF, tolerance unknown, 6.3 V
+       Listed in:   E6
+       Read as:     476J (tantalum code)
+       Same value:  476J, 0J476, 476 6.3V, 47µ 6.3V, S7 6.3V, 47µF 6.3V
+
+    2. 47 µF ±5%
+       Range:       44.65 µF to 49.35 µF
+       Listed in:   E6
+       Read as:     476J (three-digit code)
+       Look for:    47µJ, yellow-violet-blue-green
+       Same value:  476, 47µ, S7, 47µF
+
+    """
+  with_tool(() => {
+    expect run_command("capacitor 476J --top 2") == CommandResult { stdout: expected }
+  })
+}
+
+test "a small capacitor's J is first its tolerance" with scenarios {
+  expected = """
+    4 readings of the capacitor marked 105J (showing 2)
+
+    1. 1 µF ±5%
+       Range:       950 nF to 1.05 µF
+       Listed in:   E6
+       Read as:     105J (three-digit code)
+       Look for:    105J, 1µ0J, brown-black-green-green
+       Same value:  105, 1µ0, A6, 1µF
+
+    2. 1 µF, tolerance unknown, 6.3 V
+       Listed in:   E6
+       Read as:     105J (tantalum code)
+       Same value:  J105, 0J105, 105 6.3V, 1µ0 6.3V, A6 6.3V, 1µF 6.3V
+
+    """
+  with_tool(() => {
+    expect run_command("capacitor 105J --top 2") == CommandResult { stdout: expected }
+  })
+}
+
+test "a voltage word leaves J as a tolerance" with scenarios {
+  expected = """
+    3 readings of the capacitor marked 476J 16V (showing 1)
+
+    1. 47 µF ±5%, 16 V
+       Range:       44.65 µF to 49.35 µF
+       Listed in:   E6
+       Read as:     476J 16V (three-digit code)
+       Look for:    1C476J, 476J 16V, 47µJ 16V
+       Same value:  476C, 1C476, 476 16V, 47µ 16V, S7 16V, 47µF 16V
+
+    """
+  with_tool(() => {
+    expect run_command("capacitor '476J 16V' --top 1") == CommandResult { stdout: expected }
+  })
+}
+
 test "a list that can't be used exits with 2" with scenarios {
   with_tool(() => {
     expect run_command("resistor 472 --spares typo.csv") == refusal(
@@ -557,6 +655,8 @@ test "a marking with no reading exits with 1" with scenarios {
   with_tool(() => {
     expect run_command("resistor 4QQ")
       == refusal(1, "no resistor scheme fits 4QQ. Put ? for any place in doubt")
+    expect run_command("capacitor 107A 16V")
+      == refusal(1, "no capacitor scheme fits 107A 16V. Put ? for any place in doubt")
   })
 }
 

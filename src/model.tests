@@ -194,13 +194,23 @@ fn voltage_code(text: Str) -> List<Meant> {
   three_digit_code(text[2..]).map(meant => Meant { ..meant, decivolts })
 }
 
+fn tantalum_code(text: Str) -> List<Meant> {
+  if text.size != 4 { return [] }
+  (letter, code) = if text[0].is_digit() { (text[3..], text[..3]) } else { (text[..1], text[1..]) }
+  key = if letter == "e" { "e" } else { letter.upper_ascii() }
+  decivolts = voltage_in("e=2.5|G=4|J=6.3|A=10|C=16|D=20|E=25|V=35|H=50|T=50", key) else return []
+  all = digits(code) else return []
+  if all < 100 or not (4 <= all % 10 <= 8) { return [] }
+  [Meant { value: scaled(all / 10, all % 10 - 12), tolerance: "", decivolts }]
+}
+
 fn printed(kind: Kind, shown: Str) -> List<Meant> {
   typed = shown.replace("µ", "u")
   text = typed.upper_ascii()
   var found = if kind == :resistor {
     eia_96(text)
   } else {
-    eia_198(typed) + rare_tolerance_code(typed) + voltage_code(typed)
+    eia_198(typed) + rare_tolerance_code(typed) + voltage_code(typed) + tantalum_code(typed)
   }
 
   found += value_and_tolerance(kind, text)

@@ -116,6 +116,21 @@ test "each reading takes a voltage word" {
   expect parts(:capacitor, "4n7K 1kV") == "4.7 nF ±10%, 1000 V"
 }
 
+test "a tantalum letter comes after or before, and only e and E differ by case" {
+  expect parts(:capacitor, each("107A", "107a", "A107", "a107")) == "100 µF, 10 V"
+  expect parts(:capacitor, each("227e", "e227")) == "220 µF, 2.5 V"
+  expect parts(:capacitor, each("227E", "E227")) == "220 µF, 25 V"
+  expect parts(:capacitor, each("104T", "104h", "H104")) == "100 nF, 50 V"
+  expect parts(:capacitor, each("103A", "109A", "017A", "B107", "A107K", "107AK", "4R7A")) == ""
+}
+
+test "a tantalum code is the most usual meaning from 10 µF up, and the least below" {
+  expect parts(:capacitor, "106H") == "10 µF, 50 V; 10 µF ±3%"
+  expect parts(:capacitor, "995H") == "9.9 µF ±3%; 9.9 µF, 50 V"
+  expect parts(:capacitor, "108J").starts_with("1000 µF, 6.3 V; 1000 µF ±5%; ")
+  expect parts(:capacitor, "104J") == "100 nF ±5%; 104 pF ±5%; 104 µF ±5%; 100 nF, 6.3 V"
+}
+
 test "a voltage code may come before any three-digit code" {
   expect parts(:capacitor, each("2A104J", "2a104j")) == "100 nF ±5%, 100 V"
   expect parts(:capacitor, each("0E107", "0e107")) == "100 µF, 2.5 V"
@@ -131,6 +146,8 @@ test "a voltage code may come before any three-digit code" {
 test "a voltage word drops the readings whose code says another" {
   expect parts(:capacitor, each("2A104J 100V", "?A104J 100V")) == "100 nF ±5%, 100 V"
   expect parts(:capacitor, each("2A104J 50V", "2A104J 250V")) == ""
+  expect parts(:capacitor, "107A 10V") == "100 µF, 10 V"
+  expect read(:capacitor, marking.parse("107A 16V"), Known { voltage: each(160, 250) }).is_empty()
 }
 
 test "an EIA-96 code is a 1% value" {
@@ -311,7 +328,10 @@ test "three digits and any letter, in either case, give just what the standards 
   kind = each(Kind.all)
   letter = each(all_characters.char_list().filter(c => c > '9'))
   for figures in ["00", "01", "09", "10", "47", "99"] {
-    for last in 0..=9 { expect_standard_meanings(kind, "{figures}{last}{letter}") }
+    for last in 0..=9 {
+      expect_standard_meanings(kind, "{figures}{last}{letter}")
+      expect_standard_meanings(kind, "{letter}{figures}{last}")
+    }
   }
 }
 
@@ -427,6 +447,8 @@ test "a question mark gives just what all of the symbols would give in its place
       "476J 16V",
       "2a104P",
       "1H4R7",
+      "107e",
+      "E105",
       "red red red",
       "yellow ? red gold",
       "brown black ? red brown",

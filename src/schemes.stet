@@ -5,11 +5,12 @@ import ./part
 import ./series
 import ./tolerance_codes { capacitor_letters, rare_capacitor_letters, resistor_letters }
 import ./value { Kind }
-import ./voltage_codes
+import ./voltage_codes { tantalum_letters }
 
 // A scheme isn't suggested for a replacement if its markings are rare, or usually mean something
 // else. Suggestions are in this order.
 pub table Scheme     | title: Str                          | is_suggested: Bool {
+  tantalum           | "tantalum code"                     | true
   voltage_code       | "voltage code"                      | true
   three_digit        | "three-digit code"                  | true
   four_digit         | "four-digit code"                   | true
@@ -237,8 +238,18 @@ fn voltage_code_forms(prefix: List<Place>) -> List<Form> {
   })
 }
 
+// The letter is best written after the digits.
+fn tantalum_forms(powers: Place) -> List<Form> {
+  forms(:tantalum, "NDX", powers, pico)
+    .flat_map(form => [form.followed_by(tantalum_letters), form.after([tantalum_letters])])
+}
+
+const tantalum_from_10_uf: List<Form> = tantalum_forms(power_place("678", [6, 7, 8]))
+const tantalum_below_10_uf: List<Form> = tantalum_forms(power_place("45", [4, 5]))
+
 // The unit comes before the letter code, so that the F in 100nF is first taken for farads.
-const capacitor_forms: List<Form> = three_digit_codes
+const capacitor_forms: List<Form> = tantalum_from_10_uf
+  + three_digit_codes
   + [eia_198_form()]
   + unit_forms(:with_unit)
   + unit_forms(:unit_and_tolerance).map(form => form.followed_by(capacitor_letters))
@@ -247,6 +258,7 @@ const capacitor_forms: List<Form> = three_digit_codes
   + with_tolerance(capacitor_letters, large_letter_forms(:farad, power_place("F", [0])))
   + rare_tolerance_codes
   + voltage_codes.prefixes.flat_map(prefix => voltage_code_forms(prefix))
+  + tantalum_below_10_uf
   + band_forms(:two_figure_bands, bands.capacitor)
 
 // The forms are in order from the most usual scheme to the least.

@@ -15,6 +15,11 @@ fn letter_place(characters: Str, volts: [Str]) -> Place {
   List.filled_by(volts.size, at => sign(:character(characters[at]), volts[at]))
 }
 
+// H comes before T, so that it's the one that's written for 50 V.
+pub const tantalum_letters: Place = letter_place("eGJACDEVHT", [
+  "2.5", "4", "6.3", "10", "16", "20", "25", "35", "50", "50",
+]).map(letter => Sign { ..letter, is_case_sensitive: letter.symbol is :character('e' | 'E') })
+
 fn prefix(digit: u8, letters: Str, volts: [Str]) -> List<Place> {
   [[Sign { symbol: :character(digit), meaning: :nothing }], letter_place(letters, volts)]
 }
