@@ -47,7 +47,7 @@ pub fn of(kind: Kind, part: Part) -> Equivalents {
 
   var found = Equivalents { exact: [], value_only: [] }
   for scheme in Scheme.all {
-    if not scheme.is_suggested { continue }
+    if not scheme.is_suggested or (scheme.needs_voltage() and part.voltage is none) { continue }
     bare = write(kind, scheme, Part { ..part, tolerance: none }) else continue
     if part.tolerance is not none and write(kind, scheme, part) is some(full) {
       found.exact.push_unique(full)

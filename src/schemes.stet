@@ -29,6 +29,8 @@ pub table Scheme     | title: Str                          | is_suggested: Bool 
   three_figure_bands | "three-figure bands"                | true
 }
 
+pub fn Scheme.needs_voltage(self) -> Bool { self is :tantalum | :voltage_code }
+
 pub data Form { scheme: Scheme, layout: Layout }
 
 const pico = -12
@@ -241,7 +243,7 @@ fn voltage_code_forms(prefix: List<Place>) -> List<Form> {
 // The letter is best written after the digits.
 fn tantalum_forms(powers: Place) -> List<Form> {
   forms(:tantalum, "NDX", powers, pico)
-    .flat_map(form => [form.followed_by(tantalum_letters), form.after([tantalum_letters])])
+    .flat_map(form => [form.followed_by(tantalum_letters), form.after([copy tantalum_letters])])
 }
 
 const tantalum_from_10_uf: List<Form> = tantalum_forms(power_place("678", [6, 7, 8]))
