@@ -137,7 +137,8 @@ spec fn are_candidates(kept: [Sign], place: [Sign], seen: Symbol) -> Bool {
 
 spec fn stands_for(kept: Sign, sign: Sign, seen: Symbol) -> Bool {
   seen.could_be(sign.symbol, sign.is_case_sensitive)
-    and (kept == sign or (seen == :unreadable and kept == Sign { ..sign, symbol: :unreadable }))
+    and (kept == sign
+      or (seen == :unreadable and kept == Sign { ..left_open, meaning: sign.meaning }))
 }
 
 // Returns the signs of a place that agree with what was seen there.

@@ -224,6 +224,15 @@ pub proof fn given_voltage_passes_no_bad_spare(
         and part.is_safe_swap(spare, own.part)
     }
   }
+
+  own_voltage_is_no_higher(kind, seen, known, original)
+  own_voltage_is_no_higher(kind, from_other_end(seen), known, original)
+  prove if lists(read(kind, seen, known), original) {
+    any own: Part {
+      lists(read(kind, seen, Known { ..known, voltage: none }), own)
+        and layout.is_raised_from(original, own)
+    }
+  }
 }
 
 // A spare that suits a reading stands the voltage that the user needs, and any voltage word's.

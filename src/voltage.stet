@@ -41,7 +41,13 @@ pub fn parse(written: Str) -> Voltage? {
   // The V stands for the point.
   fraction = try (tail.strip_prefix("V") else tail.strip_prefix("v"))
   if head.is_empty() { return none }
-  parse_scaled("{head}.{fraction}", 0)
+  pointed = "{head}.{fraction}"
+  tenths = try parse_scaled(pointed, 0)
+
+  // Both spellings have the same digits in the same places.
+  proof value.digits_around(pointed, head, ".", fraction, "")
+  proof value.digits_around(written, head, tail.bytes[..1], fraction, "")
+  tenths
 }
 
 // Says why the text was refused.

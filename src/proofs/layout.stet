@@ -100,3 +100,24 @@ pub proof fn own_meaning_allows_spare(
       and not part.rules_out(own, spare)
   }
 }
+
+// Whether the two are the same part, except that `raised` may need a higher voltage.
+pub spec fn is_raised_from(raised: Part, own: Part) -> Bool {
+  own == Part { ..raised, voltage: own.voltage } and (own.voltage else 0) <= (raised.voltage else 0)
+}
+
+// The signs that give a part with the user's voltage give one without it, which needs no more.
+pub proof fn own_meaning_is_no_higher(layout: Layout, seen: Marking, known: Known, original: Part) {
+  require layout.allows(seen, known, original)
+  claim any own: Part {
+    layout.allows(seen, Known { ..known, voltage: none }, own) and is_raised_from(original, own)
+  }
+
+  prove every signs: List<Sign> {
+    own = Part { ..original, voltage: voltage_of(signs) else seen.voltage_word }
+    if layout.means(signs, seen.voltage_word, known, original) {
+      layout.means(signs, seen.voltage_word, Known { ..known, voltage: none }, own)
+        and is_raised_from(original, own)
+    }
+  }
+}

@@ -39,3 +39,23 @@ proof fn own_fit_allows_spare(
     layout.own_meaning_allows_spare(form.layout, seen, known, original, spare)
   }
 }
+
+proof fn own_voltage_is_no_higher(kind: Kind, seen: Marking, known: Known, original: Part) {
+  claim if fits(kind, seen, known, original) {
+    any own: Part {
+      fits(kind, seen, Known { ..known, voltage: none }, own)
+        and layout.is_raised_from(original, own)
+    }
+  }
+
+  prove every form in schemes.forms_for(kind) {
+    if form.layout.allows(seen, known, original) {
+      any own: Part {
+        form.layout.allows(seen, Known { ..known, voltage: none }, own)
+          and layout.is_raised_from(original, own)
+      }
+    }
+  } by {
+    layout.own_meaning_is_no_higher(form.layout, seen, known, original)
+  }
+}

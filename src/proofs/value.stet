@@ -36,7 +36,7 @@ proof fn says_equal_number(text: [u8], number: Scientific, count: Int, unit: Int
 }
 
 // A number's digits are those on each side of its point, whatever stands for the point.
-proof fn digits_around(text: [u8], whole: [u8], point: [u8], fraction: [u8], unit: [u8]) {
+pub proof fn digits_around(text: [u8], whole: [u8], point: [u8], fraction: [u8], unit: [u8]) {
   require text == whole + point + fraction + unit
   require every c in whole { notation.is_digit(c) }, every c in fraction { notation.is_digit(c) }
   require every c in point { not notation.is_digit(c) },
