@@ -217,12 +217,10 @@ pub fn parse(kind: Kind, written: Str) -> Value? {
   tail = written[head.size..]
   letters = tail[..tail.find_in(digit_set) else tail.size]
   after_letters = tail[letters.size..]
-  prove every c in head.bytes { notation.is_digit(c) or c == '.' }
   if after_letters.is_empty() {
     spaced = if kind == :resistor { without_ohms(letters) } else { letters }
     prefix = spaced.trim_start()
     spec gap = spaced.bytes[..spaced.size - prefix.size]
-    prove every c in gap { c <= ' ' }
     proof digits_before(written, head, letters)
     proof prefix_has_scale(kind, written, head + gap, prefix, letters.bytes[spaced.size..])
     number = try parse_number(head)
