@@ -31,3 +31,17 @@ awk 'BEGIN {
 expect_count 376 'Spare:'
 expect_count 1 'Spare: *4.511 kΩ'
 expect_count 1 'Spare: *4.886 kΩ'
+
+# Each value and tolerance of five bands comes with four voltages, or none.
+"$PROGRAM" capacitor '? ? ? ? ?' > out
+expect_count $((5225 * 5)) '^[0-9]*\. '
+
+# Of 100,000 spares, one for each tenth of a volt, all but the 999 below 100 V are offered.
+awk 'BEGIN {
+  print "kind,value,tolerance,voltage"
+  for (tenths = 1; tenths <= 100000; tenths++) print "capacitor,100n,5%," int(tenths / 10) "V" tenths % 10
+}' > spares.csv
+"$PROGRAM" capacitor 2A104J --voltage 50 --spares spares.csv > out
+expect_count 99001 'Spare:'
+expect_count 1 'Spare: .*, 100 V'
+expect_count 0 ', 99\.9 V'
