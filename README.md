@@ -17,7 +17,7 @@ Build it with `stet release -o out/markings`. Then:
        Spare:       100 nF ±5%, blue tray (line 5)
        Can't judge: 100 nF, tolerance unknown, loose (line 7)
 
-"Look for" markings have the same value and tolerance. With "Same value" ones, check the tolerance some other way. Only value and tolerance are compared, so **check a spare's voltage, power, size and dielectric yourself.**
+"Look for" markings have the same value and tolerance. With "Same value" ones, check the tolerance some other way. If the reading has a voltage, both kinds say it too. Only value, tolerance and a reading's voltage are compared, so **check a spare's power, size and dielectric yourself, and its voltage if the reading has none.**
 
 Put `?` for each place that you can't read, in quotes so that the shell leaves it alone:
 
@@ -25,10 +25,13 @@ Put `?` for each place that you can't read, in quotes so that the shell leaves i
     out/markings resistor yellow violet '?' gold
     out/markings resistor brown black black red brown --first-band
     out/markings resistor 472 --tolerance 5% --spares examples/spares.csv
+    out/markings capacitor '?A104J' --voltage 100
+    out/markings capacitor '1?0' 6V
 
 - `--first-band` says that the first color is the first band. Otherwise both directions are tried.
 - `--tolerance` gives the tolerance of a marking that has no letter or band for it. It can also tighten the ±1% of an EIA-96 code and the ±20% of a resistor's three bands, if its whole range lies within that one, ends included. Otherwise the reading keeps its own. A missing tolerance is never guessed, so no spare qualifies until you give one.
-- `--spares` takes a CSV file with the columns kind, value, tolerance and, if you like, label. Write values and not codes: 472 there is 472 Ω. Empty rows after the header are passed over. It can be repeated.
+- `--voltage` gives the least voltage that you need of a capacitor, such as 16, 6V3 or 1kV. Each reading takes it, unless its own is higher.
+- `--spares` takes a CSV file with the columns kind, value, tolerance and, if you like, voltage and label. Write values and not codes: 472 there is 472 Ω. Empty rows after the header are passed over. It can be repeated.
 - `--common` takes a list of values for that kind of part, one on each line, to rank ahead of the standard E series, which are built in. It can be repeated.
 - `--top N` prints only the first N readings.
 
@@ -39,28 +42,35 @@ The exit code is 0 if there's a reading, 1 if there's none, 2 for a wrong argume
 | Digits | 472, 4701, 4R7, a plain number | 104, 4R7, 0R5, a plain number, in pF or µF |
 | Letters | 4K7, 472J, 01C (EIA-96), 1M5 as milliohms too | 4n7, 100nF, 4m7, 0.22F, 104K, 223H, 104P, 0.1uFK, A5 (EIA-198) |
 | Colors | 3 to 6 bands, or a jumper's one | 3 to 5 bands |
+| Voltage | | 107A or A107 (tantalum), 2A104J, a fifth band, or a second word as in `100 6V`, which can't have a `?` |
+
+For a reading with a voltage, a spare of a lower one isn't shown, and one whose voltage is unknown goes under "Can't judge". A letter may be a voltage or a tolerance, so 476J is first 47 µF at 6.3 V, and then 47 µF ±5%. Below 10 µF the tolerance comes first.
 
 ## Limits
+- **Voltages are DC.** An AC rating, such as 250VAC, is refused.
+- **Makers' letters differ,** so check a voltage letter against the maker's data sheet if you can. NOTES.md lists the ones that are read.
+- **Polarity isn't checked.**
 - A more common value may outrank a suggested marking when you type it back in. 18R is suggested for 18 Ω, but is first the EIA-96 code of 1.5 Ω. Without `--first-band` the other direction can win too: red-black-red-brown, for 2 kΩ ±1%, is first 12 Ω ±2%.
 - A resistor's fifth band isn't read as a reliability or fuse mark, so **leave such a band off.** Yellow-violet-red-gold-yellow is only 47.2 Ω ±0.02%, and without its last band it's 4.7 kΩ ±5%.
 - Four significant figures, as in 4K753 or 10K00, aren't read.
 
 ## What's proved, and what's only tested
 Proved, for runs that finish:
-- **Readings.** A part is listed if and only if the program's scheme tables give it a marking that agrees with every place you could read. Its value is exactly that marking's figures times its power of ten. No part is listed twice, and each "Read as" marking means its part and agrees with what you could read.
+- **Readings.** A part is listed if and only if the program's scheme tables give it a marking that agrees with every place you could read, and with any voltage word. Its value is exactly that marking's figures times its power of ten, and its voltage is the higher of the marking's and the one that you give. No part is listed twice, and each "Read as" marking means its part and agrees with what you could read.
 - **Question marks.** Putting `?` in any places loses no reading, and gives only readings that some symbols there would.
 - **Direction.** Bands are read from both ends unless the first is known. Then they're read only as given, as printed characters always are.
-- **A tolerance that you give** never replaces a letter's or a band's. It replaces one that the scheme tables imply if and only if it allows no value that theirs doesn't. A spare that suits a reading also suits one of the same value that the marking gives by itself, unless that one is a jumper or has no tolerance.
-- **Values and tolerances.** One that's accepted is exactly what its digits, its point and its prefix or % say, with each side of a lopsided tolerance where its sign puts it. Scaling by a power of ten is exact, and refuses only what can't be held.
-- **Lists.** If a list of common values is accepted, it has the value of every line that isn't blank or a comment, and no other. If it's refused, the line that's named is one that the value parser refuses. If a spares list is accepted, each CSV row after the header that has anything but white space in any cell has become one spare, and no other row has. Each spare has the kind, value, tolerance and label under those headings, except that a jumper with no tolerance in ohms is exactly 0 Ω.
-- **Spares.** A spare is picked for a reading if and only if it's of the same kind, both tolerances are known, and every value that it could have is one that the original could have had. A part's range holds exactly the values that its tolerance allows.
+- **A tolerance that you give** never replaces a letter's or a band's. It replaces one that the scheme tables imply if and only if it allows no value that theirs doesn't. A spare that suits a reading also fits the range of one of the same value that the marking gives without it, unless that one is a jumper or has no tolerance.
+- **A voltage that you give** never lowers a reading's. A spare that suits a reading also suits one of the same value and tolerance that the marking gives without it, and is rated for at least your voltage and any voltage word's.
+- **Values, tolerances and voltages.** One that's accepted is exactly what its digits, its point and its prefix or % say, with each side of a lopsided tolerance where its sign puts it. Scaling by a power of ten is exact, and refuses only what can't be held.
+- **Lists.** If a list of common values is accepted, it has the value of every line that isn't blank or a comment, and no other. If it's refused, the line that's named is one that the value parser refuses. If a spares list is accepted, each CSV row after the header that has anything but white space in any cell has become one spare, and no other row has. Each spare has the kind, value, tolerance and label under those headings, except that a jumper with no tolerance in ohms is exactly 0 Ω. A capacitor has the voltage under that heading, or none if there's nothing there, and a resistor has none.
+- **Spares.** A spare is picked for a reading if and only if it's of the same kind, both tolerances are known, every value that it could have is one that the original could have had, and, if the reading has a voltage, the spare's is known and at least as high. One of a lower voltage is never picked for "Can't judge" either, and one that only lacks a voltage always is. A part's range holds exactly the values that its tolerance allows.
 - **Ranking** keeps every reading, orders them by the first list that has each value, and leaves ties in their order.
 
-Checked on every call: each suggested marking is read back through all of the schemes, bands from their first band. It's left out unless its most usual meaning is exactly the part's value, and under "Look for" its tolerance. It's proved that no suggestion gets round this check, and that the meaning checked is the marking's first reading before ranking. It may have rarer meanings too.
+Checked on every call: each suggested marking is read back through all of the schemes, bands from their first band. It's left out unless its most usual meaning is exactly the part's value and voltage, and under "Look for" its tolerance. It's proved that no suggestion gets round this check, and that the meaning checked is the marking's first reading before ranking. It may have rarer meanings too.
 
 Only tested:
-- That the scheme tables have every shape of marking and the right meanings, including which tolerance codes go with which sizes. A separate, plain decoder has to give the same readings, no more and no fewer, for short markings, each shape of number and each band color. It was written without a copy of the standards, so a misremembered code could be wrong in both.
+- That the scheme tables have every shape of marking and the right meanings, including which tolerance codes go with which sizes, and what voltage each letter, code and band gives. A separate, plain decoder has to give the same readings, no more and no fewer, for short markings, each shape of number and each band color. It was written without a copy of the standards, so a misremembered code could be wrong in both.
 - That a part gets the suggestions that it should, which meaning is the most usual, and what's in the E series.
-- Which spellings of a value or a tolerance are accepted and which are refused, that a good spares list is accepted, empty rows and all, that a row with the wrong number of cells is refused, the list's line numbers, and the line that's named in a list that isn't UTF-8.
-- Which spares are shown as "Can't judge".
-- Turning the command line into a marking, passing the files and options to the proved code, and printing the results.
+- Which spellings of a value, a tolerance or a voltage are accepted and which are refused, that a good spares list is accepted, empty rows and all, that a row with the wrong number of cells is refused, the list's line numbers, and the line that's named in a list that isn't UTF-8.
+- Which other spares are shown as "Can't judge".
+- Turning the command line into a marking and its voltage word, passing the files and options to the proved code, and printing the results.
