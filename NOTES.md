@@ -1,7 +1,7 @@
 # Notes
 
 ## Open questions
-None.
+- **Which part is a spare whose marking has several readings?** The ticket doesn't say, and many everyday markings do: 472J is 4.7 kΩ or 472 Ω, 104K has three readings, and bands may read from both ends. Taking the first would break rule 4, since a 100 µF can marked `100 6V` is first 10 pF. So the spare keeps them all. It's offered only if every one suits, and is shown as "Can't judge" if only some may. Filling in its value settles it. Should rare readings, such as 472 Ω, be left out in a list?
 
 ## Rules that must always hold
 1. If my part is marked in one of the schemes, then whatever the unreadable places really say, my part's value is among the readings, and every reading agrees with what I could read.
@@ -15,6 +15,8 @@ None.
 9. If a reading has a voltage, a spare is offered if and only if its range fits and its voltage is known and at least as high.
 10. Nothing that I give with `--voltage` gets a spare offered that the marking's own voltage rules out.
 11. A suggestion for a reading with a voltage most usually means exactly that voltage.
+12. A marking in a list means what it means on the command line with no options.
+13. A row that has a value is read without its marking, so a list that was accepted before markings were read gives the same answers.
 
 ## Other rules
 ### Markings
@@ -40,7 +42,7 @@ None.
 - A capacitor's fifth band is brown 100, red 250, yellow 400 or blue 630. Other colors give no voltage, so a `?` there gives five readings.
 - A voltage word gives its voltage to the first word's readings, and drops those whose code says another. It needs its V, can't have a `?`, and follows a space, so 104-16V and 6,3V are refused. It's shown in volts, so `104 1kv` is shown as 104 1000V.
 - A voltage is a whole number of tenths from 0.1 V to 100 kV, in either case. In `--voltage` or a list, the V may be left off or follow a space, as in 16, 16 V, 1k and 1 kV. Only a V between digits stands for the point, so V5 and 1k5 are refused.
-- A voltage word or `--voltage` on a resistor is refused, and a spare resistor's voltage is ignored.
+- A voltage word or `--voltage` on a resistor is refused, and a spare resistor's voltage cell is ignored.
 - Every suggestion for a reading with a voltage says that voltage. The order is the tantalum code, the voltage code, the other printed markings with a voltage word, and five bands, whose fourth is a `?` if it can't say the tolerance. The tantalum letter goes after the digits, or before them where that would usually mean something else, and 50 V is H.
 
 ### Ranking
@@ -54,6 +56,10 @@ None.
 - A list has to be UTF-8. In a list of common values, a # starts a comment. Lines end with LF or CR LF, and a list whose lines end with a lone CR is refused. The spares' columns may be in any order and either case, and other columns are ignored, but no two may have the same name.
 - After the header, a row whose cells are all empty or only spaces is passed over, however many cells it has, and later rows keep their line numbers. Tabs and quoted line breaks count as spaces, as they do around a value, but a no-break space doesn't. Such a row before the header is refused.
 - If there are several lists of spares, each spare is shown with its file's name. If `--tolerance`, `--voltage` or `--top` is repeated, the last one counts.
+- A row's tolerance or voltage drops the readings of its marking that it differs from, and is a mistake only if it leaves none. So 470K with 5% is 470 kΩ, and a capacitor's 104J with 10% is the tantalum code of 100 nF at 6.3 V.
+- A row's tolerance repeats its marking's if it gives the same range, as 235R does for 4K7J, and the marking's is shown. Unlike `--tolerance`, it can't tighten the ±1% of an EIA-96 code or the ±20% of three bands. A jumper's marking takes any tolerance, as a value of 0 does.
+- A voltage word in a spare resistor's marking is a mistake, as it is on the command line.
+- A spare with several readings is shown once, with "or" between them, in the order that they have with no options. It's offered if each of them would be. Otherwise it's shown as "Can't judge" if any of them would be shown at all.
 - A spare's range may touch the original's ends. No range goes below zero.
 - A jumper is exactly 0 Ω unless it's given a tolerance in ohms, such as 50m. A spare that has one is shown as "Can't judge" for a jumper that hasn't. A spare capacitor of 0 F is refused.
 - A spare of the same value is shown as "Can't judge" if either tolerance is unknown.
