@@ -90,6 +90,8 @@ pub fn Part.range(self) -> Range? {
   }
 }
 
+pub fn Range.has(self, nominal: Value) -> Bool { @low <= nominal * million <= @high }
+
 pub fn Part.lies_within(self, original: Part) -> Bool {
   claim result == is_within(self, original)
 

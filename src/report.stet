@@ -29,7 +29,8 @@ fn markings_line(label: Str, markings: [Marking]) -> Text {
 fn Context.spare_text(self, list: SpareList, spare: Spare) -> Text {
   label = if spare.label.is_empty() { "" } else { ", {spare.label}" }
   file = if @stock.size > 1 { "{list.name}, " } else { "" }
-  "{spare.part.text(spare.kind)}{label} ({file}line {spare.line})"
+  parts = spare.parts.map(each => each.text(spare.kind)).join(" or ")
+  "{parts}{label} ({file}line {spare.line})"
 }
 
 fn Context.spare_lines(self, original: Part) -> Text {

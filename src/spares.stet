@@ -1,13 +1,16 @@
 // The list of spare parts, and which of them can replace a part.
 import csv
 import ./notation
-import ./part { Part }
+import ./part { Part, Range }
 import ./value { Kind }
-import ./voltage
+import ./voltage { Voltage }
 
 part proofs/spares
 
-pub data Spare { kind: Kind, part: Part, label: Text, line: Int }
+// All that a spare may be. There's more than one part if its marking has several readings.
+pub type Parts = List<Part> where it.size > 0
+
+pub data Spare { kind: Kind, parts: Parts, label: Text, line: Int }
 pub data SpareList { name: Text, spares: List<Spare> }
 
 pub data BadLine { line: Int, message: Text }
@@ -28,35 +31,40 @@ spec fn cell_under(column: [u8], header: [List<u8>], row: [List<u8>]) -> [u8] {
   (row.get(at) else []).trim()
 }
 
-// Whether the spare is exactly what its cells say. Only a resistor can be 0, and any percentage of
+// Whether the part is exactly what its cells say. Only a resistor can be 0, and any percentage of
 // that is 0.
-spec fn is_as_written(spare: Spare, kind: [u8], nominal: [u8], tolerance: [u8]) -> Bool {
-  kind.lower_ascii() == spare.kind.name
-    and notation.says_value(spare.kind, nominal, spare.part.value)
-    and (spare.kind == :resistor or spare.part.value > 0)
-    and match spare.part.tolerance {
-      some(:relative(0, 0)) if spare.part.value == 0 => tolerance == "" or tolerance.ends_with("%")
-      some(meant) => notation.says_tolerance(spare.kind, tolerance, meant)
-      none => tolerance == "" and spare.part.value > 0
+spec fn is_as_written(kind: Kind, listed: Part, nominal: [u8], tolerance: [u8]) -> Bool {
+  notation.says_value(kind, nominal, listed.value)
+    and (kind == :resistor or listed.value > 0)
+    and match listed.tolerance {
+      some(:relative(0, 0)) if listed.value == 0 => tolerance == "" or tolerance.ends_with("%")
+      some(meant) => notation.says_tolerance(kind, tolerance, meant)
+      none => tolerance == "" and listed.value > 0
     }
 }
 
 // A resistor's voltage is ignored, and a capacitor's is unknown only if its cell is empty.
-spec fn is_rated_as_written(spare: Spare, rating: [u8]) -> Bool {
-  match spare.part.voltage {
-    some(tenths) => spare.kind == :capacitor and notation.says_voltage(rating, tenths)
-    none => spare.kind == :resistor or rating == ""
+spec fn is_rated_as_written(kind: Kind, rated: Voltage?, rating: [u8]) -> Bool {
+  match rated {
+    some(tenths) => kind == :capacitor and notation.says_voltage(rating, tenths)
+    none => kind == :resistor or rating == ""
   }
+}
+
+spec fn is_by_value(spare: Spare, nominal: [u8], tolerance: [u8], rating: [u8]) -> Bool {
+  spare.parts is [only]
+    and is_as_written(spare.kind, only, nominal, tolerance)
+    and is_rated_as_written(spare.kind, only.voltage, rating)
 }
 
 spec fn is_row(spare: Spare, header: [List<u8>], row: [List<u8>]) -> Bool {
   spare.label == cell_under("label", header, row)
-    and is_rated_as_written(spare, cell_under("voltage", header, row))
-    and is_as_written(
+    and spare.kind.name == cell_under("kind", header, row).lower_ascii()
+    and is_by_value(
       spare,
-      cell_under("kind", header, row),
       cell_under("value", header, row),
       cell_under("tolerance", header, row),
+      cell_under("voltage", header, row),
     )
 }
 
@@ -84,12 +92,12 @@ fn parse_row(names: [Text], row: [Text], line: Int) -> Spare {
   claim if succeeds {
     result.line == line
       and result.label == cell(names, row, "label")
-      and is_rated_as_written(result, cell(names, row, "voltage"))
-      and is_as_written(
+      and result.kind.name == cell(names, row, "kind").lower_ascii()
+      and is_by_value(
         result,
-        cell(names, row, "kind"),
         cell(names, row, "value"),
         cell(names, row, "tolerance"),
+        cell(names, row, "voltage"),
       )
   }
 
@@ -115,7 +123,7 @@ fn parse_row(names: [Text], row: [Text], line: Int) -> Spare {
     fail BadLine { line, message: voltage.complaint(rating) }
   }
 
-  Spare { kind, part: Part(nominal, tolerance, rated), label: cell(names, row, "label"), line }
+  Spare { kind, parts: [Part(nominal, tolerance, rated)], label: cell(names, row, "label"), line }
 }
 
 // Returns the columns' names, in small letters.
@@ -178,46 +186,74 @@ pub fn parse(text: Str) -> List<Spare> {
   }
 }
 
+// Whether the spare is safe to use, whichever of its parts it really is.
+spec fn is_sure_swap(spare: Spare, original: Part) -> Bool {
+  every each in spare.parts { part.is_safe_swap(each, original) }
+}
+
+// Most spares are ruled out by their value alone, which is much quicker than comparing ranges.
+fn Spare.is_outside(self, allowed: Range?) -> Bool {
+  allowed is some(range) and not @parts.any(each => range.has(each.value))
+}
+
+fn Spare.can_replace(self, original: Part) -> Bool {
+  @parts.all(each => each.can_replace(original))
+}
+
 pub fn replacements(spares: [Spare], kind: Kind, original: Part) -> List<Spare> {
   claim every spare in result {
-    spares.has(spare) and spare.kind == kind and part.is_safe_swap(spare.part, original)
+    spares.has(spare) and spare.kind == kind and is_sure_swap(spare, original)
   }
 
   claim every spare in spares {
-    if spare.kind == kind and part.is_safe_swap(spare.part, original) { result.has(spare) }
+    if spare.kind == kind and is_sure_swap(spare, original) { result.has(spare) }
   }
 
-  spares.filter(spare => spare.kind == kind and spare.part.can_replace(original))
+  allowed = original.range()
+  spares.filter(spare => {
+    spare.kind == kind and not spare.is_outside(allowed) and spare.can_replace(original)
+  })
 }
 
 // Returns the spares that can't be judged: those of the same value where a tolerance is unknown,
-// and those that only lack a voltage. A jumper's marking doesn't say how many ohms it may have, so
-// that's unknown too.
+// those that only lack a voltage, and those that suit on only some readings of their marking. A
+// jumper's marking doesn't say how many ohms it may have, so that's unknown too.
 pub fn undecided(spares: [Spare], kind: Kind, original: Part) -> List<Spare> {
   // No spare is both offered and in doubt.
   claim every spare in result {
-    spares.has(spare) and spare.kind == kind and not part.is_safe_swap(spare.part, original)
+    spares.has(spare) and spare.kind == kind and not is_sure_swap(spare, original)
   }
 
-  // A spare of too low a voltage is never shown, and one that may well do isn't hidden.
+  // A spare of too low a voltage is never shown.
   claim if original.voltage is some(needed) {
-    every spare in spares {
-      match spare.part.voltage {
-        some(rated) => if rated < needed { not result.has(spare) }
-        none => if spare.kind == kind and part.is_within(spare.part, original) { result.has(spare) }
+    every spare in result {
+      any each in spare.parts { not (each.voltage is some(rated) and rated < needed) }
+    }
+  }
+
+  // One that isn't offered, but may well do, isn't hidden.
+  claim every spare in spares {
+    if spare.kind == kind and not is_sure_swap(spare, original) {
+      every each in spare.parts {
+        if part.is_safe_swap(each, original)
+            or (each.voltage is none and part.is_within(each, original)) {
+          result.has(spare)
+        }
       }
     }
   }
 
-  spares.filter(spare => spare.kind == kind and is_in_doubt(spare.part, original))
+  allowed = original.range()
+  spares.filter(spare => {
+    spare.kind == kind
+      and not spare.is_outside(allowed)
+      and spare.parts.any(each => may_suit(each, original))
+      and not spare.can_replace(original)
+  })
 }
 
-fn is_in_doubt(spare: Part, original: Part) -> Bool {
+fn may_suit(spare: Part, original: Part) -> Bool {
   lacks_tolerance = spare.value == original.value
     and (spare.tolerance is none or original.tolerance is none or original.is_exact_jumper())
-  match spare.rating_for(original) {
-    :enough => lacks_tolerance and not spare.lies_within(original)
-    :unknown => lacks_tolerance or spare.lies_within(original)
-    :too_low => false
-  }
+  (lacks_tolerance or spare.lies_within(original)) and spare.rating_for(original) != :too_low
 }

@@ -13,6 +13,10 @@ fn original(tolerance: Str) -> Part {
 
 fn labels(spares: [Spare]) -> Text { spares.map(spare => spare.label).join(" ") }
 
+fn parts_in(spares: [Spare]) -> List<Text> {
+  spares.flat_map(spare => spare.parts.map(each => each.text(spare.kind)))
+}
+
 test "only spares of the same kind whose range fits are offered" {
   expect labels(replacements(parse(drawers), :resistor, original("5%"))) == "same close"
   expect labels(undecided(parse(drawers), :resistor, original("5%"))) == "unknown"
@@ -51,6 +55,18 @@ test "a spare of a lower voltage isn't shown, and one of an unknown voltage is i
   expect labels(undecided(parse(capacitors), :capacitor, wanted)) == in_doubt
 }
 
+test "a spare that may be either of two parts is offered if both are, and hidden if both are" {
+  listed = parse(capacitors)
+  pair = [listed[each(0..listed.size)], listed[each(0..listed.size)]]
+  either = [Spare { ..pair[0], parts: pair[0].parts + pair[1].parts }]
+  wanted = listed[1].parts[0]
+
+  offered = replacements(pair, :capacitor, wanted).size
+  shown = offered + undecided(pair, :capacitor, wanted).size
+  expect replacements(either, :capacitor, wanted).is_empty() == (offered < 2)
+  expect undecided(either, :capacitor, wanted).is_empty() == (offered == 2 or shown == 0)
+}
+
 test "a jumper that may have some resistance is judged against the original's, if that's given" {
   links = parse("kind,value,tolerance,label\nresistor,0,,plain\nresistor,0,50m,rated\n")
   (tolerance, offered, in_doubt) =
@@ -59,12 +75,12 @@ test "a jumper that may have some resistance is judged against the original's, i
   jumper = Part(0, part.parse_tolerance(:resistor, tolerance))
   expect labels(replacements(links, :resistor, jumper)) == offered
   expect labels(undecided(links, :resistor, jumper)) == in_doubt
-  expect links.map(link => link.part.text(:resistor)) == ["0 Ω jumper", "0 Ω jumper ±50 mΩ"]
+  expect parts_in(links) == ["0 Ω jumper", "0 Ω jumper ±50 mΩ"]
 }
 
 test "a spreadsheet's file is read, with its columns in any order" {
   text = "\u{feff}Value, Count, Tolerance, Kind\r\n\r\n\"4.7 kΩ\", 20, ±5%, Resistor\r\n"
-  expect parse(text) == [Spare { kind: :resistor, part: original("5%"), label: "", line: 3 }]
+  expect parse(text) == [Spare { kind: :resistor, parts: [original("5%")], label: "", line: 3 }]
   expect parse("kind,value,tolerance\n").is_empty()
 }
 
@@ -92,7 +108,7 @@ test "a capacitor's voltage is read if it has one, and a resistor's is ignored" 
     resistor,1k,5%,200V
     resistor,1k,5%,n/a
     """
-  expect parse(text).map(spare => spare.part.text(spare.kind))
+  expect parts_in(parse(text))
     == ["1 µF ±5%, 6.3 V", "1 µF, tolerance unknown, 1000 V", "1 µF ±5%", "1 kΩ ±5%", "1 kΩ ±5%"]
   expect parse("{text}\ncapacitor,1u,5%,{each("n/a", "250VAC", "0", "6.35")}") fails BadLine {
     line: 7,
@@ -131,7 +147,7 @@ test "any good list is accepted, and its lines are counted as an editor would" (
     rated = if row.kind == :capacitor { row.part.voltage } else { none }
     expected.push(Spare {
       kind: row.kind,
-      part: Part(row.part.value, row.part.tolerance, rated),
+      parts: [Part(row.part.value, row.part.tolerance, rated)],
       label,
       line,
     })
