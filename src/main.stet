@@ -21,7 +21,7 @@ data Options {
   first_band: Bool,  // the first color given is the first band, so don't try the other direction
   tolerance: Text?,  // the tolerance, such as 5%, for a marking with no letter or band for it
   voltage: Text?,    // the least voltage that you need of a capacitor, such as 16V
-  // a CSV list of spares, with the columns kind, value, tolerance, voltage and label
+  // a CSV list of spares, with the columns kind, value, tolerance, marking, voltage and label
   spares: List<cli.File>,
   common: List<cli.File>,  // a list of common values, to rank ahead of the standard series
   top: Count?,             // print only the first N readings

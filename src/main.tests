@@ -607,6 +607,167 @@ test "a voltage word leaves J as a tolerance" with scenarios {
   })
 }
 
+test "a spare resistor may be listed by its marking" with scenarios {
+  stock = """
+    kind,marking,value,tolerance,voltage,label
+    resistor,4K7J,,,,donor A
+    resistor,4K7K,,,,donor B
+    resistor,gold red violet yellow,,,,banded
+    resistor, 66B ,,,,tiny
+    resistor,4K7,,,,loose
+
+    """
+  expected = """
+    1 reading of the resistor marked 4K7J
+
+    1. 4.7 kΩ ±5%
+       Range:       4.465 kΩ to 4.935 kΩ
+       Listed in:   E6
+       Read as:     4K7J (letter code)
+       Look for:    472J, 4701J, 4K7J, yellow-violet-red-gold, yellow-violet-black-brown-gold
+       Same value:  472, 4701, 4K7
+       Spare:       4.7 kΩ ±5%, donor A (line 2)
+       Spare:       4.7 kΩ ±5%, banded (line 4)
+       Spare:       4.75 kΩ ±1%, tiny (line 5)
+       Can't judge: 4.7 kΩ, tolerance unknown, loose (line 6)
+
+    """
+  with_tool(() => {
+    write_file("s.csv", stock)
+    expect run_command("resistor 4K7J --spares s.csv") == CommandResult { stdout: expected }
+  })
+}
+
+test "a spare capacitor's marking may give its voltage" with scenarios {
+  stock = """
+    kind,marking,value,tolerance,voltage,label
+    capacitor,2A104J,,,,green film
+    capacitor,1H104J,,,,small film
+    capacitor,2E104K,,10%,250,red film
+    capacitor,2E104,,,,old film
+
+    """
+  expected = """
+    1 reading of the capacitor marked 2A104K
+
+    1. 100 nF ±10%, 100 V
+       Range:       90 nF to 110 nF
+       Listed in:   E6
+       Read as:     2A104K (voltage code)
+       Look for:    2A104K, 104K 100V, 100nK 100V, brown-black-yellow-white-brown
+       Same value:  2A104, 104 100V, 100n 100V, A5 100V, 100nF 100V
+       Spare:       100 nF ±5%, 100 V, green film (line 2)
+       Spare:       100 nF ±10%, 250 V, red film (line 4)
+       Can't judge: 100 nF, tolerance unknown, 250 V, old film (line 5)
+
+    """
+  with_tool(() => {
+    write_file("s.csv", stock)
+    expect run_command("capacitor 2A104K --spares s.csv") == CommandResult { stdout: expected }
+  })
+}
+
+test "a row's cells supply what its marking doesn't, and --tolerance doesn't" with scenarios {
+  stock = """
+    kind,marking,value,tolerance,voltage,label
+    capacitor,C107,,20%,,reel
+    capacitor,G107,,20%,,low
+    capacitor,107A,,,,pulled
+    capacitor,100uM 16V,,,,can
+    capacitor,100uK,,,25V,bag
+    capacitor,100uK,,,,no bag
+
+    """
+  expected = """
+    1 reading of the capacitor marked 107A
+
+    1. 100 µF ±20%, 10 V
+       Range:       80 µF to 120 µF
+       Listed in:   E6
+       Read as:     107A (tantalum code)
+       Look for:    1A107M, 107M 10V, 100µM 10V
+       Same value:  107A, 1A107, 107 10V, 100µ 10V, A8 10V, 100µF 10V
+       Spare:       100 µF ±20%, 16 V, reel (line 2)
+       Spare:       100 µF ±20%, 16 V, can (line 5)
+       Spare:       100 µF ±10%, 25 V, bag (line 6)
+       Can't judge: 100 µF, tolerance unknown, 10 V, pulled (line 4)
+       Can't judge: 100 µF ±10%, no bag (line 7)
+
+    """
+  with_tool(() => {
+    write_file("s.csv", stock)
+    expect run_command("capacitor 107A --tolerance 20% --spares s.csv")
+      == CommandResult { stdout: expected }
+  })
+}
+
+test "a row that has a value is read without its marking" with scenarios {
+  stock = """
+    kind,value,tolerance,label,Marking
+    resistor,4.75k,1%,drawer 3,rubbed off?
+    resistor,10k,5%,drawer 4,4K7J
+    resistor,,,drawer 5,4k75f
+
+    """
+  expected = """
+    1 reading of the resistor marked 4K7J
+
+    1. 4.7 kΩ ±5%
+       Range:       4.465 kΩ to 4.935 kΩ
+       Listed in:   E6
+       Read as:     4K7J (letter code)
+       Look for:    472J, 4701J, 4K7J, yellow-violet-red-gold, yellow-violet-black-brown-gold
+       Same value:  472, 4701, 4K7
+       Spare:       4.75 kΩ ±1%, drawer 3 (line 2)
+       Spare:       4.75 kΩ ±1%, drawer 5 (line 4)
+
+    """
+  with_tool(() => {
+    write_file("s.csv", stock)
+    expect run_command("resistor 4K7J --spares s.csv") == CommandResult { stdout: expected }
+  })
+}
+
+test "a mistake in a spare's marking is reported with its line" with scenarios {
+  (command, rows, message) = each(
+    (
+      "resistor 4K7J",
+      "resistor,4K7J,,,,good\nresistor,4K?J,,,,scratched\n",
+      "a spare's marking can't have a ?",
+    ),
+    (
+      "resistor 4K7J",
+      "resistor,4K7J,,,,good\nresistor,2A104J,,,,wrong kind\n",
+      "no resistor scheme fits 2A104J",
+    ),
+    (
+      "capacitor 107A",
+      "capacitor,107A,,20%,10V,good\ncapacitor,107A,,20%,16V,mistyped\n",
+      "the tolerance or voltage differs from 107A, which means 100 µF, tolerance unknown, 10 V",
+    ),
+    (
+      "resistor 4K7J",
+      "resistor,4K7J,,5%,,good\nresistor,4K7K,,5%,,mistyped\n",
+      "the tolerance or voltage differs from 4K7K, which means 4.7 kΩ ±10%",
+    ),
+    (
+      "resistor 4K7J",
+      "resistor,4K7J,,,n/a,good\nresistor, , ,5%,,blank\n",
+      "a spare needs a value or a marking",
+    ),
+    (
+      "resistor 4K7J",
+      ",,,,,\ncapacitor,100uM 1?V,,,,dented\n",
+      "a voltage word can't have a ?. Leave it off if you can't read it",
+    ),
+  )
+
+  with_tool(() => {
+    write_file("s.csv", "kind,marking,value,tolerance,voltage,label\n{rows}")
+    expect run_command("{command} --spares s.csv") == refusal(2, "s.csv:3: {message}")
+  })
+}
+
 test "a list that can't be used exits with 2" with scenarios {
   with_tool(() => {
     expect run_command("resistor 472 --spares typo.csv") == refusal(

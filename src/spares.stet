@@ -1,8 +1,10 @@
 // The list of spare parts, and which of them can replace a part.
 import csv
+import ./marking
 import ./notation
 import ./part { Part, Range }
-import ./value { Kind }
+import ./spare_marking { Stated }
+import ./value { Kind, Value }
 import ./voltage { Voltage }
 
 part proofs/spares
@@ -87,6 +89,26 @@ fn cell(names: [Text], row: [Text], column: Str) -> Text {
   row[at].trim()
 }
 
+fn parse_value(kind: Kind, written: Str, line: Int) -> Value? {
+  if written.is_empty() { return none }
+  nominal = value.parse(kind, written)
+    else fail BadLine { line, message: value.complaint(kind, written) }
+  if kind == :capacitor and nominal == 0 {
+    fail BadLine { line, message: "a capacitor's value can't be 0" }
+  }
+
+  nominal
+}
+
+fn parse_marking(kind: Kind, typed: Str, stated: Stated, line: Int) -> List<Part> {
+  if typed.is_empty() {
+    fail BadLine { line, message: "a spare needs a value or a marking" }
+  }
+
+  seen = marking.parse(typed) catch e { fail BadLine { line, message: "{e}" } }
+  spare_marking.read(kind, seen, stated) catch e { fail BadLine { line, message: e.message } }
+}
+
 fn parse_row(names: [Text], row: [Text], line: Int) -> Spare {
   require row.size == names.size
   claim if succeeds {
@@ -105,11 +127,7 @@ fn parse_row(names: [Text], row: [Text], line: Int) -> Spare {
 
   kind = Kind.from_name(cell(names, row, "kind").lower_ascii())
     else fail BadLine { line, message: "the kind has to be resistor or capacitor" }
-  nominal = value.parse(kind, cell(names, row, "value"))
-    else fail BadLine { line, message: value.complaint(kind, cell(names, row, "value")) }
-  if kind == :capacitor and nominal == 0 {
-    fail BadLine { line, message: "a capacitor's value can't be 0" }
-  }
+  nominal = parse_value(kind, cell(names, row, "value"), line)
 
   written = cell(names, row, "tolerance")
   tolerance = part.parse_tolerance(kind, written)
@@ -123,7 +141,13 @@ fn parse_row(names: [Text], row: [Text], line: Int) -> Spare {
     fail BadLine { line, message: voltage.complaint(rating) }
   }
 
-  Spare { kind, parts: [Part(nominal, tolerance, rated)], label: cell(names, row, "label"), line }
+  parts: List<Part> = match nominal {
+    some(given) => [Part(given, tolerance, rated)]
+    none =>
+      parse_marking(kind, cell(names, row, "marking"), Stated { tolerance, voltage: rated }, line)
+  }
+
+  Spare { kind, parts, label: cell(names, row, "label"), line }
 }
 
 // Returns the columns' names, in small letters.
@@ -175,8 +199,8 @@ fn parse_rows(text: Str) -> List<Spare> {
   spares
 }
 
-// Reads CSV with the columns kind, value and tolerance, and perhaps voltage and label. Others are
-// ignored.
+// Reads CSV with the columns kind, value and tolerance, and perhaps marking, voltage and label.
+// Others are ignored.
 pub fn parse(text: Str) -> List<Spare> {
   // Only an empty row is skipped, and each other is taken exactly as it's written.
   claim if succeeds { are_rows(result, rows_in(text)) }
