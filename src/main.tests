@@ -768,6 +768,70 @@ test "a mistake in a spare's marking is reported with its line" with scenarios {
   })
 }
 
+test "a spare with several readings is offered only if they all suit" with scenarios {
+  stock = """
+    kind,marking,value,tolerance,label
+    capacitor,100 6V,,10%,can
+    capacitor,1H100D,,,disc
+    capacitor,100 6V,10pF,10%,measured
+
+    """
+  expected = [
+    "   Spare:       10 pF ±0.5 pF, 50 V or 10 pF ±0.5%, 50 V, disc (line 3)",
+    "   Spare:       10 pF ±10%, measured (line 4)",
+    "   Can't judge: 10 pF ±10%, 6 V or 100 pF ±10%, 6 V or 100 µF ±10%, 6 V or 10 µF ±10%, 6 V, "
+      + "can (line 2)",
+  ]
+
+  with_tool(() => {
+    write_file("s.csv", stock)
+    output = run_command("capacitor 10pK --spares s.csv").stdout
+    expect output.lines().filter(line => line.contains("(line ")).join("\n") == expected.join("\n")
+  })
+}
+
+// Returns the parts that the readings are headed with.
+fn parts_printed(output: Str) -> List<Text> {
+  output.split_text("\n\n").map(entry => "{entry.lines()[0].cut(' ').1 else ""}")[1..]
+}
+
+test "a spare's marking means what it does on the command line, whatever the options"
+    with scenarios {
+  kind = each(Kind.all)
+  typed = each(
+    "472",
+    "18R",
+    "476J",
+    "4µ7",
+    "4m7",
+    "107e",
+    "100 6v3",
+    "104-16V",
+    "107A 16V",
+    "47Ω",
+    "Red, black red-brown",
+    "yellow purple red grey",
+    "red beige red",
+  )
+
+  with_tool(() => {
+    write_file("s.csv", "kind,value,tolerance,marking\n{kind.name},,,\"{typed}\"\n")
+    write_file("c.txt", if kind == :resistor { "472\n18\n" } else { "472p\n100u\n" })
+    options = "--common c.txt --tolerance 0.1%"
+      + if kind == :resistor { "" } else { " --voltage 1" }
+    alone = run_command("{kind.name} '{typed}'")
+    if alone.exit_code != 0 {
+      refused = run_command("{kind.name} 472 {options} --spares s.csv")
+      expect refused.exit_code == 2 and refused.stderr.starts_with("markings: s.csv:2: ")
+      return
+    }
+
+    flag = if typed.contains("red") { "--first-band" } else { "" }
+    expect run_command("{kind.name} '{typed}' {options} {flag} --spares s.csv").stdout
+      .contains("Can't judge: {parts_printed(alone.stdout).join(" or ")} (line 2)\n")
+  })
+}
+
 test "a list that can't be used exits with 2" with scenarios {
   with_tool(() => {
     expect run_command("resistor 472 --spares typo.csv") == refusal(

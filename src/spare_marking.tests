@@ -1,3 +1,5 @@
+import ./model
+
 fn meaning(kind: Kind, typed: Str, tolerance: Str = "", rating: Str = "") -> Text {
   stated = Stated {
     tolerance: part.parse_tolerance(kind, tolerance),
@@ -61,5 +63,30 @@ test "a capacitor's marking is refused on a resistor" {
   expect meaning(:resistor, "2A104J") fails Mistake { message: "no resistor scheme fits 2A104J" }
   expect meaning(:resistor, "4K7J 16V") fails Mistake {
     message: "a voltage is only for a capacitor",
+  }
+}
+
+test "a row's parts are those of the plain decoder that its cells don't differ from" {
+  kind = each(Kind.all)
+  (tolerance, decivolts) = (each("", "±1%", "±5%"), each(none, some(63), some(100)))
+  if kind == :resistor and decivolts is not none { return }
+  stated = Stated { tolerance: part.parse_tolerance(kind, tolerance), voltage: decivolts }
+
+  for start in ["18", "470", "104", "476", "1M5", "22n", "1A104"] {
+    for last in ["", "A", "F", "J", "K", "R"] {
+      seen = marking.parse(start + last)
+      var expected = List<model.Meant>()
+      for own in model.decode(kind, seen) {
+        var meant = copy own
+        if meant.tolerance == "" { meant.tolerance = tolerance }
+        if meant.decivolts is none { meant.decivolts = decivolts }
+        if tolerance != "" and tolerance != meant.tolerance { continue }
+        if decivolts is none or decivolts == meant.decivolts { expected.push_unique(meant) }
+      }
+
+      found = read(kind, seen, stated) catch Mistake(_) { List<Part>() }
+      expect found.size == expected.size
+      expect Set.of(found.map(each => model.of_part(kind, each))) == Set.of(expected)
+    }
   }
 }
