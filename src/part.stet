@@ -103,6 +103,11 @@ pub fn Part.lies_within(self, original: Part) -> Bool {
   outer.low <= inner.low and inner.high <= outer.high
 }
 
+// Whether the two may measure just the same values, however their tolerances are written.
+pub fn Part.has_range_of(self, other: Part) -> Bool {
+  @lies_within(other) and other.lies_within(self)
+}
+
 pub type Rating = enough | too_low | unknown
 
 pub fn Part.rating_for(self, original: Part) -> Rating {

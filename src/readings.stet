@@ -32,6 +32,12 @@ spec fn may_be_turned(seen: Marking, known: Known) -> Bool {
   seen.style == :bands and not known.is_first_band
 }
 
+// Bands may have been seen from either end, unless the first is known.
+pub spec fn could_mean(kind: Kind, seen: Marking, known: Known, part: Part) -> Bool {
+  fits(kind, seen, known, part)
+    or (may_be_turned(seen, known) and fits(kind, from_other_end(seen), known, part))
+}
+
 // Whether the source means the part, and has what was seen in every readable place.
 spec fn explains(source: Source, kind: Kind, seen: Marking, known: Known, part: Part) -> Bool {
   fits(kind, source.marking, known, part) and match source.direction {
@@ -127,13 +133,8 @@ fn add_readings(edit found: Found, kind: Kind, seen: Marking, known: Known, dire
 
 // Each part is listed once, and those from the more usual schemes come first.
 pub fn read(kind: Kind, seen: Marking, known: Known = Known {}) -> List<Reading> {
-  // A part is listed if and only if its marking could have been seen this way. Bands may have been
-  // seen from either end, unless the first is known.
-  claim every part: Part {
-    lists(result, part)
-      == (fits(kind, seen, known, part)
-        or (may_be_turned(seen, known) and fits(kind, from_other_end(seen), known, part)))
-  }
+  // A part is listed if and only if its marking could have been seen this way.
+  claim every part: Part { lists(result, part) == could_mean(kind, seen, known, part) }
 
   // Every reading says how it was read, and that agrees with each place that could be read.
   claim every reading in result {

@@ -1,5 +1,6 @@
 // Finds what a spare may be, from the marking that its row in a list gives.
 import ./common { CommonList }
+import ./layout { Known }
 import ./marking { Marking }
 import ./part { Part, Tolerance }
 import ./readings
@@ -14,18 +15,59 @@ pub data Mistake { message: Text }
 const resistor_ranks: List<CommonList> = common.built_in(:resistor)
 const capacitor_ranks: List<CommonList> = common.built_in(:capacitor)
 
+// Whether `meant` has all that the reading and the row give, and nothing else.
+spec fn is_completed(meant: Part, own: Part, stated: Stated) -> Bool {
+  by_row = Part(own.value, stated.tolerance)
+  meant.value == own.value
+    and meant.voltage == (own.voltage else stated.voltage)
+    and (stated.voltage is none or meant.voltage == stated.voltage)
+    and if own.tolerance is none or own.value == 0 {
+      meant.tolerance == by_row.tolerance
+    } else {
+      meant.tolerance == own.tolerance
+        and (stated.tolerance is none
+          or (part.is_within(own, by_row) and part.is_within(by_row, own)))
+    }
+}
+
+// Whether the part comes from a reading that the marking has with no options.
+spec fn may_be(meant: Part, kind: Kind, seen: Marking, stated: Stated) -> Bool {
+  any own: Part {
+    readings.could_mean(kind, seen, Known {}, own) and is_completed(meant, own, stated)
+  }
+}
+
+spec fn is_usable(kind: Kind, seen: Marking) -> Bool {
+  not seen.symbols.has(:unreadable) and (kind == :capacitor or seen.voltage_word is none)
+}
+
+pub spec fn are_meanings(parts: [Part], kind: Kind, seen: Marking, stated: Stated) -> Bool {
+  is_usable(kind, seen)
+    and every meant: Part { parts.has(meant) == may_be(meant, kind, seen, stated) }
+}
+
 // Fills in what a reading doesn't give. Returns none if the row differs from what it does give.
 fn completed(own: Part, stated: Stated) -> Part? {
+  claim every meant: Part { (result == meant) == is_completed(meant, own, stated) }
+
+  rated = own.voltage else stated.voltage
+  if stated.voltage is not none and stated.voltage != rated { return none }
+
   // A jumper's marking doesn't say how many ohms it may have.
-  marked = if own.value == 0 { none } else { own.tolerance }
-  by_marking = Part(own.value, marked else stated.tolerance, own.voltage else stated.voltage)
-  by_row = Part(own.value, stated.tolerance else marked, stated.voltage else own.voltage)
-  if by_marking.range() != by_row.range() or by_marking.voltage != by_row.voltage { return none }
-  by_marking
+  by_row = Part(own.value, stated.tolerance, rated)
+  if own.tolerance is none or own.value == 0 { return by_row }
+  if stated.tolerance is not none and not by_row.has_range_of(own) { return none }
+  Part { ..own, voltage: rated }
 }
 
 // Returns each reading that the row agrees with, in the order that it has with no options.
 pub fn read(kind: Kind, seen: Marking, stated: Stated) -> List<Part> {
+  // No reading is lost or made up, and a good marking is refused only if none is left.
+  claim if succeeds { result.size > 0 and are_meanings(result, kind, seen, stated) }
+  claim if fails and is_usable(kind, seen) {
+    every meant: Part { not may_be(meant, kind, seen, stated) }
+  }
+
   if seen.symbols.has(:unreadable) { fail Mistake { message: "a spare's marking can't have a ?" } }
 
   if kind == :resistor and seen.voltage_word is not none {
@@ -34,12 +76,20 @@ pub fn read(kind: Kind, seen: Marking, stated: Stated) -> List<Part> {
 
   ranks = if kind == :resistor { resistor_ranks[..] } else { capacitor_ranks[..] }
   found = common.ranked(ranks, readings.read(kind, seen))
+  prove every own: Part {
+    readings.lists(found, own) == readings.could_mean(kind, seen, Known {}, own)
+  }
+
   if found.is_empty() {
     fail Mistake { message: "no {kind.name} scheme fits {seen.text()}" }
   }
 
   var parts = List<Part>()
-  for reading in found {
+  for at, reading in found {
+    invariant every meant: Part {
+      parts.has(meant) == any done in found[..at] { is_completed(meant, done.part, stated) }
+    }
+
     if completed(reading.part, stated) is some(meant) { parts.push_unique(meant) }
   }
 

@@ -1,6 +1,6 @@
 // The list of spare parts, and which of them can replace a part.
 import csv
-import ./marking
+import ./marking { Marking }
 import ./notation
 import ./part { Part, Range }
 import ./spare_marking { Stated }
@@ -53,7 +53,32 @@ spec fn is_rated_as_written(kind: Kind, rated: Voltage?, rating: [u8]) -> Bool {
   }
 }
 
-spec fn is_by_value(spare: Spare, nominal: [u8], tolerance: [u8], rating: [u8]) -> Bool {
+// What the command line takes the text for. Only a proof's text can be too long to parse.
+spec fn marking_in(typed: [u8]) -> Marking? {
+  if typed.size > Size.max_items() { return none }
+  marking.parse(try typed.utf8()) catch _ { return none }
+}
+
+spec fn is_as_marked(spare: Spare, typed: [u8], tolerance: [u8], rating: [u8]) -> Bool {
+  marking_in(typed) is some(seen) and any stated: Stated {
+    spare_marking.are_meanings(spare.parts, spare.kind, seen, stated)
+      and is_rated_as_written(spare.kind, stated.voltage, rating)
+      and match stated.tolerance {
+        some(meant) => notation.says_tolerance(spare.kind, tolerance, meant)
+        none => tolerance == ""
+      }
+  }
+}
+
+// The marking only counts if there's no value.
+spec fn is_as_listed(
+  spare: Spare,
+  nominal: [u8],
+  typed: [u8],
+  tolerance: [u8],
+  rating: [u8],
+) -> Bool {
+  if nominal == "" { return is_as_marked(spare, typed, tolerance, rating) }
   spare.parts is [only]
     and is_as_written(spare.kind, only, nominal, tolerance)
     and is_rated_as_written(spare.kind, only.voltage, rating)
@@ -62,9 +87,10 @@ spec fn is_by_value(spare: Spare, nominal: [u8], tolerance: [u8], rating: [u8]) 
 spec fn is_row(spare: Spare, header: [List<u8>], row: [List<u8>]) -> Bool {
   spare.label == cell_under("label", header, row)
     and spare.kind.name == cell_under("kind", header, row).lower_ascii()
-    and is_by_value(
+    and is_as_listed(
       spare,
       cell_under("value", header, row),
+      cell_under("marking", header, row),
       cell_under("tolerance", header, row),
       cell_under("voltage", header, row),
     )
@@ -115,9 +141,10 @@ fn parse_row(names: [Text], row: [Text], line: Int) -> Spare {
     result.line == line
       and result.label == cell(names, row, "label")
       and result.kind.name == cell(names, row, "kind").lower_ascii()
-      and is_by_value(
+      and is_as_listed(
         result,
         cell(names, row, "value"),
+        cell(names, row, "marking"),
         cell(names, row, "tolerance"),
         cell(names, row, "voltage"),
       )
@@ -190,6 +217,7 @@ fn parse_rows(text: Str) -> List<Spare> {
 
     proof cell_is_under(names, rows.row, "kind", all[0], cells)
     proof cell_is_under(names, rows.row, "value", all[0], cells)
+    proof cell_is_under(names, rows.row, "marking", all[0], cells)
     proof cell_is_under(names, rows.row, "tolerance", all[0], cells)
     proof cell_is_under(names, rows.row, "voltage", all[0], cells)
     proof cell_is_under(names, rows.row, "label", all[0], cells)
@@ -217,6 +245,12 @@ spec fn is_sure_swap(spare: Spare, original: Part) -> Bool {
 
 // Most spares are ruled out by their value alone, which is much quicker than comparing ranges.
 fn Spare.is_outside(self, allowed: Range?) -> Bool {
+  claim if result and allowed is some(range) {
+    every each in @parts {
+      part.could_measure(each, each.value * 1_000_000) and not range.has(each.value)
+    }
+  }
+
   allowed is some(range) and not @parts.any(each => range.has(each.value))
 }
 
