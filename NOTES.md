@@ -1,7 +1,7 @@
 # Notes
 
 ## Open questions
-- **Which part is a spare whose marking has several readings?** The ticket doesn't say, and many everyday markings do: 472J is 4.7 kΩ or 472 Ω, 104K has three readings, and bands may read from both ends. Taking the first would break rule 4, since a 100 µF can marked `100 6V` is first 10 pF. So the spare keeps them all. It's offered only if every one suits, and is shown as "Can't judge" if only some may. Filling in its value settles it. Should rare readings, such as 472 Ω, be left out in a list?
+- **Which part is a spare whose marking has several readings?** The ticket doesn't say, and many everyday markings do: 472J is 4.7 kΩ or 472 Ω, 104K has three readings, and bands may read from both ends. Taking the first would break rule 4, since a 100 µF can marked `100 6V` is first 10 pF. So the spare keeps them all. It's offered only if every one suits, and is shown as "Can't judge" if only some may. Filling in its value, tolerance and any voltage settles it. Should rare readings, such as 472 Ω, be left out in a list?
 
 ## Rules that must always hold
 1. If my part is marked in one of the schemes, then whatever the unreadable places really say, my part's value is among the readings, and every reading agrees with what I could read.

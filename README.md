@@ -31,7 +31,7 @@ Put `?` for each place that you can't read, in quotes so that the shell leaves i
 - `--first-band` says that the first color is the first band. Otherwise both directions are tried.
 - `--tolerance` gives the tolerance of a marking that has no letter or band for it. It can also tighten the ±1% of an EIA-96 code and the ±20% of a resistor's three bands, if its whole range lies within that one, ends included. Otherwise the reading keeps its own. A missing tolerance is never guessed, so no spare qualifies until you give one.
 - `--voltage` gives the least voltage that you need of a capacitor, such as 16, 6V3 or 1kV. Each reading takes it, unless its own is higher.
-- `--spares` takes a CSV file with the columns kind, value, tolerance and, if you like, voltage and label. Write values and not codes: 472 there is 472 Ω. Empty rows after the header are passed over. It can be repeated.
+- `--spares` takes a CSV file with the columns kind, value, tolerance and, if you like, marking, voltage and label. A value isn't a code: 472 under value is 472 Ω. Empty rows after the header are passed over. It can be repeated.
 - `--common` takes a list of values for that kind of part, one on each line, to rank ahead of the standard E series, which are built in. It can be repeated.
 - `--top N` prints only the first N readings.
 
@@ -45,6 +45,22 @@ The exit code is 0 if there's a reading, 1 if there's none, 2 for a wrong argume
 | Voltage | | 107A or A107 (tantalum), 2A104J, a fifth band, or a second word as in `100 6V`, which can't have a `?` |
 
 For a reading with a voltage, a spare of a lower one isn't shown, and one whose voltage is unknown goes under "Can't judge". A letter may be a voltage or a tolerance, so 476J is first 47 µF at 6.3 V, and then 47 µF ±5%. Below 10 µF the tolerance comes first.
+
+## Listing a spare by its marking
+Leave the value empty, and copy what's on the part under `marking`, as you'd type it on the command line. This is examples/donors.csv:
+
+    kind,marking,value,tolerance,voltage,label
+    resistor,4K7J,,,,donor A
+    resistor,yellow violet red gold,,,,banded
+    resistor,472J,4.7k,5%,,measured
+    capacitor,2A104J,,,,green film
+    capacitor,100uM 16V,,,,can
+    capacitor,107A,,20%,,pulled
+
+- The marking gives the value, and any tolerance and voltage that it has. The row's own cells supply the rest or repeat it, so the last row is 100 µF ±20% at 10 V. The options have no bearing on how it's read.
+- A row that has a value is read without its marking, so give it its tolerance and voltage too.
+- These are mistakes, reported with their line: a marking that has a `?` or no reading, one that the row's tolerance or voltage differs from, and a row with neither a value nor a marking.
+- **A spare whose marking has several readings is offered only if they all suit.** If only some may, it goes under "Can't judge", as 472J does with `4.7 kΩ ±5% or 472 Ω ±5%`. That's so for most three-digit codes, and for bands that read from both ends. Readings that the row's tolerance or voltage differs from are dropped. Once you know which part it is, fill in its value.
 
 ## Limits
 - **Voltages are DC.** An AC rating, such as 250VAC, is refused.
@@ -62,8 +78,9 @@ Proved, for runs that finish:
 - **A tolerance that you give** never replaces a letter's or a band's. It replaces one that the scheme tables imply if and only if it allows no value that theirs doesn't. A spare that suits a reading also fits the range of one of the same value that the marking gives without it, unless that one is a jumper or has no tolerance.
 - **A voltage that you give** never lowers a reading's. A spare that suits a reading also suits one of the same value and tolerance that the marking gives without it, and is rated for at least your voltage and any voltage word's.
 - **Values, tolerances and voltages.** One that's accepted is exactly what its digits, its point and its prefix or % say, with each side of a lopsided tolerance where its sign puts it. Scaling by a power of ten is exact, and refuses only what can't be held.
-- **Lists.** If a list of common values is accepted, it has the value of every line that isn't blank or a comment, and no other. If it's refused, the line that's named is one that the value parser refuses. If a spares list is accepted, each CSV row after the header that has anything but white space in any cell has become one spare, and no other row has. Each spare has the kind, value, tolerance and label under those headings, except that a jumper with no tolerance in ohms is exactly 0 Ω. A capacitor has the voltage under that heading, or none if there's nothing there, and a resistor has none.
-- **Spares.** A spare is picked for a reading if and only if it's of the same kind, both tolerances are known, every value that it could have is one that the original could have had, and, if the reading has a voltage, the spare's is known and at least as high. One of a lower voltage is never picked for "Can't judge" either, and one that only lacks a voltage always is. A part's range holds exactly the values that its tolerance allows.
+- **Lists.** If a list of common values is accepted, it has the value of every line that isn't blank or a comment, and no other. If it's refused, the line that's named is one that the value parser refuses. If a spares list is accepted, each CSV row after the header that has anything but white space in any cell has become one spare, and no other row has. Each spare has the kind and label under those headings. If its row has a value, it has that value and the row's tolerance, whatever its marking, except that a jumper with no tolerance in ohms is exactly 0 Ω. Such a capacitor has the voltage under that heading, or none if there's nothing there, and a resistor has none.
+- **A spare's marking.** If a row with no value is accepted, its marking has no `?`. The parts that the spare may be are exactly the readings that the marking has with no options and that the row's tolerance and voltage don't differ from, with those filling in what the reading lacks.
+- **Spares.** A spare is picked for a reading if and only if it's of the same kind and, for each part that it may be, both tolerances are known, every value that it could have is one that the original could have had, and, if the reading has a voltage, the spare's is known and at least as high. One that's sure to be of a lower voltage is never picked for "Can't judge" either. One that only lacks a voltage always is, and so is one that suits as only some of its parts. A part's range holds exactly the values that its tolerance allows.
 - **Ranking** keeps every reading, orders them by the first list that has each value, and leaves ties in their order.
 
 Checked on every call: each suggested marking is read back through all of the schemes, bands from their first band. It's left out unless its most usual meaning is exactly the part's value and voltage, and under "Look for" its tolerance. It's proved that no suggestion gets round this check, and that the meaning checked is the marking's first reading before ranking. It may have rarer meanings too.
@@ -73,4 +90,5 @@ Only tested:
 - That a part gets the suggestions that it should, which meaning is the most usual, and what's in the E series.
 - Which spellings of a value, a tolerance or a voltage are accepted and which are refused, that a good spares list is accepted, empty rows and all, that a row with the wrong number of cells is refused, the list's line numbers, and the line that's named in a list that isn't UTF-8.
 - Which other spares are shown as "Can't judge".
-- Turning the command line into a marking and its voltage word, passing the files and options to the proved code, and printing the results.
+- The order in which a spare's readings are shown.
+- Turning the command line or a marking cell into a marking and its voltage word, passing the files and options to the proved code, and printing the results.
