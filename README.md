@@ -71,24 +71,31 @@ Leave the value empty, and copy what's on the part under `marking`, as you'd typ
 - Four significant figures, as in 4K753 or 10K00, aren't read.
 
 ## What's proved, and what's only tested
+Each rule is about one reading at a time, and nothing proves which reading is your part. A spare that's offered under one may be wrong for another: `capacitor 104J --tolerance 20%` keeps ±5% where the J is a tolerance, but takes ±20% where it's a voltage.
+
 Proved, for runs that finish:
-- **Readings.** A part is listed if and only if the program's scheme tables give it a marking that agrees with every place you could read, and with any voltage word. Its value is exactly that marking's figures times its power of ten, and its voltage is the higher of the marking's and the one that you give. No part is listed twice, and each "Read as" marking means its part and agrees with what you could read.
-- **Question marks.** Putting `?` in any places loses no reading, and gives only readings that some symbols there would.
-- **Direction.** Bands are read from both ends unless the first is known. Then they're read only as given, as printed characters always are.
-- **A tolerance that you give** never replaces a letter's or a band's. It replaces one that the scheme tables imply if and only if it allows no value that theirs doesn't. A spare that suits a reading also fits the range of one of the same value that the marking gives without it, unless that one is a jumper or has no tolerance.
-- **A voltage that you give** never lowers a reading's. A spare that suits a reading also suits one of the same value and tolerance that the marking gives without it, and is rated for at least your voltage and any voltage word's.
-- **Values, tolerances and voltages.** One that's accepted is exactly what its digits, its point and its prefix or % say, with each side of a lopsided tolerance where its sign puts it. Scaling by a power of ten is exact, and refuses only what can't be held.
-- **Lists.** If a list of common values is accepted, it has the value of every line that isn't blank or a comment, and no other. If it's refused, the line that's named is one that the value parser refuses. If a spares list is accepted, each CSV row after the header that has anything but white space in any cell has become one spare, and no other row has. Each spare has the kind and label under those headings. If its row has a value, it has that value and the row's tolerance, whatever its marking, except that a jumper with no tolerance in ohms is exactly 0 Ω. Such a capacitor has the voltage under that heading, or none if there's nothing there, and a resistor has none.
-- **A spare's marking.** If a row with no value is accepted, its marking has no `?`. The parts that the spare may be are exactly the readings that the marking has with no options and that the row's tolerance and voltage don't differ from, with those filling in what the reading lacks.
-- **Spares.** A spare is picked for a reading if and only if it's of the same kind and, for each part that it may be, both tolerances are known, every value that it could have is one that the original could have had, and, if the reading has a voltage, the spare's is known and at least as high. One that's sure to be of a lower voltage is never picked for "Can't judge" either. One that only lacks a voltage always is, and so is one that suits as only some of its parts. A part's range holds exactly the values that its tolerance allows.
+- **Readings.** The readings are exactly the parts whose marking, by the program's scheme tables, agrees with all that you could read, including any voltage word. No value is rounded, and no reading is listed twice. Each "Read as" marking agrees with what you could read, and gives its reading once your options are applied.
+- **Question marks.** Putting `?` in a place loses no reading, and adds only readings that some symbol there would give.
+- **Direction.** Bands are read from both ends, unless you say which is first. Printed characters are read only as given.
+- **`--tolerance`** never replaces a tolerance that a reading has from a letter or a band. It replaces one that the scheme implies, such as EIA-96's ±1%, exactly when your range lies within that one. So it never gets a spare picked that the reading's own tolerance rules out, except for a jumper, whose marking doesn't say how many ohms it may have.
+- **`--voltage`** can raise a reading's voltage, but never lowers it. A spare that's picked is rated for at least your voltage and the reading's own.
+- **Numbers.** A value, tolerance or voltage that's accepted is taken exactly as it's written, with its prefix and its signs.
+- **Lists of common values.** An accepted list has the value of every line that isn't blank or a comment, and no other. If a list is refused for a bad value, the line that's named is one that couldn't be read.
+- **Lists of spares.** In an accepted list, each row after the header that isn't empty is one spare, with that row's kind and label.
+  - If the row has a value, its marking is ignored. The spare has the row's value and tolerance, and a capacitor has the row's voltage. A jumper is exactly 0 Ω unless its tolerance is in ohms.
+  - Otherwise its marking has no `?`, and is read with no options. The spare keeps just the readings that the row's tolerance and voltage agree with, and those cells fill in what a reading lacks. **So a mistyped cell is caught only if no reading fits it:** a resistor's 103K with 1% is taken for 103 kΩ.
+- **Picking a spare.** A spare is picked exactly when it's of the same kind, both tolerances are known, and its whole range lies within the reading's. If the reading has a voltage, the spare's must also be known and at least as high. A spare with several readings has to pass with each of them. A range holds exactly the values that its tolerance allows.
+- **"Can't judge".** A spare always goes there if only its unknown voltage holds it back, or if it passes with just some of its readings. It never goes there if its voltage is sure to be too low.
 - **Ranking** keeps every reading, orders them by the first list that has each value, and leaves ties in their order.
 
-Checked on every call: each suggested marking is read back through all of the schemes, bands from their first band. It's left out unless its most usual meaning is exactly the part's value and voltage, and under "Look for" its tolerance. It's proved that no suggestion gets round this check, and that the meaning checked is the marking's first reading before ranking. It may have rarer meanings too.
+Checked on every call: each suggested marking is read back, and is left out unless its most usual meaning has exactly the reading's value and voltage, and under "Look for" its tolerance. It's proved that no suggestion gets round this check. "Most usual" means the first reading before ranking, with bands read from their first. The marking may have other meanings too, and ranking may put one of those first (see Limits).
 
 Only tested:
-- That the scheme tables have every shape of marking and the right meanings, including which tolerance codes go with which sizes, and what voltage each letter, code and band gives. A separate, plain decoder has to give the same readings, no more and no fewer, for short markings, each shape of number and each band color. It was written without a copy of the standards, so a misremembered code could be wrong in both.
+- That the scheme tables have every shape of marking and the right meanings, including which tolerance codes go with which sizes, and what voltage each letter, code and band gives. A separate, plain decoder has to give the same readings, no more and no fewer, for short markings, each shape of number and each band color. It was written without a copy of the standards, so a code could be wrong or missing in both.
 - That a part gets the suggestions that it should, which meaning is the most usual, and what's in the E series.
-- Which spellings of a value, a tolerance or a voltage are accepted and which are refused, that a good spares list is accepted, empty rows and all, that a row with the wrong number of cells is refused, the list's line numbers, and the line that's named in a list that isn't UTF-8.
+- Which spellings of a value, a tolerance or a voltage are accepted, and which are refused.
+- That a good spares list is accepted, and that a row with the wrong number of cells is refused.
+- The line numbers in a spares list, and the line that's named in a list that isn't UTF-8.
 - Which other spares are shown as "Can't judge".
 - The order in which a spare's readings are shown.
 - Turning the command line or a marking cell into a marking and its voltage word, passing the files and options to the proved code, and printing the results.
