@@ -483,6 +483,75 @@ test "voltage codes that --voltage makes alike are one reading" with scenarios {
   })
 }
 
+test "a voltage code's unreadable digit gives each power of ten" with scenarios {
+  stock = """
+    kind,marking,value,tolerance,voltage,label
+    capacitor,,100n,5%,50,small
+    capacitor,2W104J,,,,film
+    capacitor,2K104J,,,,big film
+
+    """
+  expected = """
+    3 readings of the capacitor marked ?H104K
+
+    1. 100 nF ±10%, 50 V
+       Range:       90 nF to 110 nF
+       Listed in:   E6
+       Read as:     1H104K (voltage code)
+       Look for:    1H104K, 104K 50V, 100nK 50V
+       Same value:  H104, 1H104, 104 50V, 100n 50V, A5 50V, 100nF 50V
+       Spare:       100 nF ±5%, 50 V, small (line 2)
+       Spare:       100 nF ±5%, 450 V, film (line 3)
+       Spare:       100 nF ±5%, 800 V, big film (line 4)
+
+    2. 100 nF ±10%, 500 V
+       Range:       90 nF to 110 nF
+       Listed in:   E6
+       Read as:     2H104K (voltage code)
+       Look for:    2H104K, 104K 500V, 100nK 500V
+       Same value:  2H104, 104 500V, 100n 500V, A5 500V, 100nF 500V
+       Spare:       100 nF ±5%, 800 V, big film (line 4)
+
+    3. 100 nF ±10%, 5000 V
+       Range:       90 nF to 110 nF
+       Listed in:   E6
+       Read as:     3H104K (voltage code)
+       Look for:    3H104K, 104K 5000V, 100nK 5000V
+       Same value:  3H104, 104 5000V, 100n 5000V, A5 5000V, 100nF 5000V
+       Spare:       none qualifies
+
+    """
+  with_tool(() => {
+    write_file("s.csv", stock)
+    expect run_command("capacitor '?H104K' --spares s.csv") == CommandResult { stdout: expected }
+  })
+}
+
+test "a part and its spares may have codes in kilovolts" with scenarios {
+  stock = """
+    kind,marking,value,tolerance,voltage,label
+    capacitor,3B102K,,,,low
+    capacitor,3f102k,,,,disc
+
+    """
+  expected = """
+    1 reading of the capacitor marked 3D102K
+
+    1. 1 nF ±10%, 2000 V
+       Range:       900 pF to 1.1 nF
+       Listed in:   E6
+       Read as:     3D102K (voltage code)
+       Look for:    3D102K, 102K 2000V, 1n0K 2000V
+       Same value:  3D102, 102 2000V, 1n0 2000V, A3 2000V, 1nF 2000V
+       Spare:       1 nF ±10%, 3150 V, disc (line 3)
+
+    """
+  with_tool(() => {
+    write_file("s.csv", stock)
+    expect run_command("capacitor 3D102K --spares s.csv") == CommandResult { stdout: expected }
+  })
+}
+
 test "a fifth band's voltage rules out a spare" with scenarios {
   stock = """
     kind,value,tolerance,voltage,label
