@@ -187,10 +187,17 @@ fn three_digit_code(text: Str) -> List<Meant> {
   found
 }
 
+// The digit is a power of ten, and the letters are listed in hundredths of a volt.
+fn coded_decivolts(code: Str) -> Int? {
+  power = try digits(code.first_bytes(1))
+  if not (1 <= power <= 3 or code is "0E" | "0G" | "0J") { return none }
+  letters = "A=100|B=125|C=160|D=200|E=250|F=315|G=400|H=500|J=630|K=800|V=350|W=450"
+  hundredths = try numbers(letters, code[1..]).first()
+  hundredths * Int(10).pow(power) / 10
+}
+
 fn voltage_code(text: Str) -> List<Meant> {
-  listing = "0E=2.5|0G=4|0J=6.3|1A=10|1C=16|1D=20|1E=25|1V=35|1H=50|1J=63|2A=100|2D=200|2E=250|"
-    + "2G=400|2J=630|3A=1000"
-  decivolts = voltage_in(listing, text.first_bytes(2).upper_ascii()) else return []
+  decivolts = coded_decivolts(text.first_bytes(2).upper_ascii()) else return []
   three_digit_code(text[2..]).map(meant => Meant { ..meant, decivolts })
 }
 

@@ -339,6 +339,18 @@ test "any two characters before three digits give just what the standards say" {
   for start in spellings(all_characters, 2) { expect_standard_meanings(:capacitor, "{start}104") }
 }
 
+test "a worn voltage code gives every voltage that it may have had, lowest first" {
+  shown = each(all_characters.char_list())
+  worn = each("?{shown}104K", "{shown}?104K")
+  expected = all_characters.char_list()
+    .flat_map(c => model.decode(:capacitor, marking.parse(worn.replace("?", "{c}"))))
+    .filter_map(meant => meant.decivolts)
+
+  found = read(:capacitor, marking.parse(worn))
+    .filter_map(reading => model.of_part(:capacitor, reading.part).decivolts)
+  expect (worn, found) == (worn, Set.of(expected).keys().sorted())
+}
+
 test "whatever follows a voltage code gives just what the standards say" {
   set_time_limit(120s)
   ending = each("", "0", "J", "k", "C", "F", "Z", "H", "N", "P", "p", "A")
