@@ -4,7 +4,7 @@
 - **Which part is a spare whose marking has several readings?** The ticket doesn't say, and many everyday markings do: 472J is 4.7 kΩ or 472 Ω, 104K has three readings, and bands may read from both ends. Taking the first would break rule 4, since a 100 µF can marked `100 6V` is first 10 pF. So the spare keeps them all. It's offered only if every one suits, and is shown as "Can't judge" if only some may. Filling in its value, tolerance and any voltage settles it. Should rare readings, such as 472 Ω, be left out in a list?
 
 ## Rules that must always hold
-1. If my part is marked in one of the schemes, then whatever the unreadable places really say, my part's value is among the readings, and every reading agrees with what I could read.
+1. If my part is marked in one of the schemes, then whatever the unreadable places really say, my part's value and voltage are among the readings, and every reading agrees with what I could read.
 2. Bands are read from both ends, unless I say which band is first.
 3. A marking that I'm told to look for means exactly my part's value, and under "Look for" its tolerance, and that's its most usual meaning. Nothing is rounded.
 4. A spare is offered only if every value that it could have is one that the original could have had, and every such spare is offered, unless rule 9 holds it back.
@@ -38,7 +38,7 @@
 
 ### Voltages
 - A tantalum code is three digits in picofarads, from 1 to 9 first and a power from 4 to 8 last, with a letter after or before: e 2.5, G 4, J 6.3, A 10, C 16, D 20, E 25, V 35, H 50, T 50. It gives no tolerance. From 10 µF up it's the most usual of all meanings, and below that the least, so 476J isn't suggested for 47 µF ±5%.
-- A voltage code is 0E 2.5, 0G 4, 0J 6.3, 1A 10, 1C 16, 1D 20, 1E 25, 1V 35, 1H 50, 1J 63, 2A 100, 2D 200, 2E 250, 2G 400, 2J 630 or 3A 1000, before anything that's shown as a "three-digit code". So 1H4R7C and 2A104P are read, and 1C100 is 10 pF and never microfarads.
+- A voltage code is a digit from 1 to 3 and a letter, and means that power of ten times A 1, B 1.25, C 1.6, D 2, E 2.5, F 3.15, V 3.5, G 4, W 4.5, H 5, J 6.3 or K 8. With 0 there are only 0E, 0G and 0J. Tied codes come lowest voltage first. A code goes before anything that's shown as a "three-digit code". So 1H4R7C and 2A104P are read, and 1C100 is 10 pF and never microfarads.
 - A capacitor's fifth band is brown 100, red 250, yellow 400 or blue 630. Other colors give no voltage, so a `?` there gives five readings.
 - A voltage word gives its voltage to the first word's readings, and drops those whose code says another. It needs its V, can't have a `?`, and follows a space, so 104-16V and 6,3V are refused. It's shown in volts, so `104 1kv` is shown as 104 1000V.
 - A voltage is a whole number of tenths from 0.1 V to 100 kV, in either case. In `--voltage` or a list, the V may be left off or follow a space, as in 16, 16 V, 1k and 1 kV. Only a V between digits stands for the point, so V5 and 1k5 are refused.

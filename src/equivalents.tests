@@ -84,6 +84,7 @@ test "bands are suggested if a fifth can say the voltage" {
 test "a voltage code is suggested unless it usually means something else" {
   expect rated("4.7p", "0.25pF", "50").starts_with("1H4R7C, 4R7C 50V, 4p7C 50V | 1H4R7, 4R7 50V, ")
   expect rated("1n", "-0/+100%", "63").starts_with("1J102P | 1J102, ")
+  expect rated("100n", "10%", "31.5").starts_with("1F104K, 104K 31.5V, 100nK 31.5V | 1F104, ")
   expect rated("10000u", "20%", "16") == "10000µM 16V | 10000µ 16V, 10000µF 16V"
 }
 
@@ -109,7 +110,7 @@ test "a tolerance letter isn't suggested where it's usually a tantalum letter" {
 
 test "each suggestion for a part with a voltage gives that voltage when it's typed back in" {
   set_time_limit(120s)
-  volts = "0.1 2.5 4 6.3 10 16 20 25 35 50 63 100 200 250 400 630 1000 100000"
+  volts = "0.1 2.5 4 6.3 10 12.5 16 20 25 31.5 35 50 63 100 200 250 400 450 630 1000 8000 100000"
   needed = voltage.parse(each(volts.words().list()))
   for nominal in common.built_in(:capacitor)[0].values {
     for written_tolerance in ["", "2%", "3%", "5%", "30%", "0.25pF"] {

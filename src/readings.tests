@@ -139,7 +139,8 @@ test "a voltage code may come before any three-digit code" {
   expect parts(:capacitor, "1C100") == "10 pF, 16 V"
   expect parts(:capacitor, "1C109") == "1 pF, 16 V; 10000 µF, 16 V"
   expect parts(:capacitor, "2a104P") == "100 nF -0/+100%, 100 V"
-  expect parts(:capacitor, each("2A104p", "2A4n7", "2A47", "2B104", "1042A")) == ""
+  expect parts(:capacitor, each("2A104p", "2A4n7", "2A47", "2L104", "0H104", "4A104", "1042A"))
+    == ""
   expect parts(:resistor, "2A104J") == ""
 }
 
