@@ -770,6 +770,59 @@ test "a row's cells supply what its marking doesn't, and --tolerance doesn't" wi
   })
 }
 
+test "a mistyped tolerance doesn't turn a spare resistor into another value" with scenarios {
+  stock = """
+    kind,marking,value,tolerance,voltage,label
+    resistor,103K,,1%,,mistyped
+    resistor,100K,,5%,,plain
+
+    """
+  expected = """
+    2 readings of the resistor marked 104J (showing 1)
+
+    1. 100 kΩ ±5%
+       Range:       95 kΩ to 105 kΩ
+       Listed in:   E6
+       Read as:     104J (three-digit code)
+       Look for:    104J, 1003J, 100KJ, brown-black-yellow-gold, brown-black-black-orange-gold
+       Same value:  104, 1003, 100K, 01D
+       Spare:       100 kΩ ±5%, plain (line 3)
+       Can't judge: 10 kΩ ±10% or 103 kΩ ±1%, mistyped (line 2)
+
+    """
+  with_tool(() => {
+    write_file("s.csv", stock)
+    expect run_command("resistor 104J --top 1 --spares s.csv") == CommandResult { stdout: expected }
+  })
+}
+
+test "a mistyped tolerance doesn't tighten a spare capacitor" with scenarios {
+  stock = """
+    kind,marking,value,tolerance,voltage,label
+    capacitor,104J,,1%,,mistyped
+    capacitor,104J,,1%,6.3,rated
+
+    """
+  expected = """
+    1 reading of the capacitor marked 100nG
+
+    1. 100 nF ±2%
+       Range:       98 nF to 102 nF
+       Listed in:   E6
+       Read as:     100nG (letter code)
+       Look for:    104G, 100nG, brown-black-yellow-red
+       Same value:  104, 100n, A5, 100nF
+       Spare:       none qualifies
+       Can't judge: 100 nF ±5% or 100 nF ±1%, 6.3 V, mistyped (line 2)
+       Can't judge: 100 nF ±5%, 6.3 V or 100 nF ±1%, 6.3 V, rated (line 3)
+
+    """
+  with_tool(() => {
+    write_file("s.csv", stock)
+    expect run_command("capacitor 100nG --spares s.csv") == CommandResult { stdout: expected }
+  })
+}
+
 test "a row that has a value is read without its marking" with scenarios {
   stock = """
     kind,value,tolerance,label,Marking
