@@ -3,7 +3,7 @@ import ./common { CommonList }
 import ./layout { Known }
 import ./marking { Marking }
 import ./part { Part, Tolerance }
-import ./readings
+import ./readings { Reading }
 import ./value { Kind }
 import ./voltage { Voltage }
 
@@ -14,6 +14,12 @@ pub data Mistake { message: Text }
 
 const resistor_ranks: List<CommonList> = common.built_in(:resistor)
 const capacitor_ranks: List<CommonList> = common.built_in(:capacitor)
+
+// The readings that the command line lists with no options, in its order.
+fn plain_readings(kind: Kind, seen: Marking) -> List<Reading> {
+  ranks = if kind == :resistor { resistor_ranks[..] } else { capacitor_ranks[..] }
+  common.ranked(ranks, readings.read(kind, seen))
+}
 
 // Whether `meant` has all that the reading and the row give, and nothing else.
 spec fn is_completed(meant: Part, own: Part, stated: Stated) -> Bool {
@@ -46,6 +52,13 @@ pub spec fn are_meanings(parts: [Part], kind: Kind, seen: Marking, stated: State
     and every meant: Part { parts.has(meant) == may_be(meant, kind, seen, stated) }
 }
 
+// Whether a part that's marked this way is unfit to replace the original, whatever a row may add.
+spec fn is_ruled_out(own: Part, original: Part) -> Bool {
+  not part.could_measure(original, own.value * 1_000_000)
+    or (own.value > 0 and own.tolerance is not none and not part.is_within(own, original))
+    or (own.voltage is some(rated) and original.voltage is some(needed) and rated < needed)
+}
+
 // Fills in what a reading doesn't give. Returns none if the row differs from what it does give.
 fn completed(own: Part, stated: Stated) -> Part? {
   claim every meant: Part { (result == meant) == is_completed(meant, own, stated) }
@@ -68,14 +81,22 @@ pub fn read(kind: Kind, seen: Marking, stated: Stated) -> List<Part> {
     every meant: Part { not may_be(meant, kind, seen, stated) }
   }
 
+  // Whatever the row says, the spare is never a sure swap where its first reading rules it out.
+  claim if succeeds and plain_readings(kind, seen).first() is some(first) {
+    every original: Part {
+      if is_ruled_out(first.part, original) {
+        any each in result { not part.is_safe_swap(each, original) }
+      }
+    }
+  }
+
   if seen.symbols.has(:unreadable) { fail Mistake { message: "a spare's marking can't have a ?" } }
 
   if kind == :resistor and seen.voltage_word is not none {
     fail Mistake { message: "a voltage is only for a capacitor" }
   }
 
-  ranks = if kind == :resistor { resistor_ranks[..] } else { capacitor_ranks[..] }
-  found = common.ranked(ranks, readings.read(kind, seen))
+  found = plain_readings(kind, seen)
   prove every own: Part {
     readings.lists(found, own) == readings.could_mean(kind, seen, Known {}, own)
   }
