@@ -1,7 +1,7 @@
 # Notes
 
 ## Open questions
-- **Which part is a spare whose marking has several readings?** The ticket doesn't say, and many everyday markings do: 472J is 4.7 kΩ or 472 Ω, 104K has three readings, and bands may read from both ends. Taking the first would break rule 4, since a 100 µF can marked `100 6V` is first 10 pF. So the spare keeps them all. It's offered only if every one suits, and is shown as "Can't judge" if only some may. Filling in its value, tolerance and any voltage settles it. Should rare readings, such as 472 Ω, be left out in a list?
+None.
 
 ## Rules that must always hold
 1. If my part is marked in one of the schemes, then whatever the unreadable places really say, my part's value and voltage are among the readings, and every reading agrees with what I could read.
@@ -17,6 +17,7 @@
 11. A suggestion for a reading with a voltage most usually means exactly that voltage.
 12. A marking in a list means what it means on the command line with no options.
 13. A row that has a value is read without its marking, so a list that was accepted before markings were read gives the same answers.
+14. A spare that's listed only by its marking is never offered where its first reading rules it out, whatever the row's tolerance and voltage say.
 
 ## Other rules
 ### Markings
@@ -56,7 +57,7 @@
 - A list has to be UTF-8. In a list of common values, a # starts a comment. Lines end with LF or CR LF, and a list whose lines end with a lone CR is refused. The spares' columns may be in any order and either case, and other columns are ignored, but no two may have the same name.
 - After the header, a row whose cells are all empty or only spaces is passed over, however many cells it has, and later rows keep their line numbers. Tabs and quoted line breaks count as spaces, as they do around a value, but a no-break space doesn't. Such a row before the header is refused.
 - If there are several lists of spares, each spare is shown with its file's name. If `--tolerance`, `--voltage` or `--top` is repeated, the last one counts.
-- A row's tolerance or voltage drops the readings of its marking that it differs from, and is a mistake only if it leaves none. So 470K with 5% is 470 kΩ, and a capacitor's 104J with 10% is the tantalum code of 100 nF at 6.3 V.
+- A spare's first reading, which its row never drops, is the first after ranking by the built-in series. So 470K with 5% is just 470 kΩ, but 18R with 5% is 1.5 Ω ±1% or 18 Ω ±5%.
 - A row's tolerance repeats its marking's if it gives the same range, as 235R does for 4K7J, and the marking's is shown. Unlike `--tolerance`, it can't tighten the ±1% of an EIA-96 code or the ±20% of three bands. A jumper's marking takes any tolerance, as a value of 0 does.
 - A voltage word in a spare resistor's marking is a mistake, as it is on the command line.
 - A spare with several readings is shown once, with "or" between them, in the order that they have with no options. It's offered if each of them would be. Otherwise it's shown as "Can't judge" if any of them would be shown at all.

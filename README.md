@@ -59,8 +59,10 @@ Leave the value empty, and copy what's on the part under `marking`, as you'd typ
 
 - The marking gives the value, and any tolerance and voltage that it has. The row's own cells supply the rest or repeat it, so the last row is 100 µF ±20% at 10 V. The options have no bearing on how it's read.
 - A row that has a value is read without its marking, so give it its tolerance and voltage too.
-- These are mistakes, reported with their line: a marking that has a `?` or no reading, one that the row's tolerance or voltage differs from, and a row with neither a value nor a marking.
-- **A spare whose marking has several readings is offered only if they all suit.** If only some may, it goes under "Can't judge", as 472J does with `4.7 kΩ ±5% or 472 Ω ±5%`. That's so for most three-digit codes, and for bands that read from both ends. Readings that the row's tolerance or voltage differs from are dropped. Once you know which part it is, fill in its value.
+- These are mistakes, reported with their line: a marking that has a `?` or no reading, a row whose tolerance or voltage differs from every reading, and a row with neither a value nor a marking.
+- **A spare whose marking has several readings is offered only if they all suit.** If only some may, it goes under "Can't judge", as 472J does with `4.7 kΩ ±5% or 472 Ω ±5%`. That's so for most three-digit codes, and for bands that read from both ends. Once you know which part it is, fill in its value.
+- Readings that the row's tolerance or voltage differs from are dropped, but never the one that the command line lists first with no options. That one keeps its own tolerance and voltage, and the row supplies what it lacks. So a resistor's 103K with 1% is `10 kΩ ±10% or 103 kΩ ±1%`.
+- **A wrong cell that fits the first reading can't be caught.** A ±5% resistor marked 4K7 is taken for ±1% if its row says 1%.
 
 ## Limits
 - **Voltages are DC.** An AC rating, such as 250VAC, is refused.
@@ -83,7 +85,7 @@ Proved, for runs that finish:
 - **Lists of common values.** An accepted list has the value of every line that isn't blank or a comment, and no other. If a list is refused for a bad value, the line that's named is one that couldn't be read.
 - **Lists of spares.** In an accepted list, each row after the header that isn't empty is one spare, with that row's kind and label.
   - If the row has a value, its marking is ignored. The spare has the row's value and tolerance, and a capacitor has the row's voltage. A jumper is exactly 0 Ω unless its tolerance is in ohms.
-  - Otherwise its marking has no `?`, and is read with no options. The spare keeps just the readings that the row's tolerance and voltage agree with, and those cells fill in what a reading lacks. **So a mistyped cell is caught only if no reading fits it:** a resistor's 103K with 1% is taken for 103 kΩ.
+  - Otherwise its marking has no `?`, and is read with no options. The row's tolerance and voltage agree with some reading. The spare keeps just those readings and the first, and the cells only fill in what a reading lacks. So whatever they say, it's never picked where the first reading's own value, tolerance or voltage rules it out.
 - **Picking a spare.** A spare is picked exactly when it's of the same kind, both tolerances are known, and its whole range lies within the reading's. If the reading has a voltage, the spare's must also be known and at least as high. A spare with several readings has to pass with each of them. A range holds exactly the values that its tolerance allows.
 - **"Can't judge".** A spare always goes there if only its unknown voltage holds it back, or if it passes with just some of its readings. It never goes there if its voltage is sure to be too low.
 - **Ranking** keeps every reading, orders them by the first list that has each value, and leaves ties in their order.
@@ -97,5 +99,5 @@ Only tested:
 - That a good spares list is accepted, and that a row with the wrong number of cells is refused.
 - The line numbers in a spares list, and the line that's named in a list that isn't UTF-8.
 - Which other spares are shown as "Can't judge".
-- The order in which a spare's readings are shown.
+- The order in which a spare's readings are shown, and that its first is the one that the command line lists first.
 - Turning the command line or a marking cell into a marking and its voltage word, passing the files and options to the proved code, and printing the results.

@@ -21,26 +21,41 @@ fn plain_readings(kind: Kind, seen: Marking) -> List<Reading> {
   common.ranked(ranks, readings.read(kind, seen))
 }
 
-// Whether `meant` has all that the reading and the row give, and nothing else.
-spec fn is_completed(meant: Part, own: Part, stated: Stated) -> Bool {
+// Whether the row only repeats what the reading gives, or adds to it.
+spec fn is_agreed(own: Part, stated: Stated) -> Bool {
   by_row = Part(own.value, stated.tolerance)
-  meant.value == own.value
-    and meant.voltage == (own.voltage else stated.voltage)
-    and (stated.voltage is none or meant.voltage == stated.voltage)
-    and if own.tolerance is none or own.value == 0 {
-      meant.tolerance == by_row.tolerance
-    } else {
-      meant.tolerance == own.tolerance
-        and (stated.tolerance is none
-          or (part.is_within(own, by_row) and part.is_within(by_row, own)))
+  (own.voltage is none or stated.voltage is none or own.voltage == stated.voltage)
+    and if own.value > 0 and own.tolerance is not none and stated.tolerance is not none {
+      part.is_within(own, by_row) and part.is_within(by_row, own)
     }
 }
 
-// Whether the part comes from a reading that the marking has with no options.
-spec fn may_be(meant: Part, kind: Kind, seen: Marking, stated: Stated) -> Bool {
+// Whether `meant` has all that the reading gives, and takes just the rest from the row.
+spec fn is_completed(meant: Part, own: Part, stated: Stated) -> Bool {
+  meant.value == own.value
+    and meant.voltage == (own.voltage else stated.voltage)
+    and if own.tolerance is none or own.value == 0 {
+      meant.tolerance == Part(own.value, stated.tolerance).tolerance
+    } else {
+      meant.tolerance == own.tolerance
+    }
+}
+
+spec fn has_agreed_reading(kind: Kind, seen: Marking, stated: Stated) -> Bool {
   any own: Part {
-    readings.could_mean(kind, seen, Known {}, own) and is_completed(meant, own, stated)
+    readings.could_mean(kind, seen, Known {}, own) and is_agreed(own, stated)
   }
+}
+
+// Whether the part comes from the marking's first reading with no options, or from another that the
+// row agrees with.
+spec fn may_be(meant: Part, kind: Kind, seen: Marking, stated: Stated) -> Bool {
+  (plain_readings(kind, seen).first() is some(first) and is_completed(meant, first.part, stated))
+    or any own: Part {
+      readings.could_mean(kind, seen, Known {}, own)
+        and is_agreed(own, stated)
+        and is_completed(meant, own, stated)
+    }
 }
 
 spec fn is_usable(kind: Kind, seen: Marking) -> Bool {
@@ -48,7 +63,10 @@ spec fn is_usable(kind: Kind, seen: Marking) -> Bool {
 }
 
 pub spec fn are_meanings(parts: [Part], kind: Kind, seen: Marking, stated: Stated) -> Bool {
+  opaque
+
   is_usable(kind, seen)
+    and has_agreed_reading(kind, seen, stated)
     and every meant: Part { parts.has(meant) == may_be(meant, kind, seen, stated) }
 }
 
@@ -59,27 +77,28 @@ spec fn is_ruled_out(own: Part, original: Part) -> Bool {
     or (own.voltage is some(rated) and original.voltage is some(needed) and rated < needed)
 }
 
-// Fills in what a reading doesn't give. Returns none if the row differs from what it does give.
-fn completed(own: Part, stated: Stated) -> Part? {
+// Fills in what a reading doesn't give. A jumper's marking doesn't say how many ohms it may have.
+fn completed(own: Part, stated: Stated) -> Part {
   claim every meant: Part { (result == meant) == is_completed(meant, own, stated) }
 
-  rated = own.voltage else stated.voltage
-  if stated.voltage is not none and stated.voltage != rated { return none }
-
-  // A jumper's marking doesn't say how many ohms it may have.
-  by_row = Part(own.value, stated.tolerance, rated)
-  if own.tolerance is none or own.value == 0 { return by_row }
-  if stated.tolerance is not none and not by_row.has_range_of(own) { return none }
-  Part { ..own, voltage: rated }
+  tolerance = if own.value == 0 { stated.tolerance } else { own.tolerance else stated.tolerance }
+  Part(own.value, tolerance, own.voltage else stated.voltage)
 }
 
-// Returns each reading that the row agrees with, in the order that it has with no options.
+fn agrees(own: Part, stated: Stated) -> Bool {
+  claim result == is_agreed(own, stated)
+
+  meant = completed(own, stated)
+  (stated.voltage is none or stated.voltage == meant.voltage)
+    and (stated.tolerance is none or Part(own.value, stated.tolerance).has_range_of(meant))
+}
+
+// Returns the first reading and each other that the row agrees with, in the order that they have
+// with no options. The first is always kept, since the row's cell may be mistyped.
 pub fn read(kind: Kind, seen: Marking, stated: Stated) -> List<Part> {
-  // No reading is lost or made up, and a good marking is refused only if none is left.
+  // No reading is lost or made up, and a good marking is refused only if the row differs from all.
   claim if succeeds { result.size > 0 and are_meanings(result, kind, seen, stated) }
-  claim if fails and is_usable(kind, seen) {
-    every meant: Part { not may_be(meant, kind, seen, stated) }
-  }
+  claim if fails and is_usable(kind, seen) { not has_agreed_reading(kind, seen, stated) }
 
   // Whatever the row says, the spare is never a sure swap where its first reading rules it out.
   claim if succeeds and plain_readings(kind, seen).first() is some(first) {
@@ -105,20 +124,23 @@ pub fn read(kind: Kind, seen: Marking, stated: Stated) -> List<Part> {
     fail Mistake { message: "no {kind.name} scheme fits {seen.text()}" }
   }
 
-  var parts = List<Part>()
-  for at, reading in found {
-    invariant every meant: Part {
-      parts.has(meant) == any done in found[..at] { is_completed(meant, done.part, stated) }
-    }
-
-    if completed(reading.part, stated) is some(meant) { parts.push_unique(meant) }
-  }
-
-  if parts.is_empty() {
+  if not found.any(reading => agrees(reading.part, stated)) {
     meanings = found.map(reading => reading.part.text(kind)).join(" or ")
     fail Mistake {
       message: "the tolerance or voltage differs from {seen.text()}, which means {meanings}",
     }
+  }
+
+  var parts: List<Part> = [completed(found[0].part, stated)]
+  for at, reading in found {
+    invariant every meant: Part {
+      parts.has(meant)
+        == (is_completed(meant, found[0].part, stated) or any done in found[..at] {
+          is_agreed(done.part, stated) and is_completed(meant, done.part, stated)
+        })
+    }
+
+    if agrees(reading.part, stated) { parts.push_unique(completed(reading.part, stated)) }
   }
 
   parts

@@ -47,10 +47,21 @@ test "every reading is kept, from either end, with the most common first" {
   expect meaning(:resistor, "red black red brown") == "12 Ω ±2% or 2 kΩ ±1%"
 }
 
-test "a row drops the readings that it differs from, and merges those that it makes alike" {
+test "a row drops the later readings that it differs from, and merges those that it makes alike" {
   expect meaning(:resistor, "470K", "5%") == "470 kΩ ±5%"
-  expect meaning(:capacitor, "104J", "10%") == "100 nF ±10%, 6.3 V"
+  expect meaning(:capacitor, "104J", "10%") == "100 nF ±5% or 100 nF ±10%, 6.3 V"
   expect meaning(:capacitor, "100nF", "1%") == "100 nF ±1%"
+}
+
+test "the first reading keeps what it gives, and takes what it lacks from a row that differs" {
+  expect meaning(:capacitor, "476J", "5%", "16")
+    == "47 µF ±5%, 6.3 V or 47 µF ±5%, 16 V or 476 pF ±5%, 16 V or 476 µF ±5%, 16 V"
+}
+
+test "the reading that's always kept is the first after ranking, from either end" {
+  expect meaning(:resistor, "18R", "5%") == "1.5 Ω ±1% or 18 Ω ±5%"
+  expect meaning(:resistor, "red black red brown", "1%") == "12 Ω ±2% or 2 kΩ ±1%"
+  expect meaning(:resistor, "red black red brown", "2%") == "12 Ω ±2%"
 }
 
 test "a ? is refused, even where it makes no difference" {
@@ -66,7 +77,7 @@ test "a capacitor's marking is refused on a resistor" {
   }
 }
 
-test "a row's parts are those of the plain decoder that its cells don't differ from" {
+test "a row's parts are the first reading, and those of the plain decoder that its cells allow" {
   kind = each(Kind.all)
   (tolerance, decivolts) = (each("", "±1%", "±5%"), each(none, some(63), some(100)))
   if kind == :resistor and decivolts is not none { return }
@@ -75,15 +86,19 @@ test "a row's parts are those of the plain decoder that its cells don't differ f
   for start in ["18", "470", "104", "476", "1M5", "22n", "1A104"] {
     for last in ["", "A", "F", "J", "K", "R"] {
       seen = marking.parse(start + last)
-      var expected = List<model.Meant>()
+      first = plain_readings(kind, seen).first().map(reading => model.of_part(kind, reading.part))
+      var expected = List<model.Meant>(), is_accepted = false
       for own in model.decode(kind, seen) {
         var meant = copy own
         if meant.tolerance == "" { meant.tolerance = tolerance }
         if meant.decivolts is none { meant.decivolts = decivolts }
-        if tolerance != "" and tolerance != meant.tolerance { continue }
-        if decivolts is none or decivolts == meant.decivolts { expected.push_unique(meant) }
+        is_allowed = (tolerance == "" or tolerance == meant.tolerance)
+          and (decivolts is none or decivolts == meant.decivolts)
+        if is_allowed { is_accepted = true }
+        if is_allowed or own == first { expected.push_unique(meant) }
       }
 
+      if not is_accepted { expected.clear() }
       found = read(kind, seen, stated) catch Mistake(_) { List<Part>() }
       expect found.size == expected.size
       expect Set.of(found.map(each => model.of_part(kind, each))) == Set.of(expected)
