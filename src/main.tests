@@ -405,6 +405,41 @@ test "a second word gives a capacitor's voltage" with scenarios {
   })
 }
 
+test "a capacitor's 010 is 1 pF or 1 µF" with scenarios {
+  stock = """
+    kind,marking,value,tolerance,voltage,label
+    capacitor,010M 50V,,,,can
+    capacitor,1H010M,,,,disc
+
+    """
+  expected = """
+    2 readings of the capacitor marked 010M 50V
+
+    1. 1 pF ±20%, 50 V
+       Range:       0.8 pF to 1.2 pF
+       Listed in:   E6
+       Read as:     010M 50V (three-digit code)
+       Look for:    1H1R0M, 1R0M 50V, 1p0M 50V
+       Same value:  1H1R0, 1R0 50V, 1p0 50V, A0 50V, 1pF 50V
+       Spare:       1 pF ±20%, 50 V, disc (line 3)
+       Can't judge: 1 pF ±20%, 50 V or 1 µF ±20%, 50 V, can (line 2)
+
+    2. 1 µF ±20%, 50 V
+       Range:       800 nF to 1.2 µF
+       Listed in:   E6
+       Read as:     010M 50V (microfarad code)
+       Look for:    1H105M, 105M 50V, 1µ0M 50V
+       Same value:  H105, 1H105, 105 50V, 1µ0 50V, A6 50V, 1µF 50V
+       Spare:       none qualifies
+       Can't judge: 1 pF ±20%, 50 V or 1 µF ±20%, 50 V, can (line 2)
+
+    """
+  with_tool(() => {
+    write_file("s.csv", stock)
+    expect run_command("capacitor 010M 50V --spares s.csv") == CommandResult { stdout: expected }
+  })
+}
+
 test "a voltage word that can't be used exits with 2" with scenarios {
   with_tool(() => {
     expect run_command("resistor 472 16V") == refusal(2, "a voltage is only for a capacitor")
