@@ -78,10 +78,10 @@ fn digit_code_values(kind: Kind, text: Str) -> List<i128> {
   found
 }
 
+// Any code for picofarads that ends in 0, 1 or 2 may count microfarads.
 fn microfarad_code_values(kind: Kind, text: Str) -> List<i128> {
-  all = digits(text) else return []
-  is_code = kind == :capacitor and text.size == 3 and all >= 100 and all % 10 <= 2
-  if is_code { [scaled(all / 10, all % 10 - 6)] } else { [] }
+  if kind != :capacitor or text.last_bytes(1) is not "0" | "1" | "2" { return [] }
+  digit_code_values(kind, text).map(nominal => nominal * 1_000_000)
 }
 
 fn letter_code_values(kind: Kind, text: Str) -> List<i128> {

@@ -336,6 +336,21 @@ test "three digits and any letter, in either case, give just what the standards 
   }
 }
 
+test "two figures and a zero count microfarads just where 100 does" {
+  start = each("", "1H")
+  ending = each("", "K", "m", "Z", "F", "H", "P", " 50V", "M 50V")
+  has_microfarads = has_value("{start}100{ending}", 10, -6)
+  for figures in 1..=99 {
+    typed = "{start}{figures.zero_pad(2)}0{ending}"
+    expect (typed, has_value(typed, figures, -6)) == (typed, has_microfarads)
+  }
+}
+
+fn has_value(typed: Str, figures: Int, exponent: Int) -> Bool {
+  wanted = value.exact(figures, exponent)
+  read(:capacitor, marking.parse(typed)).any(reading => reading.part.value == wanted)
+}
+
 test "any two characters before three digits give just what the standards say" {
   for start in spellings(all_characters, 2) { expect_standard_meanings(:capacitor, "{start}104") }
 }
