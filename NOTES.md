@@ -26,7 +26,7 @@ None.
 - Letters are read in either case, except in an EIA-198 code, a millifarad code, the tolerances H, N and P and a tantalum code's e and E, so 4m7 is 4700 µF and an old part's 10MF isn't read. An m or an F and one digit, such as f3, is only an EIA-198 code. A marking with an Ω isn't read.
 - A marking has at most three significant figures, with up to seven digits before its point and six after. Zeros that only place the point don't count, so 0.0047 and 47000 are read, and 4K700 isn't. Nor is a marking above 10^13 Ω.
 - A number doesn't start with a zero and then another digit, except for a jumper, an EIA-96 code, and 010 to 090, which mean 1 to 9.
-- A capacitor has no four-digit code, and its three-digit code is also read in microfarads only if it ends in 0, 1 or 2.
+- A capacitor has no four-digit code, and its three-digit code is also read in microfarads only if it ends in 0, 1 or 2. So 010 is 1 pF and then 1 µF, though 1H010 and 010H are only 1 pF.
 - On a capacitor, three digits and then a capital H (±3%), N (±30%) or P (-0/+100%) are a three-digit code in picofarads, at any size. No other shape takes these letters, though a voltage code may come first. Only a tantalum code below 10 µF is less usual, so 100N is first 100 nF, and 223H and 010N are suggested but 104P isn't.
 - A resistor's plain number takes only the tolerance letters J, K and M, so 10C is only an EIA-96 code.
 - An EIA-96 code means ±1%, and three bands on a resistor mean ±20%. `--tolerance` is compared with that for each reading, so one in ohms may tighten a large value and leave a small one alone. Nothing says that it was left unused.

@@ -211,6 +211,7 @@ const other_capacitor_codes: List<Form> = letter_forms(:letter, capacitor_prefix
   + forms(:microfarad, numbers, exponent: micro)
   + letter_forms(:microfarad, power_place("R", [micro]))
   + forms(:microfarad, "NDX", digit_powers[..3], micro)
+  + forms(:microfarad, "0N0", exponent: micro - 1)
 
 // An m or an F and one digit is left to EIA-198, or 0.3 F would outrank the 5 nF that f3 means.
 fn large_letter_forms(scheme: Scheme, letter: Place) -> List<Form> {
