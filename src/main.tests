@@ -388,6 +388,27 @@ test "a spreadsheet's empty rows are passed over" with scenarios {
   })
 }
 
+test "ditto marks are reported at the first of them" with scenarios {
+  (stock, line) = each(
+    (
+      "kind,marking,value,tolerance,voltage,label\nresistor,,1k,1%,,\"donor A,\nleft side\"\n"
+        + "resistor,,2k,1%,,\"\nresistor,,4k7,1%,,\"\n",
+      4,
+    ),
+    (
+      "label,kind,value,tolerance\r\ndonor A,resistor,1k,1%\r\n"
+        + "\",resistor,4k7,1%\r\n\",resistor,2k,1%\r\n",
+      3,
+    ),
+  )
+
+  message = "a lone \" joins the next lines into one cell. If it's a ditto mark, write the cell out"
+  with_tool(() => {
+    write_file("s.csv", stock)
+    expect run_command("resistor 4K7J --spares s.csv") == refusal(2, "s.csv:{line}: {message}")
+  })
+}
+
 test "a second word gives a capacitor's voltage" with scenarios {
   expected = """
     4 readings of the capacitor marked 100 6V (showing 1)
