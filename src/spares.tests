@@ -180,6 +180,65 @@ test "an empty row is passed over, but not if anything is put in it" (
   expect parse("{start},,,,\n{cells.join(",")}\n") fails BadLine { line: 3, .. }
 }
 
+table Remark     | written: Str     | is_ditto: Bool {
+  empty          | ""               | false
+  plain          | "tray"           | false
+  with_comma     | `", left"`       | false
+  with_quotes    | `"5"", ""A"""`   | false
+  two_lines      | "\"top,\nleft\"" | false
+  blank_lines    | "\" \n\""        | false
+  ditto          | `"`              | true
+  padded_ditto   | "\" \t"          | true
+  indented_ditto | ` "`             | true
+}
+
+// A row as it's typed, with a remark in its first, middle and last columns.
+fn remarked(remarks: [Remark; 3]) -> Text {
+  "{remarks[0].written},resistor,{remarks[1].written},4k7,1%,{remarks[2].written}\n"
+}
+
+const remarked_header = "label,kind,box,value,tolerance,note\n"
+
+test "every row that was typed is a spare, unless the list is refused for a ditto mark" {
+  var rows = List.filled(3, [each(Remark.all); 3])
+  for edit row in rows {
+    for edit remark in row {
+      if each(false, true) { remark = :ditto }
+    }
+  }
+
+  text = remarked_header + rows.map(row => remarked(row)).join("")
+  listed = parse(text.replace("\n", each("\n", "\r\n"))) catch _ {
+    expect rows.any(row => row.any(remark => remark.is_ditto))
+    return
+  }
+
+  expect listed.size == rows.size
+}
+
+type GoodRemarks = [Remark; 3] where not it.any(remark => remark.is_ditto)
+
+test "a ditto mark is reported on its line, whatever is in the rows around it" (
+  above: List<GoodRemarks>,
+  beside: GoodRemarks,
+  below: List<[Remark; 3]>,
+) {
+  column = each(0..3)
+  var first = beside, second = [Remark.plain; 3]
+  for at in column..3 { first[at] = :plain }
+  first[column] = each(Remark.all.filter(remark => remark.is_ditto))
+  second[column] = each(Remark.all)
+
+  start = remarked_header + above.map(row => remarked(row)).join("") + remarked(first)
+  text = start + remarked(second) + below.map(row => remarked(row)).join("")
+  expect bad_line_in(text.replace("\n", each("\n", "\r\n"))) == start.count("\n")
+}
+
+fn bad_line_in(text: Str) -> Int? {
+  _ = parse(text) catch bad { return bad.line }
+  none
+}
+
 test "a row with only a label or an ignored cell is checked" {
   expect parse("kind,value,tolerance,label,count\n{each(",,,tray,", ",,,,3")}\n") fails BadLine {
     line: 2,
