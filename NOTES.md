@@ -1,7 +1,7 @@
 # Notes
 
 ## Open questions
-None.
+- **Is a `"` with words after it a ditto mark?** With the label `" but bent` in one row and `"` in the next, the second row becomes part of the first one's label, and nothing says so. It looks like any other quoted cell that spans lines, which the owner allows. Should a cell be refused if one of its later lines looks like a row?
 
 ## Rules that must always hold
 1. If my part is marked in one of the schemes, then whatever the unreadable places really say, my part's value and voltage are among the readings, and every reading agrees with what I could read.
@@ -16,8 +16,9 @@ None.
 10. Nothing that I give with `--voltage` gets a spare offered that the marking's own voltage rules out.
 11. A suggestion for a reading with a voltage most usually means exactly that voltage.
 12. A marking in a list means what it means on the command line with no options.
-13. A row that has a value is read without its marking, so a list that was accepted before markings were read gives the same answers.
+13. A row that has a value is read without its marking, so a list that was accepted before markings were read gives the same answers, unless rule 15 refuses it.
 14. A spare that's listed only by its marking is never offered where its first reading rules it out, whatever the row's tolerance and voltage say.
+15. Ditto marks never lose a spare silently.
 
 ## Other rules
 ### Markings
@@ -56,6 +57,7 @@ None.
 - Values are held to 10^-18 and up to 10^13 ohms or farads, and tolerances to 0.0001%. Anything beyond that is refused.
 - A list has to be UTF-8. In a list of common values, a # starts a comment. Lines end with LF or CR LF, and a list whose lines end with a lone CR is refused. The spares' columns may be in any order and either case, and other columns are ignored, but no two may have the same name.
 - After the header, a row whose cells are all empty or only spaces is passed over, however many cells it has, and later rows keep their line numbers. Tabs and quoted line breaks count as spaces, as they do around a value, but a no-break space doesn't. Such a row before the header is refused.
+- A ditto mark is looked for in every column, and in the header. Tabs after it count as spaces, and a lone CR as a line's end. A mistake in an earlier row is reported first.
 - If there are several lists of spares, each spare is shown with its file's name. If `--tolerance`, `--voltage` or `--top` is repeated, the last one counts.
 - A spare's first reading, which its row never drops, is the first after ranking by the built-in series. So 470K with 5% is just 470 kΩ, but 18R with 5% is 1.5 Ω ±1% or 18 Ω ±5%.
 - A row's tolerance repeats its marking's if it gives the same range, as 235R does for 4K7J, and the marking's is shown. Unlike `--tolerance`, it can't tighten the ±1% of an EIA-96 code or the ±20% of three bands. A jumper's marking takes any tolerance, as a value of 0 does.

@@ -32,6 +32,7 @@ Put `?` for each place that you can't read, in quotes so that the shell leaves i
 - `--tolerance` gives the tolerance of a marking that has no letter or band for it. It can also tighten the ±1% of an EIA-96 code and the ±20% of a resistor's three bands, if its whole range lies within that one, ends included. Otherwise the reading keeps its own. A missing tolerance is never guessed, so no spare qualifies until you give one.
 - `--voltage` gives the least voltage that you need of a capacitor, such as 16, 6V3 or 1kV. Each reading takes it, unless its own is higher.
 - `--spares` takes a CSV file with the columns kind, value, tolerance and, if you like, marking, voltage and label. A value isn't a code: 472 under value is 472 Ω. Empty rows after the header are passed over. It can be repeated.
+  - **Don't use `"` as a ditto mark,** since CSV takes it for an opening quote. A quoted cell may span lines, but it's a mistake if it starts, after any spaces, with a comma or the line's end, and isn't blank. The line where it opens is reported.
 - `--common` takes a list of values for that kind of part, one on each line, to rank ahead of the standard E series, which are built in. It can be repeated.
 - `--top N` prints only the first N readings.
 
@@ -97,6 +98,7 @@ Only tested:
 - That a part gets the suggestions that it should, which meaning is the most usual, and what's in the E series.
 - Which spellings of a value, a tolerance or a voltage are accepted, and which are refused.
 - That a good spares list is accepted, and that a row with the wrong number of cells is refused.
+- That a list is refused if ditto marks join its rows. The proofs count rows as CSV does.
 - The line numbers in a spares list, and the line that's named in a list that isn't UTF-8.
 - Which other spares are shown as "Can't judge".
 - The order in which a spare's readings are shown, and that its first is the one that the command line lists first.

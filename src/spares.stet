@@ -1,5 +1,6 @@
 // The list of spare parts, and which of them can replace a part.
 import csv
+import ./ditto
 import ./marking { Marking }
 import ./notation
 import ./part { Part, Range }
@@ -227,13 +228,28 @@ fn parse_rows(text: Str) -> List<Spare> {
   spares
 }
 
+fn check_for_ditto(text: Str) {
+  at = ditto.find(text) else return
+  up_to_mark = text[..at + 1]
+
+  // An earlier mistake is reported first.
+  _ = parse_rows(up_to_mark) catch csv.ParseError { kind: :unclosed_quote, .. } {}
+  fail BadLine {
+    line: up_to_mark.count("\n") + 1,
+    message: `a lone " joins the next lines into one cell. If it's a ditto mark, write the cell out`,
+  }
+}
+
 // Reads CSV with the columns kind, value and tolerance, and perhaps marking, voltage and label.
 // Others are ignored.
 pub fn parse(text: Str) -> List<Spare> {
   // Only an empty row is skipped, and each other is taken exactly as it's written.
   claim if succeeds { are_rows(result, rows_in(text)) }
 
-  parse_rows(text) catch csv.ParseError(e) {
+  {
+    check_for_ditto(text)
+    parse_rows(text)
+  } catch csv.ParseError(e) {
     fail BadLine { line: e.line, message: "{e.kind.message()}" }
   }
 }

@@ -239,6 +239,38 @@ fn bad_line_in(text: Str) -> Int? {
   none
 }
 
+// Returns every text of up to that many of the characters.
+fn texts(characters: Str, most: Int) -> List<Text> {
+  if most == 0 { return [""] }
+  longer =
+    texts(characters, most - 1).flat_map(start => characters.char_list().map(c => "{start}{c}"))
+  longer + [""]
+}
+
+test "a quoted cell may span lines, unless a comma or a line's end comes first and it isn't blank" {
+  for label in texts(" \t,\nx\"", 5) {
+    bare = label.replace(" ", "").replace("\t", "")
+    is_mistake = bare.has('\n') and bare.replace("\n", "") != "" and bare[0] is ',' | '\n'
+    text = "{drawers}\nresistor,1k,5%,\"{label.replace(`"`, `""`)}\"\n"
+    expect (label, bad_line_in(text)) == (label, if is_mistake { some(7) } else { none })
+  }
+}
+
+test "a ditto mark is found in the header, and before a lone CR" {
+  expect bad_line_in("\u{feff}\",kind,value,tolerance\n\",resistor,1k,5%\n") == 1
+  expect bad_line_in("\nkind,value,tolerance,\"\nresistor,1k,5%,\"\n") == 2
+  expect bad_line_in("{drawers}\nresistor,1k,5%,\"\rresistor,2k,5%,\"\n") == 7
+}
+
+test "a mistake that comes before a ditto mark is reported first" {
+  dittos = "resistor,1k,5%,\"\nresistor,2k,5%,\"\n"
+  expect bad_line_in("{drawers}\ndiode,1k,5%,x\n{dittos}") == 7
+  expect parse("{drawers}\nresistor,1k,5%,reel of 7\"\n{dittos}") fails BadLine {
+    line: 7,
+    message: "an unquoted cell contains a quote",
+  }
+}
+
 test "a row with only a label or an ignored cell is checked" {
   expect parse("kind,value,tolerance,label,count\n{each(",,,tray,", ",,,,3")}\n") fails BadLine {
     line: 2,
