@@ -216,6 +216,17 @@ test "every row that was typed is a spare, unless the list is refused for a ditt
   expect listed.size == rows.size
 }
 
+test "no spare is lost, whichever cells of two rows are ditto marks" {
+  cells = ["resistor", "4k7", "1%", "donor", "top", "bent"]
+  var text = "kind,value,tolerance,label,box,note\n"
+  for _ in 0..2 {
+    text.add(cells.map(cell => each(cell, `"`)).join(",") + "\n")
+  }
+
+  listed = parse(text) catch _ { return }
+  expect (text, listed.size) == (text, 2)
+}
+
 type GoodRemarks = [Remark; 3] where not it.any(remark => remark.is_ditto)
 
 test "a ditto mark is reported on its line, whatever is in the rows around it" (
