@@ -58,6 +58,7 @@
 - A list has to be UTF-8. In a list of common values, a # starts a comment. Lines end with LF or CR LF, and a list whose lines end with a lone CR is refused. The spares' columns may be in any order and either case, and other columns are ignored, but no two may have the same name.
 - After the header, a row whose cells are all empty or only spaces is passed over, however many cells it has, and later rows keep their line numbers. Tabs and quoted line breaks count as spaces, as they do around a value, but a no-break space doesn't. Such a row before the header is refused.
 - A ditto mark is looked for in every column, and in the header. Tabs after it count as spaces, and a lone CR as a line's end. A mistake in an earlier row is reported first.
+- A blank quoted cell may span lines, unless an earlier cell in its row starts and ends with a comma, as two ditto marks make it do in `",","`. Such a row could break rules 8 and 15.
 - If there are several lists of spares, each spare is shown with its file's name. If `--tolerance`, `--voltage` or `--top` is repeated, the last one counts.
 - A spare's first reading, which its row never drops, is the first after ranking by the built-in series. So 470K with 5% is just 470 kΩ, but 18R with 5% is 1.5 Ω ±1% or 18 Ω ±5%.
 - A row's tolerance repeats its marking's if it gives the same range, as 235R does for 4K7J, and the marking's is shown. Unlike `--tolerance`, it can't tighten the ±1% of an EIA-96 code or the ±20% of three bands. A jumper's marking takes any tolerance, as a value of 0 does.

@@ -267,6 +267,12 @@ test "a quoted cell may span lines, unless a comma or a line's end comes first a
   }
 }
 
+test "a blank cell may span lines, unless it follows a pair of ditto marks in its row" {
+  start = "kind,value,tolerance,label,note\nresistor,1k,5%,\",\","
+  expect bad_line_in("{start}\nresistor,1k,5%,,\"\n\"\n") is none
+  expect bad_line_in("{start}\"\n\"\n") == 2
+}
+
 test "a ditto mark is found in the header, and before a lone CR" {
   expect bad_line_in("\u{feff}\",kind,value,tolerance\n\",resistor,1k,5%\n") == 1
   expect bad_line_in("\nkind,value,tolerance,\"\nresistor,1k,5%,\"\n") == 2
