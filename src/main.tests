@@ -879,6 +879,43 @@ test "a mistyped tolerance doesn't tighten a spare capacitor" with scenarios {
   })
 }
 
+test "the F of 4u7F is first a tolerance, and then farads" with scenarios {
+  stock = """
+    kind,marking,value,tolerance,voltage,label
+    capacitor,4u7F,,,,bag
+    capacitor,4u7F,,20%,,can
+
+    """
+  expected = """
+    2 readings of the capacitor marked 4µ7F
+
+    1. 4.7 µF ±1%
+       Range:       4.653 µF to 4.747 µF
+       Listed in:   E6
+       Read as:     4µ7F (letter code)
+       Look for:    475F, 4µ7F, yellow-violet-green-brown
+       Same value:  475, 4µ7, S6, 4.7µF
+       Spare:       none qualifies
+       Can't judge: 4.7 µF ±1% or 4.7 µF, tolerance unknown, bag (line 2)
+       Can't judge: 4.7 µF ±1% or 4.7 µF ±20%, can (line 3)
+
+    2. 4.7 µF ±20%
+       Range:       3.76 µF to 5.64 µF
+       Listed in:   E6
+       Read as:     4µ7F (value with its unit)
+       Look for:    475M, 4µ7M, yellow-violet-green-black
+       Same value:  475, 4µ7, S6, 4.7µF
+       Spare:       4.7 µF ±1% or 4.7 µF ±20%, can (line 3)
+       Can't judge: 4.7 µF ±1% or 4.7 µF, tolerance unknown, bag (line 2)
+
+    """
+  with_tool(() => {
+    write_file("s.csv", stock)
+    expect run_command("capacitor 4u7F --tolerance 20% --spares s.csv")
+      == CommandResult { stdout: expected }
+  })
+}
+
 test "a row that has a value is read without its marking" with scenarios {
   stock = """
     kind,value,tolerance,label,Marking
