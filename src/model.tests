@@ -104,6 +104,14 @@ fn code_values(kind: Kind, text: Str) -> List<i128> {
     + letter_code_values(kind, text)
 }
 
+// The unit may follow a number whose prefix stands for its point, but then no tolerance does.
+fn pointed_unit_values(kind: Kind, text: Str) -> List<i128> {
+  code = text.strip_suffix("F") else return []
+  at = code.find_in(ascii_set("PNUm")) else return []
+  if kind != :capacitor or digits(code[at + 1..]) is none { return [] }
+  letter_code_values(kind, code)
+}
+
 // A capacitor's code has one table for 10 pF and below, and another for 10 pF and above.
 fn by_size(nominal: i128, key: Str, small: Str, large: Str) -> List<Text> {
   var found = List<Text>()
@@ -145,7 +153,8 @@ fn eia_198(text: Str) -> List<Meant> {
 // Reads a value, and perhaps a tolerance letter after it.
 fn value_and_tolerance(kind: Kind, text: Str) -> List<Meant> {
   var found = List<Meant>()
-  for nominal in code_values(kind, text) + plain_values(kind, text) {
+  values = code_values(kind, text) + plain_values(kind, text) + pointed_unit_values(kind, text)
+  for nominal in values {
     found.push(Meant { value: nominal, tolerance: "" })
   }
 

@@ -402,7 +402,7 @@ test "every shape of number gives just what the standards say, with each kind of
 }
 
 // The lists' parser shares no table with the schemes or with the plain decoder.
-test "a value that a list accepts is among the readings when it's printed on a part" {
+test "a value that a list accepts is a reading, with no tolerance, when it's printed on a part" {
   kind = each(Kind.all)
   (before, after) = each(
     ("1", ""),
@@ -417,11 +417,14 @@ test "a value that a list accepts is among the readings when it's printed on a p
   )
 
   for letter in all_characters.char_list().filter(c => c > '9') {
-    for unit in if after == "" { ["", "F"][..] } else { [""][..] } {
+    for unit in ["", "F"] {
+      // A list accepts 4F7F, but on a part the second F is only a tolerance.
+      if letter == 'F' and unit == "F" { continue }
+
       typed = "{before}{letter}{after}{unit}"
       listed = value.parse(kind, typed) else continue
       found = read(kind, marking.parse(typed))
-      expect (typed, found.any(reading => reading.part.value == listed)) == (typed, true)
+      expect (typed, found.any(reading => reading.part == Part(listed, none))) == (typed, true)
     }
   }
 }
