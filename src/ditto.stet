@@ -1,6 +1,6 @@
 // Finds a ditto mark in a list. CSV takes one for an opening quote, so the rows up to the next
-// quote would vanish into its cell. This looks at the text itself, since a CSV reader may give up at
-// the cell's end, and name that line.
+// quote would vanish into its cell. This looks at the text itself, since a CSV reader may give up
+// at the cell's end, and name that line.
 
 // An editor may show a lone CR as the end of a line too.
 const line_ends = ascii_set("\r\n")

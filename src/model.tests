@@ -154,9 +154,7 @@ fn eia_198(text: Str) -> List<Meant> {
 fn value_and_tolerance(kind: Kind, text: Str) -> List<Meant> {
   var found = List<Meant>()
   values = code_values(kind, text) + plain_values(kind, text) + pointed_unit_values(kind, text)
-  for nominal in values {
-    found.push(Meant { value: nominal, tolerance: "" })
-  }
+  for nominal in values { found.push(Meant { value: nominal, tolerance: "" }) }
 
   (body, letter) = (text[..text.size - 1], text[text.size - 1..])
   var nominals = code_values(kind, body)
