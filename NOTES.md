@@ -29,6 +29,7 @@
 - A number doesn't start with a zero and then another digit, except for a jumper, an EIA-96 code, and 010 to 090, which mean 1 to 9.
 - A capacitor has no four-digit code, and its three-digit code is also read in microfarads only if it ends in 0, 1 or 2. So 010 is 1 pF and then 1 µF, though 1H010 and 010H are only 1 pF.
 - On a capacitor, three digits and then a capital H (±3%), N (±30%) or P (-0/+100%) are a three-digit code in picofarads, at any size. No other shape takes these letters, though a voltage code may come first. Only a tantalum code below 10 µF is less usual, so 100N is first 100 nF, and 223H and 010N are suggested but 104P isn't.
+- Where p, n, u or m stands for the point, a last F is first a tolerance and then the unit, so 4u7F is first ±1%, though 4.7uF is first farads. No tolerance may follow that unit, so 4u7FK isn't read.
 - A resistor's plain number takes only the tolerance letters J, K and M, so 10C is only an EIA-96 code.
 - An EIA-96 code means ±1%, and three bands on a resistor mean ±20%. `--tolerance` is compared with that for each reading, so one in ohms may tighten a large value and leave a small one alone. Nothing says that it was left unused.
 - Where makers differ, each meaning is listed: a capacitor's multiplier of 8 or 9, a resistor's gray tolerance band, and a tolerance code at exactly 10 pF. Below 10 pF such a code is in picofarads, and above it a percentage.

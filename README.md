@@ -41,7 +41,7 @@ The exit code is 0 if there's a reading, 1 if there's none, 2 for a wrong argume
 | | Resistors | Capacitors |
 |-|-|-|
 | Digits | 472, 4701, 4R7, a plain number | 104, 4R7, 0R5, a plain number, in pF or µF |
-| Letters | 4K7, 472J, 01C (EIA-96), 1M5 as milliohms too | 4n7, 100nF, 4m7, 0.22F, 104K, 223H, 104P, 0.1uFK, A5 (EIA-198) |
+| Letters | 4K7, 472J, 01C (EIA-96), 1M5 as milliohms too | 4n7, 100nF, 4u7F, 4m7, 0.22F, 104K, 223H, 104P, 0.1uFK, A5 (EIA-198) |
 | Colors | 3 to 6 bands, or a jumper's one | 3 to 5 bands |
 | Voltage | | 107A or A107 (tantalum), 2A104J, a fifth band, or a second word as in `100 6V`, which can't have a `?` |
 

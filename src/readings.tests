@@ -95,6 +95,17 @@ test "a last letter may be a tolerance" {
   expect parts(:capacitor, "100nF") == "100 nF; 100 nF ±1%"
 }
 
+test "after a prefix that stands for the point, an F is first a tolerance and then the unit" {
+  expect parts(:capacitor, each("4u7F", "4U7f", "4µ70F")) == "4.7 µF ±1%; 4.7 µF"
+  expect parts(:capacitor, "4p7F") == "4.7 pF ±1 pF; 4.7 pF"
+  expect parts(:capacitor, each("n47F", "0n47F")) == "470 pF ±1%; 470 pF"
+  expect parts(:capacitor, "4m7F 16V") == "4700 µF ±1%, 16 V; 4700 µF, 16 V"
+  expect read(:capacitor, marking.parse("4m7F"))[1].sources[0].scheme == :millifarad
+  expect parts(:capacitor, "4R7F") == "4.7 pF ±1 pF; 4.7 µF ±1%"
+  expect parts(:capacitor, "4F7F") == "4.7 F ±1%"
+  expect parts(:capacitor, each("4u7FK", "4m7f", "4M7F", "m1F")) == ""
+}
+
 test "a capital H, N or P after a capacitor's three digits is its least usual meaning" {
   expect parts(:capacitor, "100P") == "100 pF; 10 pF -0/+100%"
   expect parts(:capacitor, "479N") == "479 nF; 4.7 pF ±30%; 47000 µF ±30%"

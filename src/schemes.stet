@@ -117,6 +117,7 @@ fn each_with_suffix(templates: Str, suffix: Str) -> Text {
 
 const resistor_prefixes: Place = power_place("RKMGL", [0, 3, 6, 9, -3])
 const capacitor_prefixes: Place = power_place("pnu", [pico, -9, micro])
+const milli: Place = power_place("m", [-3])
 const r_point: Place = power_place("R", [0])
 const digit_powers: Place = power_place("0123456789", [0, 1, 2, 3, 4, 5, 6, 7, 8, 9])
 
@@ -221,11 +222,17 @@ fn large_letter_forms(scheme: Scheme, letter: Place) -> List<Form> {
 
 // Only a small m means milli, since an M is a tolerance, and an old part's MF is microfarads.
 fn millifarad_forms() -> List<Form> {
-  milli = power_place("m", [-3])
   with_tolerance(
     capacitor_letters,
     unit_forms(:millifarad, milli) + large_letter_forms(:millifarad, milli),
   ).map(form => form.case_sensitive())
+}
+
+// Puts the F of farads after each form whose prefix stands for the point, as in 4u7F.
+fn with_unit_after_fraction(codes: List<Form>) -> List<Form> {
+  codes
+    .filter(form => form.layout.places.last()?.first()?.meaning is some(:digit(_)))
+    .map(form => form.followed_by([Sign { symbol: :character('F'), meaning: :nothing }]))
 }
 
 // Only a capital is a tolerance here, so that the everyday 100n and 100p keep their one meaning.
@@ -250,7 +257,8 @@ fn tantalum_forms(powers: Place) -> List<Form> {
 const tantalum_from_10_uf: List<Form> = tantalum_forms(power_place("678", [6, 7, 8]))
 const tantalum_below_10_uf: List<Form> = tantalum_forms(power_place("45", [4, 5]))
 
-// The unit comes before the letter code, so that the F in 100nF is first taken for farads.
+// The unit comes before the letter code, so that the F in 100nF is first taken for farads. After a
+// fraction it comes later, so that the F in 4u7F is first a tolerance.
 const capacitor_forms: List<Form> = tantalum_from_10_uf
   + three_digit_codes
   + [eia_198_form()]
@@ -259,6 +267,9 @@ const capacitor_forms: List<Form> = tantalum_from_10_uf
   + with_tolerance(capacitor_letters, other_capacitor_codes)
   + millifarad_forms()
   + with_tolerance(capacitor_letters, large_letter_forms(:farad, power_place("F", [0])))
+  + with_unit_after_fraction(letter_forms(:with_unit, capacitor_prefixes))
+  + with_unit_after_fraction(large_letter_forms(:millifarad, milli))
+    .map(form => form.case_sensitive())
   + rare_tolerance_codes
   + voltage_codes.prefixes.flat_map(prefix => voltage_code_forms(prefix))
   + tantalum_below_10_uf
