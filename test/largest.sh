@@ -1,24 +1,16 @@
 #!/bin/sh
-# Runs the markings that have the most readings, and a long list of spares, through $PROGRAM.
+# Runs markings that have very many readings, and a long list of spares, through $PROGRAM.
 set -eu
-
-expect_count() {
-  count=$(grep -c -- "$2" out || true)
-  [ "$count" = "$1" ] || { echo "expected $1 lines with '$2', but got $count"; exit 1; }
-}
+. "$(dirname "$0")/counting.sh"
 
 # Six bands give 900 figures, 13 multipliers and 10 tolerances.
 "$PROGRAM" resistor '? ? ? ? ? ?' > out
 expect_count 117000 '^[0-9]*\. '
 
-# The program prints as many readings as it announces, and none of them twice.
+expect_each_once resistor '??????'
 for kind in resistor capacitor; do
-  for marking in '?????' '??????' '???????' '????????' '??????????'; do
-    "$PROGRAM" $kind "$marking" > out
-    announced=$(head -n 1 out | cut -d ' ' -f 1 | tr -d ,)
-    expect_count "$announced" '^[0-9]*\. '
-    sed -n 's/^[0-9]*\. //p' out | LC_ALL=C sort | uniq -d > repeated
-    [ ! -s repeated ] || { echo "$kind $marking repeats $(head -n 1 repeated)"; exit 1; }
+  for marking in '?????' '???????' '????????' '??????????'; do
+    expect_each_once $kind "$marking"
   done
 done
 

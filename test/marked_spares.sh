@@ -1,11 +1,7 @@
 #!/bin/sh
 # Runs a long list of spares that are given by their markings through $PROGRAM.
 set -eu
-
-expect_count() {
-  count=$(grep -c -- "$2" out || true)
-  [ "$count" = "$1" ] || { echo "expected $1 lines with '$2', but got $count"; exit 1; }
-}
+. "$(dirname "$0")/counting.sh"
 
 # For 2A104K the first two suit, the next two don't, and the last may.
 awk 'BEGIN {
