@@ -1122,3 +1122,150 @@ test "a reader that goes away ends the tool with 141" with scenarios {
     expect process.wait_for_exit(1m) == 141
   })
 }
+
+test "the F of 4m7F is first a tolerance, and then farads" with scenarios {
+  expected = """
+    2 readings of the capacitor marked 4m7F 16V
+
+    1. 4700 µF ±1%, 16 V
+       Range:       4653 µF to 4747 µF
+       Listed in:   E6
+       Read as:     4m7F 16V (millifarad code)
+       Look for:    1C478F, 478F 16V
+       Same value:  478C, 1C478, 478 16V, 4700µ 16V, 4700µF 16V
+
+    2. 4700 µF, tolerance unknown, 16 V
+       Listed in:   E6
+       Read as:     4m7F 16V (millifarad code)
+       Same value:  478C, 1C478, 478 16V, 4700µ 16V, 4700µF 16V
+
+    """
+  with_tool(() => {
+    expect run_command("capacitor 4m7F 16V") == CommandResult { stdout: expected }
+  })
+}
+
+test "a capital M isn't milli, even before the F of farads" with scenarios {
+  with_tool(() => {
+    expect run_command("capacitor 4M7F")
+      == refusal(1, "no capacitor scheme fits 4M7F. Put ? for any place in doubt")
+  })
+}
+
+test "bands that read from both ends give a reading for each" with scenarios {
+  expected = """
+    2 readings of the resistor marked brown-black-black-red-brown
+
+    1. 10 kΩ ±1%
+       Range:       9.9 kΩ to 10.1 kΩ
+       Listed in:   E6
+       Read as:     brown-black-black-red-brown (three-figure bands)
+       Look for:    103F, 1002F, 10KF, 01C, brown-black-orange-brown, brown-black-black-red-brown
+       Same value:  103, 1002, 10K
+
+    2. 120 Ω ±1%
+       Range:       118.8 Ω to 121.2 Ω
+       Listed in:   E12
+       Read as:     brown-red-black-black-brown (three-figure bands, from the other end)
+       Look for:    121F, 1200F, 120RF, brown-red-brown-brown, brown-red-black-black-brown
+       Same value:  121, 1200, 120R
+
+    """
+  with_tool(() => {
+    expect run_command("resistor brown black black red brown") == CommandResult { stdout: expected }
+  })
+}
+
+test "a spare jumper is exactly 0 Ω, unless its tolerance is in ohms" with scenarios {
+  stock = """
+    kind,marking,value,tolerance,voltage,label
+    resistor,black,,5%,,banded
+    resistor,0R,,50m,,rated
+    resistor,,0,,,wire
+    resistor,R010F,,,,shunt
+
+    """
+  expected = """
+    1 reading of the resistor marked 000
+
+    1. 0 Ω jumper
+       Listed in:   jumpers
+       Read as:     000 (three-digit code)
+       Look for:    000, 0000, 0R, black
+       Spare:       0 Ω jumper, banded (line 2)
+       Spare:       0 Ω jumper, wire (line 4)
+       Can't judge: 0 Ω jumper ±50 mΩ, rated (line 3)
+
+    """
+  with_tool(() => {
+    write_file("s.csv", stock)
+    expect run_command("resistor 000 --spares s.csv") == CommandResult { stdout: expected }
+  })
+}
+
+test "a spare is judged by each end of a lopsided tolerance" with scenarios {
+  stock = """
+    kind,marking,value,tolerance,voltage,label
+    capacitor,,18n,5%,,"too low,
+    top drawer"
+    capacitor,33nM,,,,disc
+    capacitor,,39n,5%,,too high
+
+    """
+  expected = """
+    1 reading of the capacitor marked 22nZ
+
+    1. 22 nF -20/+80%
+       Range:       17.6 nF to 39.6 nF
+       Listed in:   E6
+       Read as:     22nZ (letter code)
+       Look for:    223Z, 22nZ, red-red-orange-gray
+       Same value:  223, 22n, J4, 22nF
+       Spare:       33 nF ±20%, disc (line 4)
+
+    """
+  with_tool(() => {
+    write_file("s.csv", stock)
+    expect run_command("capacitor 22nZ --spares s.csv") == CommandResult { stdout: expected }
+  })
+}
+
+test "a bad marking is reported ahead of the ditto marks below it" with scenarios {
+  stock = """
+    kind,marking,value,tolerance,voltage,label
+    resistor,4K7J,,,,good
+    resistor,4K7J 16V,,,,rated
+    resistor,,2k,1%,,"
+    resistor,,4k7,1%,,"
+
+    """
+  with_tool(() => {
+    write_file("s.csv", stock)
+    expect run_command("resistor 4K7J --spares s.csv")
+      == refusal(2, "s.csv:3: a voltage is only for a capacitor")
+  })
+}
+
+test "a blank cell that spans lines is refused after a pair of ditto marks" with scenarios {
+  stock = """
+    kind,value,tolerance,label,box,note
+    resistor,4k7,1%,",","
+    ",",1%,donor,top,"
+
+    """
+  message = "a lone \" joins the next lines into one cell. If it's a ditto mark, write the cell out"
+  with_tool(() => {
+    write_file("s.csv", stock)
+    expect run_command("resistor 4K7J --spares s.csv") == refusal(2, "s.csv:2: {message}")
+  })
+}
+
+test "a code isn't a value in a list of common values" with scenarios {
+  with_tool(() => {
+    write_file("c.txt", "# one board\n100n\n\n104 # C7\n")
+    expect run_command("capacitor 104K --common c.txt") == refusal(
+      2,
+      "c.txt:4: '104' isn't a capacitor value that can be held exactly, such as 22pF, 100n or 4u7",
+    )
+  })
+}
