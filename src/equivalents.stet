@@ -1,8 +1,9 @@
 // The markings to look for on a replacement.
+import ./form { Scheme }
 import ./marking { Marking }
 import ./part { Part }
 import ./readings
-import ./schemes { Scheme }
+import ./schemes
 import ./value { Kind }
 
 // Each marking says the part's voltage too, if it has one.

@@ -1,8 +1,9 @@
 // Finds every part that a marking could stand for.
+import ./form { Form, Scheme }
 import ./layout { Known, Sign }
 import ./marking { Marking }
 import ./part { Part }
-import ./schemes { Form, Scheme }
+import ./schemes
 import ./value { Kind }
 
 part proofs/readings
