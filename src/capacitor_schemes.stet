@@ -27,7 +27,7 @@ fn eia_198_form() -> Form {
   })
 
   places: List<Place> = [first, power_place("0123456789", [0, 1, 2, 3, 4, 5, 6, 7, 8, -1])]
-  Form { scheme: :eia_198, layout: Layout { places, exponent: pico - 2 } }.case_sensitive()
+  Form(:eia_198, Layout { places, exponent: pico - 2 })
 }
 
 fn unit_forms(scheme: Scheme, prefixes: Place = capacitor_prefixes) -> List<Form> {
@@ -50,17 +50,10 @@ const other_capacitor_codes: List<Form> = letter_forms(:letter, capacitor_prefix
 
 // An m or an F and one digit is left to EIA-198, or 0.3 F would outrank the 5 nF that f3 means.
 fn large_letter_forms(scheme: Scheme, letter: Place) -> List<Form> {
-  eia_198_shape: List<Place> = [letter, digit_place(0, 9)]
-  letter_forms(scheme, letter).filter(form => form.layout.places != eia_198_shape)
+  letter_forms(scheme, letter, except: "PD")
 }
 
-// Only a small m means milli, since an M is a tolerance, and an old part's MF is microfarads.
-fn millifarad_forms() -> List<Form> {
-  with_tolerance(
-    capacitor_letters,
-    unit_forms(:millifarad, milli) + large_letter_forms(:millifarad, milli),
-  ).map(form => form.case_sensitive())
-}
+const millifarad_codes: List<Form> = large_letter_forms(:millifarad, milli)
 
 // Puts the F of farads after each form whose prefix stands for the point, as in 4u7F.
 fn with_unit_after_fraction(codes: List<Form>) -> List<Form> {
@@ -76,10 +69,9 @@ const rare_tolerance_codes: List<Form> =
 const three_digit_codes: List<Form> = with_tolerance(capacitor_letters, capacitor_digit_codes)
 
 fn voltage_code_forms(prefix: List<Place>) -> List<Form> {
-  (three_digit_codes + rare_tolerance_codes).map(form => Form {
-    ..form.after(prefix),
-    scheme: :voltage_code,
-  })
+  (three_digit_codes + rare_tolerance_codes).map(
+    form => Form(:voltage_code, form.after(prefix).layout)
+  )
 }
 
 // The letter is best written after the digits.
@@ -99,11 +91,10 @@ pub const in_order: List<Form> = tantalum_from_10_uf
   + unit_forms(:with_unit)
   + unit_forms(:unit_and_tolerance).map(form => form.followed_by(capacitor_letters))
   + with_tolerance(capacitor_letters, other_capacitor_codes)
-  + millifarad_forms()
+  + with_tolerance(capacitor_letters, unit_forms(:millifarad, milli) + millifarad_codes)
   + with_tolerance(capacitor_letters, large_letter_forms(:farad, power_place("F", [0])))
   + with_unit_after_fraction(letter_forms(:with_unit, capacitor_prefixes))
-  + with_unit_after_fraction(large_letter_forms(:millifarad, milli))
-    .map(form => form.case_sensitive())
+  + with_unit_after_fraction(millifarad_codes)
   + rare_tolerance_codes
   + voltage_codes.prefixes.flat_map(prefix => voltage_code_forms(prefix))
   + tantalum_below_10_uf

@@ -25,29 +25,34 @@ pub table Scheme     | title: Str                          | is_suggested: Bool 
 
 pub fn Scheme.needs_voltage(self) -> Bool { self is :tantalum | :voltage_code }
 
-pub data Form { scheme: Scheme, layout: Layout }
+// An EIA-198 code's small letters are other values. Only a small m means milli, since an M is a
+// tolerance, and an old part's MF is microfarads.
+fn Scheme.is_case_sensitive(self) -> Bool { self is :eia_198 | :millifarad }
 
-pub fn band_forms(scheme: Scheme, layouts: [Layout]) -> List<Form> {
-  layouts.map(layout => Form { scheme, layout })
-}
+pub type Form { pub readonly scheme: Scheme, pub readonly layout: Layout }
 
-pub fn Form.followed_by(self, last: Place) -> Form {
-  Form { ..self, layout: Layout { ..@layout, places: @layout.places + [last] } }
-}
+pub fn Form.new(scheme: Scheme, take layout: Layout) -> Form {
+  if scheme.is_case_sensitive() {
+    layout.places = layout.places.map(place => in_one_case(place))
+  }
 
-pub fn Form.after(self, first: List<Place>) -> Form {
-  Form { ..self, layout: Layout { ..@layout, places: first + @layout.places } }
+  Form { scheme, layout }
 }
 
 pub fn in_one_case(place: Place) -> Place {
   place.map(sign => Sign { ..sign, is_case_sensitive: true })
 }
 
-pub fn Form.case_sensitive(self) -> Form {
-  Form {
-    ..self,
-    layout: Layout { ..@layout, places: @layout.places.map(place => in_one_case(place)) },
-  }
+pub fn band_forms(scheme: Scheme, layouts: [Layout]) -> List<Form> {
+  layouts.map(layout => Form(scheme, layout))
+}
+
+pub fn Form.followed_by(self, last: Place) -> Form {
+  Form(@scheme, Layout { ..@layout, places: @layout.places + [last] })
+}
+
+pub fn Form.after(self, first: List<Place>) -> Form {
+  Form(@scheme, Layout { ..@layout, places: first + @layout.places })
 }
 
 // Returns each form as it is, and then with a tolerance letter at its end.

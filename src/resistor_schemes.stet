@@ -22,10 +22,7 @@ fn eia_96_form(tens: Int) -> Form {
     power_place("ABCDEFXYZHSR", [0, 1, 2, 3, 4, 5, -1, -2, -3, 1, -1, -2]),
   ]
 
-  Form {
-    scheme: :eia_96,
-    layout: Layout { places, exponent: 0, tolerance: part.plus_or_minus(10_000) },
-  }
+  Form(:eia_96, Layout { places, exponent: 0, tolerance: part.plus_or_minus(10_000) })
 }
 
 const codes: List<Form> = forms(:three_digit, "000")
@@ -44,6 +41,7 @@ const coarse_letters: Place =
 // 470K is more often 470 kΩ than 47 Ω ±10%, so that shape comes ahead of the digit codes.
 const round_kilohms: List<Form> = forms(:letter, "ND0P", power_place("K", [3]))
 
+// A marking's usual meaning comes from the first of these that fits it.
 pub const in_order: List<Form> = round_kilohms
   + with_tolerance(resistor_letters, codes)
   + List.filled_by(10, tens => eia_96_form(tens))

@@ -45,8 +45,7 @@ fn from_template(template: Str, powers: Place, exponent: Int) -> Layout {
 
 // `templates` has spaces between its templates.
 pub fn forms(scheme: Scheme, templates: Str, powers: Place = [], exponent: Int = 0) -> List<Form> {
-  templates.words()
-    .map(template => Form { scheme, layout: from_template(template, powers, exponent) })
+  templates.words().map(template => Form(scheme, from_template(template, powers, exponent)))
 }
 
 pub fn each_with_suffix(templates: Str, suffix: Str) -> Text {
@@ -66,7 +65,9 @@ pub const numbers = "N ND NDD {decimals} NDD0 NDD00 NDD000 NDD0000"
 const letter_codes = "NPD NDP NDDP NDPD NPDD 0P PDD PDDD P0DDD NP PD 0PD 0PDD 0PDDD NDD0P "
   + "NDD00P NDD000P NDD0000P P00DDD P000DDD 0P0DDD 0P00DDD 0P000DDD"
 
-// The letter stands for the point, or follows a number that has one.
-pub fn letter_forms(scheme: Scheme, letters: Place) -> List<Form> {
-  forms(scheme, "{letter_codes} {each_with_suffix(decimals, "X")}", letters)
+// The letter stands for the point, or follows a number that has one. `except` is a template to
+// leave out.
+pub fn letter_forms(scheme: Scheme, letters: Place, except: Str = "") -> List<Form> {
+  all = "{letter_codes} {each_with_suffix(decimals, "X")}"
+  forms(scheme, all.words().filter(template => template != except).join(" "), letters)
 }
