@@ -20,7 +20,7 @@ pub const tantalum_letters: Place = letter_place("eGJACDEVHT", [
   "2.5", "4", "6.3", "10", "16", "20", "25", "35", "50", "50",
 ]).map(letter => Sign { ..letter, is_case_sensitive: letter.symbol is :character('e' | 'E') })
 
-fn prefix(digit: u8, letters: Str, volts: Str) -> List<Place> {
+fn codes_with(digit: u8, letters: Str, volts: Str) -> List<Place> {
   first = Sign { symbol: :character(digit), meaning: :nothing }
   [[first], letter_place(letters, volts.words().list())]
 }
@@ -28,12 +28,13 @@ fn prefix(digit: u8, letters: Str, volts: Str) -> List<Place> {
 // These go from the lowest voltage to the highest, which is the order of readings that tie.
 const code_letters = "ABCDEFVGWHJK"
 
-// The two places of a voltage code. What its letter means depends on its digit.
-pub const prefixes: List<List<Place>> = [
-  prefix('0', "EGJ", "2.5 4 6.3"),
-  prefix('1', code_letters, "10 12.5 16 20 25 31.5 35 40 45 50 63 80"),
-  prefix('2', code_letters, "100 125 160 200 250 315 350 400 450 500 630 800"),
-  prefix('3', code_letters, "1000 1250 1600 2000 2500 3150 3500 4000 4500 5000 6300 8000"),
+// The two places of a voltage code, such as 2A. What the letter means depends on the digit, so each
+// digit has its own pair.
+pub const digit_and_letter: List<List<Place>> = [
+  codes_with('0', "EGJ", "2.5 4 6.3"),
+  codes_with('1', code_letters, "10 12.5 16 20 25 31.5 35 40 45 50 63 80"),
+  codes_with('2', code_letters, "100 125 160 200 250 315 350 400 450 500 630 800"),
+  codes_with('3', code_letters, "1000 1250 1600 2000 2500 3150 3500 4000 4500 5000 6300 8000"),
 ]
 
 table band_volts(color: Color) -> Str? {
