@@ -11,6 +11,7 @@ import ./part { Tolerance }
 import ./readings
 import ./report
 import ./spares { SpareList }
+import ./spares_csv
 import ./value { Kind }
 import ./voltage { Voltage }
 
@@ -64,7 +65,7 @@ fn read_common(kind: Kind, file: cli.File) -> CommonList {
 
 fn read_spares(file: cli.File) -> SpareList {
   text = read_text(file)
-  listed = spares.parse(text) catch bad { fail bad_line(file, bad.line, bad.message) }
+  listed = spares_csv.parse(text) catch bad { fail bad_line(file, bad.line, bad.message) }
   SpareList { name: file.text(), spares: listed }
 }
 

@@ -1,4 +1,4 @@
-part of spares
+part of spares_csv
 
 proof fn cell_is_under(
   names: [Text],
