@@ -1,4 +1,5 @@
 // Lists of commonly made values, and the ranking of readings by them.
+import ./list_file { BadLine }
 import ./notation
 import ./readings { Reading }
 import ./series
@@ -6,11 +7,9 @@ import ./value { Kind, Value }
 
 pub data CommonList { name: Text, values: Set<Value> }
 
-pub data BadLine { line: Int, text: Text }
-
 // What a line has before any comment. A comment can't run past a lone CR, which an editor may show
 // as the end of a line.
-spec fn entry_in(line: [u8]) -> [u8] {
+spec fn entry_in(line: Str) -> Str {
   if line.trim().has('\r') { line.trim() } else { line.cut('#').0.trim() }
 }
 
@@ -34,9 +33,9 @@ pub fn parse(kind: Kind, name: Str, text: Str) -> CommonList {
   // A list is refused only for a line that isn't a value, and that's the line that's named.
   claim if fails BadLine(bad) {
     text.lines().get(bad.line - 1) is some(line)
-      and bad.text == entry_in(line)
-      and bad.text != ""
-      and value.parse(kind, bad.text) is none
+      and entry_in(line) != ""
+      and value.parse(kind, entry_in(line)) is none
+      and bad.message == value.complaint(kind, entry_in(line))
   }
 
   var values = Set<Value>()
@@ -50,7 +49,9 @@ pub fn parse(kind: Kind, name: Str, text: Str) -> CommonList {
 
     written = if line.trim().has('\r') { line.trim() } else { line.cut('#').0.trim() }
     if written.is_empty() { continue }
-    values.add(value.parse(kind, written) else fail BadLine { line: at + 1, text: written })
+    listed = value.parse(kind, written)
+      else fail BadLine { line: at + 1, message: value.complaint(kind, written) }
+    values.add(listed)
   }
 
   CommonList { name, values }

@@ -72,7 +72,10 @@ test "a list may have comments, blank lines, CR LF and a byte-order mark" {
 }
 
 test "a mistake in a list is reported with its line" {
-  expect parse(:resistor, "mine", "1k\n\n100n\n") fails BadLine { line: 3, text: "100n" }
+  expect parse(:resistor, "mine", "1k\n\n100n\n") fails BadLine {
+    line: 3,
+    message: "'100n' isn't a resistor value that can be held exactly, such as 470, 4.7k or 4k7",
+  }
 }
 
 test "a comment doesn't hide the lines of a list that ends them with a lone CR" {

@@ -1,6 +1,7 @@
 // These go through the lists' parser, since a ditto mark matters by what CSV makes of it.
+import ./list_file { BadLine }
 import ./spares { drawers }
-import ./spares_csv { BadLine, parse }
+import ./spares_csv { parse }
 
 table Remark     | written: Str     | is_ditto: Bool {
   empty          | ""               | false

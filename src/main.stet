@@ -6,6 +6,7 @@ import io
 import system
 import ./common { CommonList }
 import ./layout { Known }
+import ./list_file { BadLine }
 import ./marking
 import ./part { Tolerance }
 import ./readings
@@ -43,30 +44,19 @@ data Failure { problem: Problem, message: Text }
 
 fn bad_input(message: Str) -> Failure { Failure { problem: :bad_input, message } }
 
-fn bad_line(file: cli.File, line: Int, message: Str) -> Failure {
-  bad_input("{file.text()}:{line}: {message}")
-}
-
-fn read_text(file: cli.File) -> Text {
+fn read_list<T: Owned>(file: cli.File, parse: fn(Str) -> T fails BadLine) -> T {
   bytes = io.read(file.path()) catch e { fail bad_input(e.unquoted()) }
-  if bytes.find_invalid_utf8() is some(at) {
-    fail bad_line(file, bytes[..at].count(c => c == '\n') + 1, "the line isn't UTF-8 text")
+  parse(list_file.text_of(bytes)) catch bad {
+    fail bad_input("{file.text()}:{bad.line}: {bad.message}")
   }
-
-  bytes.into_text() else panic("the bytes are UTF-8")
 }
 
 fn read_common(kind: Kind, file: cli.File) -> CommonList {
-  text = read_text(file)
-  common.parse(kind, file.text(), text) catch bad {
-    fail bad_line(file, bad.line, value.complaint(kind, bad.text))
-  }
+  read_list(file, text => common.parse(kind, file.text(), text))
 }
 
 fn read_spares(file: cli.File) -> SpareList {
-  text = read_text(file)
-  listed = spares_csv.parse(text) catch bad { fail bad_line(file, bad.line, bad.message) }
-  SpareList { name: file.text(), spares: listed }
+  SpareList { name: file.text(), spares: read_list(file, text => spares_csv.parse(text)) }
 }
 
 fn read_tolerance(kind: Kind, written: Str) -> Tolerance {

@@ -1,6 +1,7 @@
 // Reads a list of spares from a CSV file.
 import csv
 import ./ditto
+import ./list_file { BadLine }
 import ./marking { Marking }
 import ./notation
 import ./part { Part }
@@ -10,8 +11,6 @@ import ./value { Kind, Value }
 import ./voltage { Voltage }
 
 part proofs/spares_csv
-
-pub data BadLine { line: Int, message: Text }
 
 // The cells of each row, as the csv library defines them, without the blank lines.
 spec fn rows_in(text: [u8]) -> List<List<List<u8>>> {
@@ -230,7 +229,7 @@ fn check_for_ditto(text: Str) {
   // An earlier mistake is reported first.
   _ = parse_rows(up_to_mark) catch csv.ParseError { kind: :unclosed_quote, .. } {}
   fail BadLine {
-    line: up_to_mark.count("\n") + 1,
+    line: list_file.line_at(text, at),
     message: `a lone " joins the next lines into one cell. If it's a ditto mark, write the cell out`,
   }
 }
