@@ -96,6 +96,11 @@ test "a blank cell may span lines, unless it follows a pair of ditto marks in it
   expect bad_line_in("{start}\"\n\"\n") == 2
 }
 
+test "a ditto mark with words after it is taken for an ordinary quoted cell" {
+  listed = parse("kind,value,tolerance,label\nresistor,1k,5%,\" but bent\nresistor,2k,5%,\"\n")
+  expect listed.map(spare => spare.label) == ["but bent\nresistor,2k,5%,"]
+}
+
 test "a ditto mark is found in the header, and before a lone CR" {
   expect bad_line_in("\u{feff}\",kind,value,tolerance\n\",resistor,1k,5%\n") == 1
   expect bad_line_in("\nkind,value,tolerance,\"\nresistor,1k,5%,\"\n") == 2

@@ -222,14 +222,19 @@ fn parse_rows(text: Str) -> List<Spare> {
   spares
 }
 
-fn check_for_ditto(text: Str) {
-  at = ditto.find(text) else return
-  up_to_mark = text[..at + 1]
+// Fails with the first mistake that comes before the ditto mark at that position, if there is one.
+// The text is cut just after the mark, so that CSV can still refuse it as a stray quote, as in
+// `reel of 7"`. Otherwise the cut leaves the mark's own cell open, which is no mistake of the
+// list's. No other quote can be unclosed, since `ditto.find` has paired all those before it.
+fn check_rows_before(text: Str, mark: Int) {
+  _ = parse_rows(text[..mark + 1]) catch csv.ParseError { kind: :unclosed_quote, .. } {}
+}
 
-  // An earlier mistake is reported first.
-  _ = parse_rows(up_to_mark) catch csv.ParseError { kind: :unclosed_quote, .. } {}
+fn check_for_ditto(text: Str) {
+  mark = ditto.find(text) else return
+  check_rows_before(text, mark)
   fail BadLine {
-    line: list_file.line_at(text, at),
+    line: list_file.line_at(text, mark),
     message: `a lone " joins the next lines into one cell. If it's a ditto mark, write the cell out`,
   }
 }
