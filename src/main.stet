@@ -7,9 +7,9 @@ import system
 import ./common { CommonList }
 import ./layout { Known }
 import ./list_file { BadLine }
+import ./lookup { Refusal }
 import ./marking
 import ./part { Tolerance }
-import ./readings
 import ./report
 import ./spares { SpareList }
 import ./spares_csv
@@ -44,6 +44,16 @@ data Failure { problem: Problem, message: Text }
 
 fn bad_input(message: Str) -> Failure { Failure { problem: :bad_input, message } }
 
+fn refused(refusal: Refusal) -> Failure {
+  match refusal {
+    :voltage_on_resistor => bad_input("{refusal}")
+    :no_scheme(_, _) => Failure {
+      problem: :no_reading,
+      message: "{refusal}. Put ? for any place in doubt",
+    }
+  }
+}
+
 fn read_list<T: Owned>(file: cli.File, parse: fn(Str) -> T fails BadLine) -> T {
   bytes = io.read(file.path()) catch e { fail bad_input(e.unquoted()) }
   parse(list_file.text_of(bytes)) catch bad {
@@ -74,9 +84,8 @@ fn run(options: Options) {
     fail bad_input("--first-band is only for color bands")
   }
 
-  if kind == :resistor and (seen.voltage_word is not none or options.voltage is not none) {
-    fail bad_input("a voltage is only for a capacitor")
-  }
+  // This is refused before any option's text or any file is read.
+  lookup.check_voltage(kind, seen, options.voltage is not none) catch e { fail refused(e) }
 
   known = Known {
     is_first_band: options.first_band,
@@ -84,15 +93,9 @@ fn run(options: Options) {
     voltage: options.voltage.map(written => read_voltage(written)),
   }
 
-  lists = options.common.map(file => read_common(kind, file)) + common.built_in(kind)
+  lists = lookup.ranking(kind, options.common.map(file => read_common(kind, file)))
   stock = options.spares.map(file => read_spares(file))
-  found = common.ranked(lists, readings.read(kind, seen, known))
-  if found.is_empty() {
-    fail Failure {
-      problem: :no_reading,
-      message: "no {kind.name} scheme fits {seen.text()}. Put ? for any place in doubt",
-    }
-  }
+  found = lookup.find(kind, seen, known, lists) catch e { fail refused(e) }
 
   context = report.Context { kind, lists, stock }
   shown = found.first_items(options.top else found.size)

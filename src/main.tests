@@ -1,5 +1,6 @@
 // These tests run the real main on a simulated machine.
 import server/scenarios { CommandResult, run_command, start_command, write_file }
+import ./readings
 
 const drawers = """
   kind,value,tolerance,label
@@ -1267,5 +1268,13 @@ test "a code isn't a value in a list of common values" with scenarios {
       2,
       "c.txt:4: '104' isn't a capacitor value that can be held exactly, such as 22pF, 100n or 4u7",
     )
+  })
+}
+
+test "a resistor's voltage is refused first, and a marking with no reading last" with scenarios {
+  with_tool(() => {
+    expect run_command("resistor {each("4QQ 16V", "4QQ --voltage x")} --tolerance x --spares none")
+      == refusal(2, "a voltage is only for a capacitor")
+    expect run_command("resistor 4QQ --spares none") == refusal(2, "none: no such file or folder")
   })
 }

@@ -1,6 +1,7 @@
 // Finds what a spare may be, from the marking that its row in a list gives.
-import ./common { CommonList }
+import ./common
 import ./layout { Known }
+import ./lookup
 import ./marking { Marking }
 import ./part { Part, Tolerance }
 import ./readings { Reading }
@@ -12,13 +13,9 @@ pub data Stated { tolerance: Tolerance? = none, voltage: Voltage? = none }
 
 pub data Mistake { message: Text }
 
-const resistor_ranks: List<CommonList> = common.built_in(:resistor)
-const capacitor_ranks: List<CommonList> = common.built_in(:capacitor)
-
 // The readings that the command line lists with no options, in its order.
-fn plain_readings(kind: Kind, seen: Marking) -> List<Reading> {
-  ranks = if kind == :resistor { resistor_ranks[..] } else { capacitor_ranks[..] }
-  common.ranked(ranks, readings.read(kind, seen))
+spec fn plain_readings(kind: Kind, seen: Marking) -> List<Reading> {
+  common.ranked(lookup.plain_ranking(kind), readings.read(kind, seen))
 }
 
 // Whether the row only repeats what the reading gives, or adds to it.
@@ -111,17 +108,12 @@ pub fn read(kind: Kind, seen: Marking, stated: Stated) -> List<Part> {
 
   if seen.symbols.has(:unreadable) { fail Mistake { message: "a spare's marking can't have a ?" } }
 
-  if kind == :resistor and seen.voltage_word is not none {
-    fail Mistake { message: "a voltage is only for a capacitor" }
+  found = lookup.find(kind, seen, Known {}, lookup.plain_ranking(kind)) catch refusal {
+    fail Mistake { message: "{refusal}" }
   }
 
-  found = plain_readings(kind, seen)
   prove every own: Part {
     readings.lists(found, own) == readings.could_mean(kind, seen, Known {}, own)
-  }
-
-  if found.is_empty() {
-    fail Mistake { message: "no {kind.name} scheme fits {seen.text()}" }
   }
 
   if not found.any(reading => agrees(reading.part, stated)) {

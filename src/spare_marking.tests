@@ -83,10 +83,13 @@ test "a row's parts are the first reading, and those of the plain decoder that i
   if kind == :resistor and decivolts is not none { return }
   stated = Stated { tolerance: part.parse_tolerance(kind, tolerance), voltage: decivolts }
 
+  series = common.built_in(kind)
   for start in ["18", "470", "104", "476", "1M5", "22n", "1A104"] {
     for last in ["", "A", "F", "J", "K", "R"] {
       seen = marking.parse(start + last)
-      first = plain_readings(kind, seen).first().map(reading => model.of_part(kind, reading.part))
+      first = common.ranked(series, readings.read(kind, seen))
+        .first()
+        .map(reading => model.of_part(kind, reading.part))
       var expected = List<model.Meant>(), is_accepted = false
       for own in model.decode(kind, seen) {
         var meant = copy own
