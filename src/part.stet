@@ -21,22 +21,46 @@ pub data Range { low: i128, high: i128 }
 
 pub fn plus_or_minus(share: Below) -> Tolerance { :relative(share, share) }
 
-// A jumper is a plain link, which is exactly 0 Ω unless it's given a tolerance in ohms.
+// A jumper is a plain link, which counts as a resistor of 0 Ω.
+fn is_jumper(nominal: Value) -> Bool { nominal == 0 }
+
+// The claims don't use `is_jumper`, so that a slip in it can't change them too.
+pub spec fn counts_as_jumper(nominal: Value) -> Bool { nominal == 0 }
+
+// Only a resistor can be a jumper, so there's no capacitor of 0 F.
+pub fn is_made(kind: Kind, nominal: Value) -> Bool { kind == :resistor or not is_jumper(nominal) }
+
+pub spec fn can_exist(kind: Kind, nominal: Value) -> Bool {
+  kind == :resistor or not counts_as_jumper(nominal)
+}
+
+// A jumper is exactly 0 Ω unless it's given a tolerance in ohms.
 pub fn Part.new(value: Value, tolerance: Tolerance?, voltage: Voltage? = none) -> Part {
   // The part may measure just what the tolerance that was given allows. A jumper needs none.
-  claim result.value == value and (result.tolerance is none) == (tolerance is none and value > 0)
+  claim result.value == value
+    and (result.tolerance is none) == (tolerance is none and not counts_as_jumper(value))
   claim tolerance is none or every actual: i128 {
     could_measure(result, actual) == could_measure(Part { value, tolerance }, actual)
   }
 
-  claim if value == 0 and tolerance is none { result.is_exact_jumper() }
+  claim if counts_as_jumper(value) and tolerance is none { result.is_exact_jumper() }
   claim result.voltage == voltage
 
-  is_exact = value == 0 and tolerance is not some(:absolute(_))
+  is_exact = is_jumper(value) and tolerance is not some(:absolute(_))
   Part { value, tolerance: if is_exact { plus_or_minus(0) } else { tolerance }, voltage }
 }
 
-pub fn Part.is_exact_jumper(self) -> Bool { @value == 0 and @tolerance == plus_or_minus(0) }
+pub fn Part.is_exact_jumper(self) -> Bool { is_jumper(@value) and @tolerance == plus_or_minus(0) }
+
+// Returns the tolerance that a reading has from its marking. A jumper's marking doesn't say how
+// many ohms it may have, so that has none, though `Part.new` takes it for exactly 0 Ω.
+pub fn Part.marked_tolerance(self) -> Tolerance? {
+  if is_jumper(@value) { none } else { @tolerance }
+}
+
+pub spec fn has_marked_tolerance(marked: Part) -> Bool {
+  not counts_as_jumper(marked.value) and marked.tolerance is not none
+}
 
 // Whether a part that's within its tolerance could measure `actual`, in a Range's units. A part
 // whose tolerance is unknown could measure anything.
@@ -62,10 +86,9 @@ pub spec fn is_safe_swap(spare: Part, original: Part) -> Bool {
     and if original.voltage is some(needed) { spare.voltage is some(rated) and rated >= needed }
 }
 
-// Whether a marking's own tolerance forbids the spare. A jumper's marking doesn't say how many ohms
-// it may have.
-pub spec fn rules_out(marked: Part, spare: Part) -> Bool {
-  marked.value > 0 and marked.tolerance is not none and not is_within(spare, marked)
+// Whether the spare's range sticks out of the one that the original's marking gives by itself.
+pub spec fn tolerance_forbids(marked: Part, spare: Part) -> Bool {
+  has_marked_tolerance(marked) and not is_within(spare, marked)
 }
 
 // Returns the values that the part may really have, or none if its tolerance is unknown.
@@ -139,7 +162,7 @@ pub fn Range.text(self, kind: Kind) -> Text {
 }
 
 pub fn Part.text(self, kind: Kind) -> Text {
-  nominal = value.text(kind, @value) + if @value == 0 { " jumper" } else { "" }
+  nominal = value.text(kind, @value) + if is_jumper(@value) { " jumper" } else { "" }
   if @is_exact_jumper() { return nominal }
   rating = if @voltage is some(rated) { ", {voltage.in_volts(rated)} V" } else { "" }
   tolerance = @tolerance else return "{nominal}, tolerance unknown{rating}"

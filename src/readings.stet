@@ -2,7 +2,7 @@
 import ./form { Form, Scheme }
 import ./layout { Known, Sign }
 import ./marking { Marking }
-import ./part { Part }
+import ./part { Part, can_exist, is_made }
 import ./schemes
 import ./value { Kind }
 
@@ -21,7 +21,7 @@ const from_first = Known { is_first_band: true }
 // Whether some scheme gives the part a marking that could have been seen this way, from its first
 // place to its last.
 pub spec fn fits(kind: Kind, seen: Marking, known: Known, part: Part) -> Bool {
-  (kind == :resistor or part.value > 0)
+  can_exist(kind, part.value)
     and any form in schemes.forms_for(kind) { form.layout.allows(seen, known, part) }
 }
 
@@ -58,9 +58,6 @@ spec fn are_explained(found: Found, kind: Kind, seen: Marking, known: Known) -> 
     sources.size > 0 and every source in sources { explains(source, kind, seen, known, part) }
   }
 }
-
-// A resistor of 0 Ω is a jumper, but there's no capacitor of 0 F.
-fn is_made(kind: Kind, part: Part) -> Bool { kind != :capacitor or part.value != 0 }
 
 fn add_source(edit found: Found, part: Part, take source: Source) {
   claim every other: Part { other == part or found.get(other) == (old found).get(other) }
@@ -102,7 +99,7 @@ fn add_readings(edit found: Found, kind: Kind, seen: Marking, known: Known, dire
     invariant every part: Part {
       found.has(part)
         == ((old found).has(part)
-          or (is_made(kind, part)
+          or (is_made(kind, part.value)
             and any done in forms[..at] { done.layout.allows(oriented, known, part) }))
     }
 
@@ -117,14 +114,14 @@ fn add_readings(edit found: Found, kind: Kind, seen: Marking, known: Known, dire
       invariant every part: Part {
         found.has(part)
           == (before.has(part)
-            or (is_made(kind, part) and any done in matches[..next] { done.part == part }))
+            or (is_made(kind, part.value) and any done in matches[..next] { done.part == part }))
       }
 
       invariant found.entry_list().first()?.key
         == (before.entry_list().first()?.key
-          else matches[..next].first_where(done => is_made(kind, done.part))?.part)
+          else matches[..next].first_where(done => is_made(kind, done.part.value))?.part)
 
-      if not is_made(kind, decoded.part) { continue }
+      if not is_made(kind, decoded.part.value) { continue }
       source = Source { marking: decoded.marking, scheme: form.scheme, direction }
       prove explains(source, kind, seen, known, decoded.part)
       add_source(edit found, decoded.part, source)
@@ -162,7 +159,7 @@ pub fn read(kind: Kind, seen: Marking, known: Known = Known {}) -> List<Reading>
 }
 
 fn first_in(form: Form, kind: Kind, seen: Marking, known: Known) -> Part? {
-  form.layout.read(seen, known).first_where(decoded => is_made(kind, decoded.part))?.part
+  form.layout.read(seen, known).first_where(decoded => is_made(kind, decoded.part.value))?.part
 }
 
 // Whether `first` is the first part that any of the forms gives, or none if they give none.
@@ -202,7 +199,7 @@ pub proof fn given_tolerance_passes_no_bad_spare(
   require part.is_safe_swap(spare, original)
   claim if lists(read(kind, seen, known), original) {
     any own in read(kind, seen, Known { ..known, tolerance: none }) {
-      own.part.value == original.value and not part.rules_out(own.part, spare)
+      own.part.value == original.value and not part.tolerance_forbids(own.part, spare)
     }
   }
 

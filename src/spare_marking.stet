@@ -22,7 +22,7 @@ spec fn plain_readings(kind: Kind, seen: Marking) -> List<Reading> {
 spec fn is_agreed(own: Part, stated: Stated) -> Bool {
   by_row = Part(own.value, stated.tolerance)
   (own.voltage is none or stated.voltage is none or own.voltage == stated.voltage)
-    and if own.value > 0 and own.tolerance is not none and stated.tolerance is not none {
+    and if part.has_marked_tolerance(own) and stated.tolerance is not none {
       part.is_within(own, by_row) and part.is_within(by_row, own)
     }
 }
@@ -31,10 +31,10 @@ spec fn is_agreed(own: Part, stated: Stated) -> Bool {
 spec fn is_completed(meant: Part, own: Part, stated: Stated) -> Bool {
   meant.value == own.value
     and meant.voltage == (own.voltage else stated.voltage)
-    and if own.tolerance is none or own.value == 0 {
-      meant.tolerance == Part(own.value, stated.tolerance).tolerance
-    } else {
+    and if part.has_marked_tolerance(own) {
       meant.tolerance == own.tolerance
+    } else {
+      meant.tolerance == Part(own.value, stated.tolerance).tolerance
     }
 }
 
@@ -67,19 +67,18 @@ pub spec fn are_meanings(parts: [Part], kind: Kind, seen: Marking, stated: State
     and every meant: Part { parts.has(meant) == may_be(meant, kind, seen, stated) }
 }
 
-// Whether a part that's marked this way is unfit to replace the original, whatever a row may add.
-spec fn is_ruled_out(own: Part, original: Part) -> Bool {
+// Whether a spare that has this reading is unfit to replace the original, whatever a row may add.
+spec fn can_never_replace(own: Part, original: Part) -> Bool {
   not part.could_measure(original, own.value * 1_000_000)
-    or (own.value > 0 and own.tolerance is not none and not part.is_within(own, original))
+    or (part.has_marked_tolerance(own) and not part.is_within(own, original))
     or (own.voltage is some(rated) and original.voltage is some(needed) and rated < needed)
 }
 
-// Fills in what a reading doesn't give. A jumper's marking doesn't say how many ohms it may have.
+// Fills in what a reading doesn't give.
 fn completed(own: Part, stated: Stated) -> Part {
   claim every meant: Part { (result == meant) == is_completed(meant, own, stated) }
 
-  tolerance = if own.value == 0 { stated.tolerance } else { own.tolerance else stated.tolerance }
-  Part(own.value, tolerance, own.voltage else stated.voltage)
+  Part(own.value, own.marked_tolerance() else stated.tolerance, own.voltage else stated.voltage)
 }
 
 fn agrees(own: Part, stated: Stated) -> Bool {
@@ -100,7 +99,7 @@ pub fn read(kind: Kind, seen: Marking, stated: Stated) -> List<Part> {
   // Whatever the row says, the spare is never a sure swap where its first reading rules it out.
   claim if succeeds and plain_readings(kind, seen).first() is some(first) {
     every original: Part {
-      if is_ruled_out(first.part, original) {
+      if can_never_replace(first.part, original) {
         any each in result { not part.is_safe_swap(each, original) }
       }
     }

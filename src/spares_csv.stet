@@ -28,15 +28,15 @@ spec fn cell_under(column: [u8], header: [List<u8>], row: [List<u8>]) -> [u8] {
   (row.get(at) else []).trim()
 }
 
-// Whether the part is exactly what its cells say. Only a resistor can be 0, and any percentage of
-// that is 0.
+// Whether the part is exactly what its cells say. Any percentage of a jumper's 0 Ω is 0.
 spec fn is_as_written(kind: Kind, listed: Part, nominal: [u8], tolerance: [u8]) -> Bool {
+  is_jumper = part.counts_as_jumper(listed.value)
   notation.says_value(kind, nominal, listed.value)
-    and (kind == :resistor or listed.value > 0)
+    and part.can_exist(kind, listed.value)
     and match listed.tolerance {
-      some(:relative(0, 0)) if listed.value == 0 => tolerance == "" or tolerance.ends_with("%")
+      some(:relative(0, 0)) if is_jumper => tolerance == "" or tolerance.ends_with("%")
       some(meant) => notation.says_tolerance(kind, tolerance, meant)
-      none => tolerance == "" and listed.value > 0
+      none => tolerance == "" and not is_jumper
     }
 }
 
@@ -114,7 +114,7 @@ fn parse_value(kind: Kind, written: Str, line: Int) -> Value? {
   if written.is_empty() { return none }
   nominal = value.parse(kind, written)
     else fail BadLine { line, message: value.complaint(kind, written) }
-  if kind == :capacitor and nominal == 0 {
+  if not part.is_made(kind, nominal) {
     fail BadLine { line, message: "a capacitor's value can't be 0" }
   }
 

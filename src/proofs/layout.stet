@@ -97,7 +97,7 @@ pub proof fn own_meaning_allows_spare(
   claim any own: Part {
     layout.allows(seen, Known { ..known, tolerance: none }, own)
       and own.value == original.value
-      and not part.rules_out(own, spare)
+      and not part.tolerance_forbids(own, spare)
   }
 }
 

@@ -23,7 +23,7 @@ proof fn own_fit_allows_spare(
     any own: Part {
       fits(kind, seen, Known { ..known, tolerance: none }, own)
         and own.value == original.value
-        and not part.rules_out(own, spare)
+        and not part.tolerance_forbids(own, spare)
     }
   }
 
@@ -32,7 +32,7 @@ proof fn own_fit_allows_spare(
       any own: Part {
         form.layout.allows(seen, Known { ..known, tolerance: none }, own)
           and own.value == original.value
-          and not part.rules_out(own, spare)
+          and not part.tolerance_forbids(own, spare)
       }
     }
   } by {
