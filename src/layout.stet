@@ -98,45 +98,71 @@ pub spec fn Layout.means(self, signs: [Sign], word: Voltage?, known: Known, mean
     }
 }
 
-// A known tolerance is used if no sign gives one, but it never loosens the scheme's own.
+// What a marking's signs say together.
+data Said {
+  figures: Int = 0,
+  power: Int = 0,
+  tolerance: Tolerance? = none,
+  sizes: Sizes = :any,  // the parts on which that tolerance is used
+  voltage: Voltage? = none,
+}
+
+fn said_by(signs: [Sign]) -> Said {
+  claim is_said_by(result, signs)
+
+  var said = Said {}
+  for at, sign in signs {
+    invariant is_said_by(said, signs[..at])
+
+    match sign.meaning {
+      :digit(digit) => said.figures = said.figures * 10 + digit
+      :figures(all) => said.figures = all
+      :power(power) => said.power += power
+      :tolerance(meant, used_on) => {
+        said.tolerance = meant
+        said.sizes = used_on
+      }
+      :voltage(meant) => said.voltage = meant
+      :nothing => {}
+    }
+  }
+
+  said
+}
+
+spec fn is_said_by(said: Said, signs: [Sign]) -> Bool {
+  said.figures == figures_of(signs)
+    and said.power == power_of(signs)
+    and said.voltage == voltage_of(signs)
+    and match tolerance_of(signs) {
+      some((meant, used_on)) => said.tolerance == meant and said.sizes == used_on
+      none => said.tolerance is none and said.sizes == :any
+    }
+}
+
+fn Said.contradicts(self, word: Voltage?) -> Bool {
+  word is not none and @voltage is not none and @voltage != word
+}
+
+// Returns the tolerance where no sign gives one. The user's may tighten the one that the scheme
+// implies, but never loosens it.
+fn Layout.unmarked_tolerance(self, nominal: Value, given: Tolerance?) -> Tolerance? {
+  wanted = given else return @tolerance
+  implied = @tolerance else return wanted
+  if Part(nominal, wanted).lies_within(Part(nominal, implied)) { wanted } else { implied }
+}
+
 // Returns none if the value is too large to hold, as 47000G is, if the tolerance sign isn't used on
 // a part of that size, or if a sign and the voltage word disagree.
 fn Layout.part_for(self, signs: [Sign], word: Voltage? = none, known: Known = Known {}) -> Part? {
   claim every meant: Part { (result == meant) == @means(signs, word, known, meant) }
 
-  var figures = 0, exponent = @exponent
-  var marked: Tolerance? = none, sizes = Sizes.any, coded: Voltage? = none
-  for at, sign in signs {
-    invariant figures == figures_of(signs[..at]) and exponent == @exponent + power_of(signs[..at])
-    invariant coded == voltage_of(signs[..at])
-    invariant match tolerance_of(signs[..at]) {
-      some((meant, used_on)) => marked == meant and sizes == used_on
-      none => marked is none and sizes == :any
-    }
+  said = said_by(signs)
+  nominal = try value.exact(said.figures, @exponent + said.power)
+  if not said.sizes.has(nominal) or said.contradicts(word) { return none }
 
-    match sign.meaning {
-      :digit(digit) => figures = figures * 10 + digit
-      :figures(all) => figures = all
-      :power(power) => exponent += power
-      :tolerance(meant, used_on) => {
-        marked = meant
-        sizes = used_on
-      }
-      :voltage(meant) => coded = meant
-      :nothing => {}
-    }
-  }
-
-  nominal = try value.exact(figures, exponent)
-  if not sizes.has(nominal) { return none }
-  if word is not none and coded is not none and coded != word { return none }
-  rated = voltage.at_least(coded else word, known.voltage)
-  if marked is not none or known.tolerance is none {
-    return Part(nominal, marked else @tolerance, rated)
-  }
-
-  (given, implied) = (Part(nominal, known.tolerance, rated), Part(nominal, @tolerance, rated))
-  if @tolerance is none or given.lies_within(implied) { given } else { implied }
+  tolerance = said.tolerance else @unmarked_tolerance(nominal, known.tolerance)
+  Part(nominal, tolerance, voltage.at_least(said.voltage else word, known.voltage))
 }
 
 fn Layout.marking_for(self, signs: [Sign], voltage_word: Voltage?) -> Marking {
