@@ -84,6 +84,7 @@ fn extended(starts: [List<Sign>], place: [Sign]) -> List<List<Sign>> {
   starts.flat_map(start => place.map(sign => start + [sign]))
 }
 
+// Returns each part that the marking could stand for in this layout, and no other.
 pub fn Layout.read(self, seen: Marking, known: Known) -> List<Decoded> {
   claim every meant: Part {
     if @allows(seen, known, meant) {
@@ -114,34 +115,7 @@ pub fn Layout.read(self, seen: Marking, known: Known) -> List<Decoded> {
     Decoded { part: meant, marking: @marking_for(signs, seen.voltage_word) }
   })
 
-  // Every marking that fits has a pick with its meanings, and every pick has such a marking.
-  prove every meant: Part {
-    if @allows(seen, known, meant) {
-      any signs in picks { @means(signs, seen.voltage_word, known, meant) }
-    }
-  } by {
-    some_pick_means(self, seen, known, choices, picks, meant)
-  }
-
-  prove every signs in picks {
-    every decoded in found {
-      if @means(signs, seen.voltage_word, known, decoded.part)
-          and @spells(signs, seen.voltage_word, decoded.marking) {
-        @allows(seen, known, decoded.part)
-          and @allows(decoded.marking, known, decoded.part)
-          and seen.could_be(decoded.marking)
-      }
-    }
-  } by {
-    pick_is_allowed(self, seen, known, choices, signs, decoded)
-  }
-
-  prove every decoded in found {
-    any signs in picks {
-      @means(signs, seen.voltage_word, known, decoded.part)
-        and @spells(signs, seen.voltage_word, decoded.marking)
-    }
-  }
-
+  proof picks_give_every_reading(self, seen, known, choices, picks)
+  proof picks_give_only_readings(self, seen, known, choices, picks, found)
   found
 }

@@ -84,6 +84,63 @@ proof fn pick_is_allowed(
   prove layout.could_show(actual, seen) and layout.could_show(actual, decoded.marking)
 }
 
+// Every marking that fits has a pick with its meanings.
+proof fn picks_give_every_reading(
+  layout: Layout,
+  seen: Marking,
+  known: Known,
+  choices: [Place],
+  picks: [List<Sign>],
+) {
+  require layout.are_choices(choices, seen)
+  require every signs: List<Sign> { picks.has(signs) == is_one_from_each(signs, choices) }
+  claim every meant: Part {
+    if layout.allows(seen, known, meant) {
+      any signs in picks { layout.means(signs, seen.voltage_word, known, meant) }
+    }
+  } by {
+    some_pick_means(layout, seen, known, choices, picks, meant)
+  }
+}
+
+// Whatever was decoded from a pick has a marking that fits.
+proof fn picks_give_only_readings(
+  layout: Layout,
+  seen: Marking,
+  known: Known,
+  choices: [Place],
+  picks: [List<Sign>],
+  found: [Decoded],
+) {
+  require layout.are_choices(choices, seen)
+  require every signs: List<Sign> { picks.has(signs) == is_one_from_each(signs, choices) }
+  require every decoded in found {
+    any signs in picks {
+      layout.means(signs, seen.voltage_word, known, decoded.part)
+        and layout.spells(signs, seen.voltage_word, decoded.marking)
+    }
+  }
+
+  claim every decoded in found {
+    layout.allows(seen, known, decoded.part)
+      and layout.allows(decoded.marking, known, decoded.part)
+      and seen.could_be(decoded.marking)
+  }
+
+  prove every signs in picks {
+    every decoded in found {
+      if layout.means(signs, seen.voltage_word, known, decoded.part)
+          and layout.spells(signs, seen.voltage_word, decoded.marking) {
+        layout.allows(seen, known, decoded.part)
+          and layout.allows(decoded.marking, known, decoded.part)
+          and seen.could_be(decoded.marking)
+      }
+    }
+  } by {
+    pick_is_allowed(layout, seen, known, choices, signs, decoded)
+  }
+}
+
 // The signs that give a part with the user's tolerance give one without it, which doesn't rule out
 // any of the first one's spares.
 pub proof fn own_meaning_allows_spare(
