@@ -1,5 +1,5 @@
 // These tests run the real main on a simulated machine.
-import server/scenarios { CommandResult, run_command, start_command, write_file }
+import server/scenarios { CommandResult, run_command, start_command }
 import ./readings
 
 const drawers = """
@@ -12,18 +12,26 @@ const drawers = """
 const not_dc =
   "'250VAC' isn't a voltage in whole tenths from 0.1V to 100kV, such as 16V, 6.3V or 6V3"
 
-fn with_tool(scene: fn()) {
-  files = [
-    ("board.txt", "472\n"),
-    ("stock.txt", "4k7\n"),
-    ("typo.txt", "1k\n4,7k\n"),
-    ("spares.csv", drawers),
-    ("box.csv", "kind,value,tolerance\nresistor,1k,1%\n"),
-    ("typo.csv", "kind,value,tolerance\nresistor,1k,5\n"),
-  ]
+const lone_quote =
+  "a lone \" joins the next lines into one cell. If it's a ditto mark, write the cell out"
 
-  scenarios.run(main, autostart: false, files: files.map(x => (x.0, x.1.bytes)), scene)
+// Runs one command on a new machine, which has just these files. Each is a name and its bytes.
+fn run_with_bytes(arguments: Str, files: [(Str, [u8])]) -> CommandResult {
+  var outcome = CommandResult {}
+  scenarios.run(main, autostart: false, files: files, () => { outcome = run_command(arguments) })
+  outcome
 }
+
+fn run_tool(arguments: Str, files: [(Str, Str)] = []) -> CommandResult {
+  run_with_bytes(arguments, files.map(file => (file.0, file.1.bytes)))
+}
+
+// Adds `--spares s.csv` to the command, with the stock in that file.
+fn run_with_spares(arguments: Str, stock: [u8]) -> CommandResult {
+  run_with_bytes("{arguments} --spares s.csv", [("s.csv", stock)])
+}
+
+fn printed(stdout: Str) -> CommandResult { CommandResult { stdout } }
 
 fn refusal(exit_code: u8, message: Str) -> CommandResult {
   CommandResult { exit_code, stderr: "markings: {message}\n" }
@@ -44,9 +52,7 @@ test "each reading is printed" with scenarios {
        Same value:  4720, 472R, yellow-violet-red-black-?
 
     """
-  with_tool(() => {
-    expect run_command("resistor 472") == CommandResult { stdout: expected }
-  })
+  expect run_tool("resistor 472") == printed(expected)
 }
 
 test "a reading that's found in three ways lists all three" with scenarios {
@@ -63,34 +69,26 @@ test "a reading that's found in three ways lists all three" with scenarios {
        Same value:  1R0, 1R00
 
     """
-  with_tool(() => {
-    expect run_command("resistor '01?' --tolerance 1% --top 1")
-      == CommandResult { stdout: expected }
-  })
+  expect run_tool("resistor '01?' --tolerance 1% --top 1") == printed(expected)
 }
 
 test "each way in which a reading was found is printed under it, in order" with scenarios {
   (kind, typed) = each((Kind.resistor, "??0?"), (Kind.capacitor, "?1?"), (Kind.resistor, "red ? ?"))
   found = common.ranked(common.built_in(kind), readings.read(kind, marking.parse(typed)))
-  with_tool(() => {
-    output = run_command("{kind.name} '{typed}'").stdout
-    entries = output.split_text("\n\n").map(entry => "{entry}")[1..]
-    expect entries.size == found.size
-    for at, entry in entries {
-      printed = entry.lines().filter_map(
-        line => line.strip_prefix("   Read as:").map(rest => "{rest.trim().cut(' ').0}")
-      )
-      expect printed == found[at].sources.map(source => source.marking.text())
-    }
-  })
+  output = run_tool("{kind.name} '{typed}'").stdout
+  entries = output.split_text("\n\n").map(entry => "{entry}")[1..]
+  expect entries.size == found.size
+  for at, entry in entries {
+    printed = entry.lines()
+      .filter_map(line => line.strip_prefix("   Read as:").map(rest => "{rest.trim().cut(' ').0}"))
+    expect printed == found[at].sources.map(source => source.marking.text())
+  }
 }
 
 test "bands are tried from the other end, unless the first is known" with scenarios {
-  with_tool(() => {
-    expect run_command("resistor gold red violet yellow").stdout
-      .contains("yellow-violet-red-gold (two-figure bands, from the other end)")
-    expect run_command("resistor gold red violet yellow --first-band").exit_code == 1
-  })
+  expect run_tool("resistor gold red violet yellow").stdout
+    .contains("yellow-violet-red-gold (two-figure bands, from the other end)")
+  expect run_tool("resistor gold red violet yellow --first-band").exit_code == 1
 }
 
 test "a capacitor's P may be its tolerance" with scenarios {
@@ -109,9 +107,7 @@ test "a capacitor's P may be its tolerance" with scenarios {
        Same value:  104p, 104pF
 
     """
-  with_tool(() => {
-    expect run_command("capacitor 104P") == CommandResult { stdout: expected }
-  })
+  expect run_tool("capacitor 104P") == printed(expected)
 }
 
 test "a capacitor's N is first its nanofarads, and then its tolerance" with scenarios {
@@ -130,9 +126,7 @@ test "a capacitor's N is first its nanofarads, and then its tolerance" with scen
        Same value:  100, 10p, A1, 10pF, brown-black-black-?
 
     """
-  with_tool(() => {
-    expect run_command("capacitor 100N") == CommandResult { stdout: expected }
-  })
+  expect run_tool("capacitor 100N") == printed(expected)
 }
 
 test "a capacitor's H is its tolerance, and is suggested" with scenarios {
@@ -147,45 +141,37 @@ test "a capacitor's H is its tolerance, and is suggested" with scenarios {
        Same value:  223, 22n, J4, 22nF, red-red-orange-?
 
     """
-  with_tool(() => {
-    expect run_command("capacitor 223H") == CommandResult { stdout: expected }
-  })
+  expect run_tool("capacitor 223H") == printed(expected)
 }
 
 test "the user's list ranks first, and --top says what it left out" with scenarios {
-  with_tool(() => {
-    lines =
-      run_command("resistor 472 --common board.txt --top 1").stdout.lines().map(line => "{line}")
-    expect lines[0] == "2 readings of the resistor marked 472 (showing 1)"
-    expect lines[2..4] == ["1. 472 Ω, tolerance unknown", "   Listed in:   board.txt"]
-    expect not lines.any(line => line.starts_with("2. "))
-  })
+  output = run_tool("resistor 472 --common board.txt --top 1", [("board.txt", "472\n")]).stdout
+  lines = output.lines()
+  expect lines[0] == "2 readings of the resistor marked 472 (showing 1)"
+  expect lines[2..4] == ["1. 472 Ω, tolerance unknown", "   Listed in:   board.txt"]
+  expect not lines.any(line => line.starts_with("2. "))
 }
 
 test "the user's lists rank in the order given" with scenarios {
-  with_tool(() => {
-    expect run_command("resistor 472 --common board.txt --common stock.txt").stdout
-      .contains("1. 472 Ω")
-    expect run_command("resistor 472 --common stock.txt --common board.txt").stdout
-      .contains("1. 4.7 kΩ")
-  })
+  files = [("board.txt", "472\n"), ("stock.txt", "4k7\n")]
+  expect run_tool("resistor 472 --common board.txt --common stock.txt", files).stdout
+    .contains("1. 472 Ω")
+  expect run_tool("resistor 472 --common stock.txt --common board.txt", files).stdout
+    .contains("1. 4.7 kΩ")
 }
 
 test "each marking to look for gives the same part when it's typed back in" with scenarios {
-  with_tool(() => {
-    for command in [
-      "capacitor 104F", "capacitor 0R5C", "capacitor 10000uFM", "resistor 47RK", "resistor 121F",
-    ] {
-      lines = run_command("{command} --top 1").stdout.lines().map(line => "{line.trim()}")
-      [listed] = lines.filter_map(
-        line => line.strip_prefix("Look for:").map(rest => "{rest.trim()}")
-      ) else panic("no markings")
-      for typed in listed.split_text(", ") {
-        flag = if typed.has('-') { " --first-band" } else { "" }
-        expect run_command("{command.cut(' ').0} {typed}{flag}").stdout.lines()[2] == lines[2]
-      }
+  for command in [
+    "capacitor 104F", "capacitor 0R5C", "capacitor 10000uFM", "resistor 47RK", "resistor 121F",
+  ] {
+    lines = run_tool("{command} --top 1").stdout.lines().map(line => "{line.trim()}")
+    [listed] = lines.filter_map(line => line.strip_prefix("Look for:").map(rest => "{rest.trim()}"))
+      else panic("no markings")
+    for typed in listed.split_text(", ") {
+      flag = if typed.has('-') { " --first-band" } else { "" }
+      expect run_tool("{command.cut(' ').0} {typed}{flag}").stdout.lines()[2] == lines[2]
     }
-  })
+  }
 }
 
 test "each reading is checked against the spares" with scenarios {
@@ -210,10 +196,7 @@ test "each reading is checked against the spares" with scenarios {
        Spare:       none qualifies
 
     """
-  with_tool(() => {
-    expect run_command("resistor 472 --tolerance 5% --spares spares.csv")
-      == CommandResult { stdout: expected }
-  })
+  expect run_with_spares("resistor 472 --tolerance 5%", drawers) == printed(expected)
 }
 
 test "--tolerance doesn't loosen an EIA-96 code" with scenarios {
@@ -229,14 +212,8 @@ test "--tolerance doesn't loosen an EIA-96 code" with scenarios {
        Spare:       10 kΩ ±1%, film (line 3)
 
     """
-  with_tool(() => {
-    write_file(
-      "s.csv",
-      "kind,value,tolerance,label\nresistor,10k,5%,carbon\nresistor,10k,1%,film\n",
-    )
-    expect run_command("resistor 01C --tolerance 5% --spares s.csv")
-      == CommandResult { stdout: expected }
-  })
+  stock = "kind,value,tolerance,label\nresistor,10k,5%,carbon\nresistor,10k,1%,film\n"
+  expect run_with_spares("resistor 01C --tolerance 5%", stock) == printed(expected)
 }
 
 test "each reading takes --tolerance or keeps its own, whatever the others do" with scenarios {
@@ -258,16 +235,13 @@ test "each reading takes --tolerance or keeps its own, whatever the others do" w
        Same value:  180, 18R0, 18R
 
     """
-  with_tool(() => {
-    expect run_command("resistor 18R --tolerance 5%") == CommandResult { stdout: expected }
-  })
+  expect run_tool("resistor 18R --tolerance 5%") == printed(expected)
 }
 
 test "a second list of spares doesn't hide the first" with scenarios {
-  with_tool(() => {
-    expect run_command("resistor 472J --spares spares.csv --spares box.csv --top 1").stdout
-      .contains("Spare:       4.75 kΩ ±1%, drawer 3 (spares.csv, line 2)")
-  })
+  files = [("spares.csv", drawers), ("box.csv", "kind,value,tolerance\nresistor,1k,1%\n")]
+  expect run_tool("resistor 472J --spares spares.csv --spares box.csv --top 1", files).stdout
+    .contains("Spare:       4.75 kΩ ±1%, drawer 3 (spares.csv, line 2)")
 }
 
 test "a spare that can't be judged is shown from a second list" with scenarios {
@@ -284,12 +258,12 @@ test "a spare that can't be judged is shown from a second list" with scenarios {
        Can't judge: 4.7 kΩ, tolerance unknown, loose (b.csv, line 2)
 
     """
-  with_tool(() => {
-    write_file("a.csv", "kind,value,tolerance,label\nresistor,4.7k,1%,film\n")
-    write_file("b.csv", "kind,value,tolerance,label\nresistor,4.7k,,loose\n")
-    expect run_command("resistor 472J --top 1 --spares a.csv --spares b.csv")
-      == CommandResult { stdout: expected }
-  })
+  files = [
+    ("a.csv", "kind,value,tolerance,label\nresistor,4.7k,1%,film\n"),
+    ("b.csv", "kind,value,tolerance,label\nresistor,4.7k,,loose\n"),
+  ]
+
+  expect run_tool("resistor 472J --top 1 --spares a.csv --spares b.csv", files) == printed(expected)
 }
 
 type Shelf = top | middle | bottom
@@ -302,67 +276,59 @@ table Fit  | tolerance: Str | label: Str {
 
 data Stocked { shelf: Shelf, fit: Fit }
 
+// Each spare's label is its position in the whole stock.
+fn list_of(shelf: Shelf, stock: [Stocked]) -> Text {
+  var rows = "kind,value,tolerance,label\n"
+  for at, spare in stock {
+    if spare.shelf == shelf { rows.add("resistor,4k7,{spare.fit.tolerance},<{at}>\n") }
+  }
+
+  rows
+}
+
 test "every spare that fits or can't be judged is shown once, whichever list it's in" (
   stock: List<Stocked>,
 ) with scenarios {
-  with_tool(() => {
-    var command = "resistor 472J --top 1"
-    for shelf in Shelf.all {
-      var rows = "kind,value,tolerance,label\n"
-      for at, spare in stock {
-        if spare.shelf == shelf { rows.add("resistor,4k7,{spare.fit.tolerance},<{at}>\n") }
-      }
-
-      write_file("{shelf.name}.csv", rows)
-      command.add(" --spares {shelf.name}.csv")
+  lists = Shelf.all.map(shelf => ("{shelf.name}.csv", list_of(shelf, stock)))
+  options = lists.map(list => "--spares {list.0}").join(" ")
+  output =
+    run_tool("resistor 472J --top 1 {options}", lists.map(list => (list.0[..], list.1[..]))).stdout
+  for at, spare in stock {
+    expect output.count("<{at}>") == if spare.fit == :too_wide { 0 } else { 1 }
+    for line in output.lines().filter(line => line.contains("<{at}>")) {
+      expect line.cut(':').0.trim() == spare.fit.label
+      expect line.contains("({spare.shelf.name}.csv, line ")
     }
+  }
 
-    output = run_command(command).stdout
-    for at, spare in stock {
-      expect output.count("<{at}>") == if spare.fit == :too_wide { 0 } else { 1 }
-      for line in output.lines().filter(line => line.contains("<{at}>")) {
-        expect line.cut(':').0.trim() == spare.fit.label
-        expect line.contains("({spare.shelf.name}.csv, line ")
-      }
-    }
-
-    expect output.contains("none qualifies") == stock.all(spare => spare.fit != :within)
-  })
+  expect output.contains("none qualifies") == stock.all(spare => spare.fit != :within)
 }
 
 test "no list that's named is passed over" with scenarios {
-  (option, good) = each(("--spares", "spares.csv"), ("--common", "board.txt"))
-  var files = List.filled(3, "{good}")
-  files[each(0..3)] = "none"
-  with_tool(() => {
-    expect run_command("resistor 472 {files.map(file => "{option} {file}").join(" ")}")
-      == refusal(2, "none: no such file or folder")
-  })
+  (option, text) = each(("--spares", drawers), ("--common", "472\n"))
+  var names = List.filled(3, "good")
+  names[each(0..3)] = "none"
+  options = names.map(name => "{option} {name}").join(" ")
+  expect run_tool("resistor 472 {options}", [("good", text)])
+    == refusal(2, "none: no such file or folder")
 }
 
 test "a jumper's tolerance in ohms counts" with scenarios {
-  with_tool(() => {
-    write_file("links.csv", "kind,value,tolerance,label\nresistor,0,50m,thin\n")
-    expect run_command("resistor 000 --tolerance 10m --spares links.csv").stdout
-      .ends_with("Spare:       none qualifies\n")
-  })
+  stock = "kind,value,tolerance,label\nresistor,0,50m,thin\n"
+  expect run_with_spares("resistor 000 --tolerance 10m", stock).stdout
+    .ends_with("Spare:       none qualifies\n")
 }
 
 test "a capacitor of 0 F isn't offered as a jumper" with scenarios {
-  with_tool(() => {
-    write_file("zero.csv", "kind,value,tolerance\ncapacitor,0pF,5pF\n")
-    expect run_command("capacitor 0R5D --spares zero.csv")
-      == refusal(2, "zero.csv:2: a capacitor's value can't be 0")
-  })
+  expect run_with_spares("capacitor 0R5D", "kind,value,tolerance\ncapacitor,0pF,5pF\n")
+    == refusal(2, "s.csv:2: a capacitor's value can't be 0")
 }
 
 test "no spare is offered for an unknown tolerance" with scenarios {
-  with_tool(() => {
-    output = run_command("resistor 472 --spares spares.csv --top 1").stdout
-    expect output.count("Spare:") == 1
-    expect output.contains("Spare:       none can qualify until you give --tolerance")
-    expect output.contains("Can't judge: 4.7 kΩ ±10%, drawer 4 (line 3)")
-  })
+  output = run_with_spares("resistor 472 --top 1", drawers).stdout
+  expect output.count("Spare:") == 1
+  expect output.contains("Spare:       none can qualify until you give --tolerance")
+  expect output.contains("Can't judge: 4.7 kΩ ±10%, drawer 4 (line 3)")
 }
 
 test "a spreadsheet's empty rows are passed over" with scenarios {
@@ -379,14 +345,9 @@ test "a spreadsheet's empty rows are passed over" with scenarios {
        Spare:       4.7 kΩ ±1%, drawer 2 (line 4)
 
     """
-  with_tool(() => {
-    write_file(
-      "s.csv",
-      "kind,value,tolerance,label\r\nresistor,4.7k,5%,drawer 1\r\n,,,\r\n"
-        + "resistor,4.7k,1%,drawer 2\r\n, ,,\r\n",
-    )
-    expect run_command("resistor 472J --top 1 --spares s.csv") == CommandResult { stdout: expected }
-  })
+  stock = "kind,value,tolerance,label\r\nresistor,4.7k,5%,drawer 1\r\n,,,\r\n"
+    + "resistor,4.7k,1%,drawer 2\r\n, ,,\r\n"
+  expect run_with_spares("resistor 472J --top 1", stock) == printed(expected)
 }
 
 test "ditto marks are reported at the first of them" with scenarios {
@@ -403,11 +364,7 @@ test "ditto marks are reported at the first of them" with scenarios {
     ),
   )
 
-  message = "a lone \" joins the next lines into one cell. If it's a ditto mark, write the cell out"
-  with_tool(() => {
-    write_file("s.csv", stock)
-    expect run_command("resistor 4K7J --spares s.csv") == refusal(2, "s.csv:{line}: {message}")
-  })
+  expect run_with_spares("resistor 4K7J", stock) == refusal(2, "s.csv:{line}: {lone_quote}")
 }
 
 test "a second word gives a capacitor's voltage" with scenarios {
@@ -420,11 +377,8 @@ test "a second word gives a capacitor's voltage" with scenarios {
        Same value:  107 6V, 100µ 6V, A8 6V, 100µF 6V
 
     """
-  with_tool(() => {
-    write_file("c.txt", "100uF\n")
-    expect run_command("capacitor 100 6V --common c.txt --top 1")
-      == CommandResult { stdout: expected }
-  })
+  expect run_tool("capacitor 100 6V --common c.txt --top 1", [("c.txt", "100uF\n")])
+    == printed(expected)
 }
 
 test "a capacitor's 010 is 1 pF or 1 µF" with scenarios {
@@ -456,19 +410,14 @@ test "a capacitor's 010 is 1 pF or 1 µF" with scenarios {
        Can't judge: 1 pF ±20%, 50 V or 1 µF ±20%, 50 V, can (line 2)
 
     """
-  with_tool(() => {
-    write_file("s.csv", stock)
-    expect run_command("capacitor 010M 50V --spares s.csv") == CommandResult { stdout: expected }
-  })
+  expect run_with_spares("capacitor 010M 50V", stock) == printed(expected)
 }
 
 test "a voltage word that can't be used exits with 2" with scenarios {
-  with_tool(() => {
-    expect run_command("resistor 472 16V") == refusal(2, "a voltage is only for a capacitor")
-    expect run_command("capacitor 104 250VAC") == refusal(2, not_dc)
-    expect run_command("capacitor 104 '1?V'")
-      == refusal(2, "a voltage word can't have a ?. Leave it off if you can't read it")
-  })
+  expect run_tool("resistor 472 16V") == refusal(2, "a voltage is only for a capacitor")
+  expect run_tool("capacitor 104 250VAC") == refusal(2, not_dc)
+  expect run_tool("capacitor 104 '1?V'")
+    == refusal(2, "a voltage word can't have a ?. Leave it off if you can't read it")
 }
 
 test "a spare's bad voltage is reported with its line" with scenarios {
@@ -478,10 +427,7 @@ test "a spare's bad voltage is reported with its line" with scenarios {
     capacitor,100nF,10%,250VAC,mains
 
     """
-  with_tool(() => {
-    write_file("s.csv", stock)
-    expect run_command("capacitor 107A --spares s.csv") == refusal(2, "s.csv:3: {not_dc}")
-  })
+  expect run_with_spares("capacitor 107A", stock) == refusal(2, "s.csv:3: {not_dc}")
 }
 
 test "--voltage raises a reading's voltage and never lowers it, and the last one counts"
@@ -496,23 +442,18 @@ test "--voltage raises a reading's voltage and never lowers it, and the last one
     ("--voltage 25 --voltage 10", "10", 3),
   )
 
-  with_tool(() => {
-    rows = [10, 16, 25].map(rated => "capacitor,4n7,10%,{rated}\n")
-    write_file("s.csv", "kind,value,tolerance,voltage\n" + rows.join(""))
-    output = run_command("capacitor 4n7K {given} --spares s.csv").stdout
-    expect output.lines()[2] == "1. 4.7 nF ±10%, {volts} V"
-    expect output.count("(line ") == offered
-    expect output.contains("none qualifies") == (offered == 0)
-  })
+  rows = [10, 16, 25].map(rated => "capacitor,4n7,10%,{rated}\n")
+  stock = "kind,value,tolerance,voltage\n" + rows.join("")
+  output = run_with_spares("capacitor 4n7K {given}", stock).stdout
+  expect output.lines()[2] == "1. 4.7 nF ±10%, {volts} V"
+  expect output.count("(line ") == offered
+  expect output.contains("none qualifies") == (offered == 0)
 }
 
 test "a --voltage that can't be used exits with 2" with scenarios {
-  with_tool(() => {
-    expect run_command("resistor 472 --voltage 16")
-      == refusal(2, "a voltage is only for a capacitor")
-    expect run_command("capacitor 104 --voltage 250VAC") == refusal(2, not_dc)
-    expect run_command("capacitor 104 --voltage ''").exit_code == 2
-  })
+  expect run_tool("resistor 472 --voltage 16") == refusal(2, "a voltage is only for a capacitor")
+  expect run_tool("capacitor 104 --voltage 250VAC") == refusal(2, not_dc)
+  expect run_tool("capacitor 104 --voltage ''").exit_code == 2
 }
 
 test "voltage codes that --voltage makes alike are one reading" with scenarios {
@@ -535,9 +476,7 @@ test "voltage codes that --voltage makes alike are one reading" with scenarios {
        Same value:  3A104, 104 1000V, 100n 1000V, A5 1000V, 100nF 1000V
 
     """
-  with_tool(() => {
-    expect run_command("capacitor '?A104J' --voltage 100") == CommandResult { stdout: expected }
-  })
+  expect run_tool("capacitor '?A104J' --voltage 100") == printed(expected)
 }
 
 test "a voltage code's unreadable digit gives each power of ten" with scenarios {
@@ -578,10 +517,7 @@ test "a voltage code's unreadable digit gives each power of ten" with scenarios 
        Spare:       none qualifies
 
     """
-  with_tool(() => {
-    write_file("s.csv", stock)
-    expect run_command("capacitor '?H104K' --spares s.csv") == CommandResult { stdout: expected }
-  })
+  expect run_with_spares("capacitor '?H104K'", stock) == printed(expected)
 }
 
 test "a part and its spares may have codes in kilovolts" with scenarios {
@@ -603,10 +539,7 @@ test "a part and its spares may have codes in kilovolts" with scenarios {
        Spare:       1 nF ±10%, 3150 V, disc (line 3)
 
     """
-  with_tool(() => {
-    write_file("s.csv", stock)
-    expect run_command("capacitor 3D102K --spares s.csv") == CommandResult { stdout: expected }
-  })
+  expect run_with_spares("capacitor 3D102K", stock) == printed(expected)
 }
 
 test "a fifth band's voltage rules out a spare" with scenarios {
@@ -628,11 +561,8 @@ test "a fifth band's voltage rules out a spare" with scenarios {
        Spare:       100 nF ±10%, 1000 V, film (line 3)
 
     """
-  with_tool(() => {
-    write_file("s.csv", stock)
-    expect run_command("capacitor brown black yellow white red --first-band --spares s.csv")
-      == CommandResult { stdout: expected }
-  })
+  expect run_with_spares("capacitor brown black yellow white red --first-band", stock)
+    == printed(expected)
 }
 
 test "spares are judged by a tantalum code's voltage, though --voltage is lower" with scenarios {
@@ -665,11 +595,7 @@ test "spares are judged by a tantalum code's voltage, though --voltage is lower"
        Can't judge: 110 µF ±5%, near (line 9)
 
     """
-  with_tool(() => {
-    write_file("s.csv", stock)
-    expect run_command("capacitor 107A --tolerance 20% --voltage 4V --spares s.csv")
-      == CommandResult { stdout: expected }
-  })
+  expect run_with_spares("capacitor 107A --tolerance 20% --voltage 4V", stock) == printed(expected)
 }
 
 test "a large capacitor's J is first its voltage" with scenarios {
@@ -689,9 +615,7 @@ test "a large capacitor's J is first its voltage" with scenarios {
        Same value:  476, 47µ, S7, 47µF
 
     """
-  with_tool(() => {
-    expect run_command("capacitor 476J --top 2") == CommandResult { stdout: expected }
-  })
+  expect run_tool("capacitor 476J --top 2") == printed(expected)
 }
 
 test "a small capacitor's J is first its tolerance" with scenarios {
@@ -711,9 +635,7 @@ test "a small capacitor's J is first its tolerance" with scenarios {
        Same value:  J105, 0J105, 105 6.3V, 1µ0 6.3V, A6 6.3V, 1µF 6.3V
 
     """
-  with_tool(() => {
-    expect run_command("capacitor 105J --top 2") == CommandResult { stdout: expected }
-  })
+  expect run_tool("capacitor 105J --top 2") == printed(expected)
 }
 
 test "a voltage word leaves J as a tolerance" with scenarios {
@@ -728,9 +650,7 @@ test "a voltage word leaves J as a tolerance" with scenarios {
        Same value:  476C, 1C476, 476 16V, 47µ 16V, S7 16V, 47µF 16V
 
     """
-  with_tool(() => {
-    expect run_command("capacitor '476J 16V' --top 1") == CommandResult { stdout: expected }
-  })
+  expect run_tool("capacitor '476J 16V' --top 1") == printed(expected)
 }
 
 test "a spare resistor may be listed by its marking" with scenarios {
@@ -758,10 +678,7 @@ test "a spare resistor may be listed by its marking" with scenarios {
        Can't judge: 4.7 kΩ, tolerance unknown, loose (line 6)
 
     """
-  with_tool(() => {
-    write_file("s.csv", stock)
-    expect run_command("resistor 4K7J --spares s.csv") == CommandResult { stdout: expected }
-  })
+  expect run_with_spares("resistor 4K7J", stock) == printed(expected)
 }
 
 test "a spare capacitor's marking may give its voltage" with scenarios {
@@ -787,10 +704,7 @@ test "a spare capacitor's marking may give its voltage" with scenarios {
        Can't judge: 100 nF, tolerance unknown, 250 V, old film (line 5)
 
     """
-  with_tool(() => {
-    write_file("s.csv", stock)
-    expect run_command("capacitor 2A104K --spares s.csv") == CommandResult { stdout: expected }
-  })
+  expect run_with_spares("capacitor 2A104K", stock) == printed(expected)
 }
 
 test "a row's cells supply what its marking doesn't, and --tolerance doesn't" with scenarios {
@@ -820,11 +734,7 @@ test "a row's cells supply what its marking doesn't, and --tolerance doesn't" wi
        Can't judge: 100 µF ±10%, no bag (line 7)
 
     """
-  with_tool(() => {
-    write_file("s.csv", stock)
-    expect run_command("capacitor 107A --tolerance 20% --spares s.csv")
-      == CommandResult { stdout: expected }
-  })
+  expect run_with_spares("capacitor 107A --tolerance 20%", stock) == printed(expected)
 }
 
 test "a mistyped tolerance doesn't turn a spare resistor into another value" with scenarios {
@@ -847,10 +757,7 @@ test "a mistyped tolerance doesn't turn a spare resistor into another value" wit
        Can't judge: 10 kΩ ±10% or 103 kΩ ±1%, mistyped (line 2)
 
     """
-  with_tool(() => {
-    write_file("s.csv", stock)
-    expect run_command("resistor 104J --top 1 --spares s.csv") == CommandResult { stdout: expected }
-  })
+  expect run_with_spares("resistor 104J --top 1", stock) == printed(expected)
 }
 
 test "a mistyped tolerance doesn't tighten a spare capacitor" with scenarios {
@@ -874,10 +781,7 @@ test "a mistyped tolerance doesn't tighten a spare capacitor" with scenarios {
        Can't judge: 100 nF ±5%, 6.3 V or 100 nF ±1%, 6.3 V, rated (line 3)
 
     """
-  with_tool(() => {
-    write_file("s.csv", stock)
-    expect run_command("capacitor 100nG --spares s.csv") == CommandResult { stdout: expected }
-  })
+  expect run_with_spares("capacitor 100nG", stock) == printed(expected)
 }
 
 test "the F of 4u7F is first a tolerance, and then farads" with scenarios {
@@ -910,11 +814,7 @@ test "the F of 4u7F is first a tolerance, and then farads" with scenarios {
        Can't judge: 4.7 µF ±1% or 4.7 µF, tolerance unknown, bag (line 2)
 
     """
-  with_tool(() => {
-    write_file("s.csv", stock)
-    expect run_command("capacitor 4u7F --tolerance 20% --spares s.csv")
-      == CommandResult { stdout: expected }
-  })
+  expect run_with_spares("capacitor 4u7F --tolerance 20%", stock) == printed(expected)
 }
 
 test "a row that has a value is read without its marking" with scenarios {
@@ -938,10 +838,7 @@ test "a row that has a value is read without its marking" with scenarios {
        Spare:       4.75 kΩ ±1%, drawer 5 (line 4)
 
     """
-  with_tool(() => {
-    write_file("s.csv", stock)
-    expect run_command("resistor 4K7J --spares s.csv") == CommandResult { stdout: expected }
-  })
+  expect run_with_spares("resistor 4K7J", stock) == printed(expected)
 }
 
 test "a mistake in a spare's marking is reported with its line" with scenarios {
@@ -978,10 +875,8 @@ test "a mistake in a spare's marking is reported with its line" with scenarios {
     ),
   )
 
-  with_tool(() => {
-    write_file("s.csv", "kind,marking,value,tolerance,voltage,label\n{rows}")
-    expect run_command("{command} --spares s.csv") == refusal(2, "s.csv:3: {message}")
-  })
+  stock = "kind,marking,value,tolerance,voltage,label\n{rows}"
+  expect run_with_spares(command, stock) == refusal(2, "s.csv:3: {message}")
 }
 
 test "a spare with several readings is offered only if they all suit" with scenarios {
@@ -999,11 +894,8 @@ test "a spare with several readings is offered only if they all suit" with scena
       + "can (line 2)",
   ]
 
-  with_tool(() => {
-    write_file("s.csv", stock)
-    output = run_command("capacitor 10pK --spares s.csv").stdout
-    expect output.lines().filter(line => line.contains("(line ")).join("\n") == expected.join("\n")
-  })
+  output = run_with_spares("capacitor 10pK", stock).stdout
+  expect output.lines().filter(line => line.contains("(line ")).join("\n") == expected.join("\n")
 }
 
 // Returns the parts that the readings are headed with.
@@ -1030,46 +922,40 @@ test "a spare's marking means what it does on the command line, whatever the opt
     "red beige red",
   )
 
-  with_tool(() => {
-    write_file("s.csv", "kind,value,tolerance,marking\n{kind.name},,,\"{typed}\"\n")
-    write_file("c.txt", if kind == :resistor { "472\n18\n" } else { "472p\n100u\n" })
-    options = "--common c.txt --tolerance 0.1%"
-      + if kind == :resistor { "" } else { " --voltage 1" }
-    alone = run_command("{kind.name} '{typed}'")
-    if alone.exit_code != 0 {
-      refused = run_command("{kind.name} 472 {options} --spares s.csv")
-      expect refused.exit_code == 2 and refused.stderr.starts_with("markings: s.csv:2: ")
-      return
-    }
+  stock = "kind,value,tolerance,marking\n{kind.name},,,\"{typed}\"\n"
+  values: Str = if kind == :resistor { "472\n18\n" } else { "472p\n100u\n" }
+  files = [("s.csv", stock[..]), ("c.txt", values)]
+  options = "--common c.txt --tolerance 0.1%" + if kind == :resistor { "" } else { " --voltage 1" }
+  alone = run_tool("{kind.name} '{typed}'")
+  if alone.exit_code != 0 {
+    refused = run_tool("{kind.name} 472 {options} --spares s.csv", files)
+    expect refused.exit_code == 2 and refused.stderr.starts_with("markings: s.csv:2: ")
+    return
+  }
 
-    flag = if typed.contains("red") { "--first-band" } else { "" }
-    expect run_command("{kind.name} '{typed}' {options} {flag} --spares s.csv").stdout
-      .contains("Can't judge: {parts_printed(alone.stdout).join(" or ")} (line 2)\n")
-  })
+  flag = if typed.contains("red") { "--first-band" } else { "" }
+  expect run_tool("{kind.name} '{typed}' {options} {flag} --spares s.csv", files).stdout
+    .contains("Can't judge: {parts_printed(alone.stdout).join(" or ")} (line 2)\n")
 }
 
 test "a list that can't be used exits with 2" with scenarios {
-  with_tool(() => {
-    expect run_command("resistor 472 --spares typo.csv") == refusal(
-      2,
-      "typo.csv:2: '5' isn't a tolerance that can be held exactly, such as 5%, -20/+80% or 0.25pF",
-    )
-    expect run_command("resistor 472 --common none.txt")
-      == refusal(2, "none.txt: no such file or folder")
-    expect run_command("resistor 472 --common typo.txt") == refusal(
-      2,
-      "typo.txt:2: '4,7k' isn't a resistor value that can be held exactly, such as 470, 4.7k or 4k7",
-    )
-  })
+  expect run_with_spares("resistor 472", "kind,value,tolerance\nresistor,1k,5\n") == refusal(
+    2,
+    "s.csv:2: '5' isn't a tolerance that can be held exactly, such as 5%, -20/+80% or 0.25pF",
+  )
+  expect run_tool("resistor 472 --common none.txt")
+    == refusal(2, "none.txt: no such file or folder")
+  expect run_tool("resistor 472 --common typo.txt", [("typo.txt", "1k\n4,7k\n")]) == refusal(
+    2,
+    "typo.txt:2: '4,7k' isn't a resistor value that can be held exactly, such as 470, 4.7k or 4k7",
+  )
 }
 
 test "a list that isn't UTF-8 is reported with its line" with scenarios {
-  with_tool(() => {
-    // A spreadsheet on Windows saves µ as this one byte.
-    write_file("excel.csv", concat(["kind,value,tolerance\r\ncapacitor,1", [0xb5], "F,10%\r\n"]))
-    expect run_command("capacitor 105K --spares excel.csv")
-      == refusal(2, "excel.csv:2: the line isn't UTF-8 text")
-  })
+  // A spreadsheet on Windows saves µ as this one byte.
+  bytes = concat(["kind,value,tolerance\r\ncapacitor,1", [0xb5], "F,10%\r\n"])
+  expect run_with_spares("capacitor 105K", bytes)
+    == refusal(2, "s.csv:2: the line isn't UTF-8 text")
 }
 
 test "whatever byte damages a list, it's read or that byte's line is named" (position: u8, byte: u8)
@@ -1079,45 +965,37 @@ test "whatever byte damages a list, it's read or that byte's line is named" (pos
   at = Int(position) % bytes.size
   bytes[at] = byte
   line = bytes[..at].count(c => c == '\n') + 1
-  with_tool(() => {
-    write_file("damaged", bytes)
-    outcome = run_command("resistor 472 {option} damaged")
-    if outcome.exit_code == 0 { return }
-    expect outcome.exit_code == 2
+  outcome = run_with_bytes("resistor 472 {option} damaged", [("damaged", bytes[..])])
+  if outcome.exit_code == 0 { return }
+  expect outcome.exit_code == 2
 
-    // A new line break, or a header with a column too many, may first show on the next line.
-    may_show_later = byte == '\n' or (line == 1 and bytes.utf8() is not none)
-    expect outcome.stderr.starts_with("markings: damaged:{line}: ")
-      or (may_show_later and outcome.stderr.starts_with("markings: damaged:{line + 1}: "))
-  })
+  // A new line break, or a header with a column too many, may first show on the next line.
+  may_show_later = byte == '\n' or (line == 1 and bytes.utf8() is not none)
+  expect outcome.stderr.starts_with("markings: damaged:{line}: ")
+    or (may_show_later and outcome.stderr.starts_with("markings: damaged:{line + 1}: "))
 }
 
 test "a marking with no reading exits with 1" with scenarios {
-  with_tool(() => {
-    expect run_command("resistor 4QQ")
-      == refusal(1, "no resistor scheme fits 4QQ. Put ? for any place in doubt")
-    expect run_command("capacitor 107A 16V")
-      == refusal(1, "no capacitor scheme fits 107A 16V. Put ? for any place in doubt")
-  })
+  expect run_tool("resistor 4QQ")
+    == refusal(1, "no resistor scheme fits 4QQ. Put ? for any place in doubt")
+  expect run_tool("capacitor 107A 16V")
+    == refusal(1, "no capacitor scheme fits 107A 16V. Put ? for any place in doubt")
 }
 
 test "a wrong command line exits with 2" with scenarios {
-  with_tool(() => {
-    expect run_command("resistor ''") == refusal(2, "the marking is empty")
-    expect run_command("resistor '4*7'")
-      == refusal(2, "a marking has only letters, digits, points and ?, and not '*'")
-    expect run_command("resistor 472 --first-band")
-      == refusal(2, "--first-band is only for color bands")
-    expect run_command("resistor red beige red").stderr.contains("'beige' isn't a band's color")
-    expect run_command("resistor 472 --top 0").exit_code == 2
-    expect run_command("resistor 472 --tolerance 5").exit_code == 2
-    expect run_command("inductor 472").exit_code == 2
-    expect run_command("resistor").exit_code == 2
-  })
+  expect run_tool("resistor ''") == refusal(2, "the marking is empty")
+  expect run_tool("resistor '4*7'")
+    == refusal(2, "a marking has only letters, digits, points and ?, and not '*'")
+  expect run_tool("resistor 472 --first-band") == refusal(2, "--first-band is only for color bands")
+  expect run_tool("resistor red beige red").stderr.contains("'beige' isn't a band's color")
+  expect run_tool("resistor 472 --top 0").exit_code == 2
+  expect run_tool("resistor 472 --tolerance 5").exit_code == 2
+  expect run_tool("inductor 472").exit_code == 2
+  expect run_tool("resistor").exit_code == 2
 }
 
 test "a reader that goes away ends the tool with 141" with scenarios {
-  with_tool(() => {
+  scenarios.run(main, autostart: false, () => {
     process = start_command("resistor 472")
     process.close_output()
     expect process.wait_for_exit(1m) == 141
@@ -1141,16 +1019,12 @@ test "the F of 4m7F is first a tolerance, and then farads" with scenarios {
        Same value:  478C, 1C478, 478 16V, 4700µ 16V, 4700µF 16V
 
     """
-  with_tool(() => {
-    expect run_command("capacitor 4m7F 16V") == CommandResult { stdout: expected }
-  })
+  expect run_tool("capacitor 4m7F 16V") == printed(expected)
 }
 
 test "a capital M isn't milli, even before the F of farads" with scenarios {
-  with_tool(() => {
-    expect run_command("capacitor 4M7F")
-      == refusal(1, "no capacitor scheme fits 4M7F. Put ? for any place in doubt")
-  })
+  expect run_tool("capacitor 4M7F")
+    == refusal(1, "no capacitor scheme fits 4M7F. Put ? for any place in doubt")
 }
 
 test "bands that read from both ends give a reading for each" with scenarios {
@@ -1172,9 +1046,7 @@ test "bands that read from both ends give a reading for each" with scenarios {
        Same value:  121, 1200, 120R
 
     """
-  with_tool(() => {
-    expect run_command("resistor brown black black red brown") == CommandResult { stdout: expected }
-  })
+  expect run_tool("resistor brown black black red brown") == printed(expected)
 }
 
 test "a spare jumper is exactly 0 Ω, unless its tolerance is in ohms" with scenarios {
@@ -1198,10 +1070,7 @@ test "a spare jumper is exactly 0 Ω, unless its tolerance is in ohms" with scen
        Can't judge: 0 Ω jumper ±50 mΩ, rated (line 3)
 
     """
-  with_tool(() => {
-    write_file("s.csv", stock)
-    expect run_command("resistor 000 --spares s.csv") == CommandResult { stdout: expected }
-  })
+  expect run_with_spares("resistor 000", stock) == printed(expected)
 }
 
 test "a spare is judged by each end of a lopsided tolerance" with scenarios {
@@ -1225,10 +1094,7 @@ test "a spare is judged by each end of a lopsided tolerance" with scenarios {
        Spare:       33 nF ±20%, disc (line 4)
 
     """
-  with_tool(() => {
-    write_file("s.csv", stock)
-    expect run_command("capacitor 22nZ --spares s.csv") == CommandResult { stdout: expected }
-  })
+  expect run_with_spares("capacitor 22nZ", stock) == printed(expected)
 }
 
 test "a bad marking is reported ahead of the ditto marks below it" with scenarios {
@@ -1240,11 +1106,8 @@ test "a bad marking is reported ahead of the ditto marks below it" with scenario
     resistor,,4k7,1%,,"
 
     """
-  with_tool(() => {
-    write_file("s.csv", stock)
-    expect run_command("resistor 4K7J --spares s.csv")
-      == refusal(2, "s.csv:3: a voltage is only for a capacitor")
-  })
+  expect run_with_spares("resistor 4K7J", stock)
+    == refusal(2, "s.csv:3: a voltage is only for a capacitor")
 }
 
 test "a blank cell that spans lines is refused after a pair of ditto marks" with scenarios {
@@ -1254,27 +1117,19 @@ test "a blank cell that spans lines is refused after a pair of ditto marks" with
     ",",1%,donor,top,"
 
     """
-  message = "a lone \" joins the next lines into one cell. If it's a ditto mark, write the cell out"
-  with_tool(() => {
-    write_file("s.csv", stock)
-    expect run_command("resistor 4K7J --spares s.csv") == refusal(2, "s.csv:2: {message}")
-  })
+  expect run_with_spares("resistor 4K7J", stock) == refusal(2, "s.csv:2: {lone_quote}")
 }
 
 test "a code isn't a value in a list of common values" with scenarios {
-  with_tool(() => {
-    write_file("c.txt", "# one board\n100n\n\n104 # C7\n")
-    expect run_command("capacitor 104K --common c.txt") == refusal(
-      2,
-      "c.txt:4: '104' isn't a capacitor value that can be held exactly, such as 22pF, 100n or 4u7",
-    )
-  })
+  values = "# one board\n100n\n\n104 # C7\n"
+  expect run_tool("capacitor 104K --common c.txt", [("c.txt", values)]) == refusal(
+    2,
+    "c.txt:4: '104' isn't a capacitor value that can be held exactly, such as 22pF, 100n or 4u7",
+  )
 }
 
 test "a resistor's voltage is refused first, and a marking with no reading last" with scenarios {
-  with_tool(() => {
-    expect run_command("resistor {each("4QQ 16V", "4QQ --voltage x")} --tolerance x --spares none")
-      == refusal(2, "a voltage is only for a capacitor")
-    expect run_command("resistor 4QQ --spares none") == refusal(2, "none: no such file or folder")
-  })
+  expect run_tool("resistor {each("4QQ 16V", "4QQ --voltage x")} --tolerance x --spares none")
+    == refusal(2, "a voltage is only for a capacitor")
+  expect run_tool("resistor 4QQ --spares none") == refusal(2, "none: no such file or folder")
 }
