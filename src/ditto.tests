@@ -1,4 +1,5 @@
 // These go through the lists' parser, since a ditto mark matters by what CSV makes of it.
+import ./helpers { spellings }
 import ./list_file { BadLine }
 import ./spares { drawers }
 import ./spares_csv { parse }
@@ -73,16 +74,8 @@ fn bad_line_in(text: Str) -> Int? {
   none
 }
 
-// Returns every text of up to that many of the characters.
-fn texts(characters: Str, most: Int) -> List<Text> {
-  if most == 0 { return [""] }
-  longer =
-    texts(characters, most - 1).flat_map(start => characters.char_list().map(c => "{start}{c}"))
-  longer + [""]
-}
-
 test "a quoted cell may span lines, unless a comma or a line's end comes first and it isn't blank" {
-  for label in texts(" \t,\nx\"", 5) {
+  for label in spellings(" \t,\nx\"", each(0..=5)) {
     bare = label.replace(" ", "").replace("\t", "")
     is_mistake = bare.has('\n') and bare.replace("\n", "") != "" and bare[0] is ',' | '\n'
     text = "{drawers}\nresistor,1k,5%,\"{label.replace(`"`, `""`)}\"\n"

@@ -1,6 +1,4 @@
-fn part_of(kind: Kind, nominal: Str, tolerance: Str) -> Part {
-  Part(value.parse(kind, nominal) else panic("bad value"), parse_tolerance(kind, tolerance))
-}
+import ./helpers { part_of }
 
 fn resistor(nominal: Str, tolerance: Str) -> Part { part_of(:resistor, nominal, tolerance) }
 fn capacitor(nominal: Str, tolerance: Str) -> Part { part_of(:capacitor, nominal, tolerance) }

@@ -1,3 +1,4 @@
+import ./helpers { spellings }
 import ./marking { Color, Style, Symbol }
 import ./model { Meant }
 
@@ -309,12 +310,6 @@ test "each color in each place gives what the standards say, from the first band
   }
 }
 
-// Returns every text of that size that can be made from the characters.
-fn spellings(characters: Str, size: Int) -> List<Text> {
-  if size == 0 { return [""] }
-  spellings(characters, size - 1).flat_map(start => characters.char_list().map(c => "{start}{c}"))
-}
-
 // The text is on both sides so that a failure shows it.
 fn expect_standard_meanings(kind: Kind, typed: Str) {
   seen = marking.parse(typed)
@@ -350,16 +345,16 @@ test "three digits and any letter, in either case, give just what the standards 
 test "two figures and a zero count microfarads just where 100 does" {
   start = each("", "1H")
   ending = each("", "K", "m", "Z", "F", "H", "P", " 50V", "M 50V")
-  has_microfarads = has_value("{start}100{ending}", 10, -6)
+  has_microfarads = has_value(:capacitor, "{start}100{ending}", 10, -6)
   for figures in 1..=99 {
     typed = "{start}{figures.zero_pad(2)}0{ending}"
-    expect (typed, has_value(typed, figures, -6)) == (typed, has_microfarads)
+    expect (typed, has_value(:capacitor, typed, figures, -6)) == (typed, has_microfarads)
   }
 }
 
-fn has_value(typed: Str, figures: Int, exponent: Int) -> Bool {
+fn has_value(kind: Kind, typed: Str, figures: Int, exponent: Int) -> Bool {
   wanted = value.exact(figures, exponent)
-  read(:capacitor, marking.parse(typed)).any(reading => reading.part.value == wanted)
+  read(kind, marking.parse(typed)).any(reading => reading.part.value == wanted)
 }
 
 test "any two characters before three digits give just what the standards say" {
@@ -444,23 +439,18 @@ test "no usual printed code is missed" {
   for figures in 10..=99 {
     (tens, units) = (figures / 10, figures % 10)
     for last in 0..=9 {
-      expect_reading(:resistor, "{figures}{last}", figures, last)
-      expect_reading(:resistor, "{figures}{last}3", figures * 10 + last, 3)
-      expect_reading(:resistor, "{tens}K{units}{last}", figures * 10 + last, 1)
-      expect_reading(:capacitor, "{figures}{last}K", figures, last - 12)
+      expect has_value(:resistor, "{figures}{last}", figures, last)
+      expect has_value(:resistor, "{figures}{last}3", figures * 10 + last, 3)
+      expect has_value(:resistor, "{tens}K{units}{last}", figures * 10 + last, 1)
+      expect has_value(:capacitor, "{figures}{last}K", figures, last - 12)
     }
 
-    expect_reading(:resistor, "{tens}R{units}", figures, -1)
-    expect_reading(:resistor, "R0{figures}", figures, -3)
-    expect_reading(:capacitor, "{figures}0n", figures, -8)
+    expect has_value(:resistor, "{tens}R{units}", figures, -1)
+    expect has_value(:resistor, "R0{figures}", figures, -3)
+    expect has_value(:capacitor, "{figures}0n", figures, -8)
   }
 
   expect read(:resistor, marking.parse("??A")).size == 96
-}
-
-fn expect_reading(kind: Kind, typed: Str, figures: Int, exponent: Int) {
-  wanted = value.exact(figures, exponent)
-  expect read(kind, marking.parse(typed)).any(reading => reading.part.value == wanted)
 }
 
 const all_characters = ".0123456789ABCDEFGHIJKLMNOPQRSTUVWXYZabcdefghijklmnopqrstuvwxyz"

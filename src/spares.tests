@@ -1,5 +1,5 @@
+import ./helpers { part_of }
 import ./spares_csv { parse }
-import ./voltage
 
 pub const drawers = """
   kind,value,tolerance,label
@@ -10,10 +10,6 @@ pub const drawers = """
   capacitor,4700F,1%,other kind
   """
 
-pub fn original(tolerance: Str) -> Part {
-  Part(value.exact(47, 2) else panic("bad value"), part.parse_tolerance(:resistor, tolerance))
-}
-
 fn labels(spares: [Spare]) -> Text { spares.map(spare => spare.label).join(" ") }
 
 pub fn parts_in(spares: [Spare]) -> List<Text> {
@@ -21,13 +17,15 @@ pub fn parts_in(spares: [Spare]) -> List<Text> {
 }
 
 test "only spares of the same kind whose range fits are offered" {
-  expect labels(replacements(parse(drawers), :resistor, original("5%"))) == "same close"
-  expect labels(undecided(parse(drawers), :resistor, original("5%"))) == "unknown"
+  original = part_of(:resistor, "4.7k", "5%")
+  expect labels(replacements(parse(drawers), :resistor, original)) == "same close"
+  expect labels(undecided(parse(drawers), :resistor, original)) == "unknown"
 }
 
 test "nothing qualifies while the original's tolerance is unknown" {
-  expect labels(replacements(parse(drawers), :resistor, original(""))) == ""
-  expect labels(undecided(parse(drawers), :resistor, original(""))) == "same loose unknown"
+  original = part_of(:resistor, "4.7k")
+  expect labels(replacements(parse(drawers), :resistor, original)) == ""
+  expect labels(undecided(parse(drawers), :resistor, original)) == "same loose unknown"
 }
 
 const capacitors = """
@@ -52,8 +50,7 @@ test "a spare of a lower voltage isn't shown, and one of an unknown voltage is i
     ("20%", "", "low equal higher unmarked near-unmarked", "loose-low loose loose-unmarked"),
   )
 
-  nominal = value.exact(100, -6) else panic("bad value")
-  wanted = Part(nominal, part.parse_tolerance(:capacitor, tolerance), voltage.parse(needed))
+  wanted = part_of(:capacitor, "100u", tolerance, needed)
   expect labels(replacements(parse(capacitors), :capacitor, wanted)) == offered
   expect labels(undecided(parse(capacitors), :capacitor, wanted)) == in_doubt
 }
@@ -75,7 +72,7 @@ test "a jumper that may have some resistance is judged against the original's, i
   (tolerance, offered, in_doubt) =
     each(("", "plain", "rated"), ("49m", "plain", ""), ("50m", "plain rated", ""))
 
-  jumper = Part(0, part.parse_tolerance(:resistor, tolerance))
+  jumper = part_of(:resistor, "0", tolerance)
   expect labels(replacements(links, :resistor, jumper)) == offered
   expect labels(undecided(links, :resistor, jumper)) == in_doubt
   expect parts_in(links) == ["0 Ω jumper", "0 Ω jumper ±50 mΩ"]

@@ -1,8 +1,10 @@
-import ./spares { drawers, original, parts_in }
+import ./helpers { part_of }
+import ./spares { drawers, parts_in }
 
 test "a spreadsheet's file is read, with its columns in any order" {
   text = "\u{feff}Value, Count, Tolerance, Kind\r\n\r\n\"4.7 kΩ\", 20, ±5%, Resistor\r\n"
-  expect parse(text) == [Spare { kind: :resistor, parts: [original("5%")], label: "", line: 3 }]
+  listed = part_of(:resistor, "4.7k", "5%")
+  expect parse(text) == [Spare { kind: :resistor, parts: [listed], label: "", line: 3 }]
   expect parse("kind,value,tolerance\n").is_empty()
 }
 
