@@ -149,7 +149,7 @@ test "a common part comes first when one of its markings is typed back in" {
   expect outranked.join(" ") == if kind == :resistor { "18R" } else { "R1 U1" }
 }
 
-test "every marking that's written means exactly its part, by the standards" {
+test "every marking that's written means exactly its part, by the plain decoder" {
   set_time_limit(120s)
   kind = each(Kind.all)
   for reading in readings.read(kind, model.unreadable(each(marking.Style.all), each(1..=4))) {

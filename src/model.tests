@@ -1,6 +1,7 @@
-// A slow, plain decoder for markings that can be read in full. It's written from the standards, and
-// shares no table or arithmetic with the program. It gives every meaning of a marking and no other,
-// so it finds a reading that's missed as well as one that's wrong.
+// A slow, plain decoder for markings that can be read in full. It shares no table or arithmetic
+// with the program. It gives every meaning of a marking and no other, so it finds a reading that's
+// missed as well as one that's wrong. It was written without a copy of the standards, so a code
+// could be wrong or missing in both.
 import ./marking { Marking, Style, Symbol }
 import ./part { Part }
 import ./value { Kind }

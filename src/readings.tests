@@ -275,7 +275,7 @@ const longest = 11
 
 expect schemes.forms_for(each(Kind.all)).all(form => form.layout.places.size <= longest)
 
-test "every reading that can be given is what the standards say" {
+test "every reading that can be given is one that the plain decoder gives" {
   set_time_limit(120s)
   kind = each(Kind.all)
   for reading in read(kind, model.unreadable(each(Style.all), each(1..=longest))) {
@@ -285,14 +285,14 @@ test "every reading that can be given is what the standards say" {
   }
 }
 
-test "any bands give what the standards say, from both ends" (kind: Kind, colors: [Color; 6]) {
+test "any bands give what the plain decoder does, from both ends" (kind: Kind, colors: [Color; 6]) {
   symbols = colors[..each(1..=6)].map(color => Symbol.band(color))
   seen = Marking { style: :bands, symbols }
   turned = Marking { style: :bands, symbols: symbols.reversed() }
   expect meanings(kind, seen) == Set.of(model.decode(kind, seen) + model.decode(kind, turned))
 }
 
-test "each color in each place gives what the standards say, from the first band" {
+test "each color in each place gives what the plain decoder does, from the first band" {
   kind = each(Kind.all)
   typed = marking.parse(each("brown black black brown brown red", "yellow violet red red red red"))
   size = each(1..=6)
@@ -311,12 +311,12 @@ test "each color in each place gives what the standards say, from the first band
 }
 
 // The text is on both sides so that a failure shows it.
-fn expect_standard_meanings(kind: Kind, typed: Str) {
+fn expect_decoder_agrees(kind: Kind, typed: Str) {
   seen = marking.parse(typed)
   expect (typed, meanings(kind, seen)) == (typed, Set.of(model.decode(kind, seen)))
 }
 
-test "a short printed marking gives just what the standards say" {
+test "a short printed marking gives just what the plain decoder does" {
   set_time_limit(120s)
   kind = each(Kind.all)
   (characters, size) = each(
@@ -327,17 +327,17 @@ test "a short printed marking gives just what the standards say" {
     (".04FKu", 5),
   )
 
-  for typed in spellings(characters, size) { expect_standard_meanings(kind, typed) }
+  for typed in spellings(characters, size) { expect_decoder_agrees(kind, typed) }
 }
 
-test "three digits and any letter, in either case, give just what the standards say" {
+test "three digits and any letter, in either case, give just what the plain decoder does" {
   set_time_limit(120s)
   kind = each(Kind.all)
   letter = each(all_characters.char_list().filter(c => c > '9'))
   for figures in ["00", "01", "09", "10", "47", "99"] {
     for last in 0..=9 {
-      expect_standard_meanings(kind, "{figures}{last}{letter}")
-      expect_standard_meanings(kind, "{letter}{figures}{last}")
+      expect_decoder_agrees(kind, "{figures}{last}{letter}")
+      expect_decoder_agrees(kind, "{letter}{figures}{last}")
     }
   }
 }
@@ -357,8 +357,8 @@ fn has_value(kind: Kind, typed: Str, figures: Int, exponent: Int) -> Bool {
   read(kind, marking.parse(typed)).any(reading => reading.part.value == wanted)
 }
 
-test "any two characters before three digits give just what the standards say" {
-  for start in spellings(all_characters, 2) { expect_standard_meanings(:capacitor, "{start}104") }
+test "any two characters before three digits give just what the plain decoder does" {
+  for start in spellings(all_characters, 2) { expect_decoder_agrees(:capacitor, "{start}104") }
 }
 
 test "a worn voltage code gives every voltage that it may have had, lowest first" {
@@ -373,10 +373,10 @@ test "a worn voltage code gives every voltage that it may have had, lowest first
   expect (worn, found) == (worn, Set.of(expected).keys().sorted())
 }
 
-test "whatever follows a voltage code gives just what the standards say" {
+test "whatever follows a voltage code gives just what the plain decoder does" {
   set_time_limit(120s)
   ending = each("", "0", "J", "k", "C", "F", "Z", "H", "N", "P", "p", "A")
-  for code in spellings(".01489Rrn", 3) { expect_standard_meanings(:capacitor, "1e{code}{ending}") }
+  for code in spellings(".01489Rrn", 3) { expect_decoder_agrees(:capacitor, "1e{code}{ending}") }
 }
 
 // Returns runs of up to eight digits, with up to four figures at each position among zeros.
@@ -393,16 +393,16 @@ fn digit_runs() -> List<Text> {
   runs.filter(run => run != "")
 }
 
-test "every shape of number gives just what the standards say, with each kind of letter" {
+test "every shape of number gives just what the plain decoder does, with each kind of letter" {
   set_time_limit(120s)
   kind = each(Kind.all)
   point = each(".", "R", "K", "M", "G", "L", "p", "n", "u", "m", "F")
   ending = if point == "." { each("", "R", "K", "M", "u", "pF", "m", "mF", "F") } else { "" }
   tolerance = each("", "F", "J", "H", "N", "P")
   for run in digit_runs() {
-    expect_standard_meanings(kind, "{run}{ending}{tolerance}")
+    expect_decoder_agrees(kind, "{run}{ending}{tolerance}")
     for at in 0..=run.size {
-      expect_standard_meanings(kind, "{run[..at]}{point}{run[at..]}{ending}{tolerance}")
+      expect_decoder_agrees(kind, "{run[..at]}{point}{run[at..]}{ending}{tolerance}")
     }
   }
 }

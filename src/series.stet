@@ -29,7 +29,7 @@ fn every_other(series: [Int]) -> List<Int> { List.filled_by(series.size / 2, at 
 expect e6 == [100, 150, 220, 330, 470, 680]
 expect e12 == [100, 120, 150, 180, 220, 270, 330, 390, 470, 560, 680, 820]
 
-test "E192 rises by even steps, apart from the standard's 920" {
+test "E192 rises by even steps, apart from its 920" {
   expect e192.size == 192
   for at, figures in e192 {
     step = (100.0 * F64(10).pow(F64(at) / 192.0)).round()
