@@ -56,9 +56,10 @@ fn candidates(place: [Sign], seen: Symbol) -> List<Sign> {
     return copy place
   }
 
+  capital = seen.upper_case()
   place.filter(sign => {
     if sign.is_case_sensitive { return sign.symbol == seen }
-    sign.symbol.upper_case() == seen.upper_case()
+    sign.symbol.upper_case() == capital
   })
 }
 
