@@ -6,7 +6,7 @@
 3. A marking that I'm told to look for most usually means exactly my part's value, any voltage that it has, and under "Look for" its tolerance. Nothing is rounded.
 4. A spare is offered if and only if every value that it could have is one that the original could have had and, where the reading has a voltage, the spare's is known and at least as high.
 5. More common values come first, and ranking never hides a reading.
-6. Nothing in my lists is skipped or rounded. Every spare in every list is checked, only a row with nothing in it is passed over, and a mistake is reported with its line. So a ditto mark that's alone in its cell never loses a spare silently.
+6. Nothing in my lists is skipped or rounded. Every spare in every list is checked, only a row with nothing in it is passed over, and a mistake is reported with its line. Ditto marks never lose a spare silently, so long as each is alone in its cell.
 7. Nothing that I give with `--tolerance` or `--voltage` gets a spare offered that the marking's own tolerance or voltage rules out.
 8. A marking in a list means what it means on the command line with no options.
 9. A row that has a value is read without its marking.
@@ -59,4 +59,4 @@
 - A spare's range may touch the original's ends. No range goes below zero.
 - A spare jumper that has a tolerance in ohms, such as 50m, is shown as "Can't judge" for a jumper that hasn't. A spare capacitor of 0 F is refused.
 - A spare of the same value is shown as "Can't judge" if either tolerance is unknown.
-- A spare whose voltage is unknown is shown as "Can't judge" only if its range fits, or by the rule above. A spare's voltage is shown even where the reading has none.
+- For a reading with a voltage, a spare whose voltage is unknown is shown as "Can't judge" if its range fits. For a reading without one, a spare's voltage is shown but isn't judged.
