@@ -1,9 +1,9 @@
 # Tiny Component Markings
 
-`markings` lists every reading of a resistor's or a capacitor's marking, with the most commonly made values first. It writes the markings to look for on a replacement, and checks your spares.
+`markings` is a command for someone who has to replace a resistor or a capacitor, and has only what's printed or banded on it to go by. It lists every value that the marking could mean, with the most commonly made first, even if some of it is unreadable. It also gives the markings to look for on a replacement, and says which of your spares will do.
 
-## Running it
-Build it with `stet release -o out/markings`. Then:
+## Finding a replacement
+Build it with `stet release -o out/markings`. Then give it the kind of part, its marking and your list of spares:
 
     $ out/markings capacitor 104K --spares examples/spares.csv --top 1
     3 readings of the capacitor marked 104K (showing 1)
@@ -17,37 +17,36 @@ Build it with `stet release -o out/markings`. Then:
        Spare:       100 nF ±5%, blue tray (line 5)
        Can't judge: 100 nF, tolerance unknown, loose (line 7)
 
-"Look for" markings have the same value and tolerance. With "Same value" ones, check the tolerance some other way. If the reading has a voltage, both kinds say it too. Only value, tolerance and a reading's voltage are compared, so **check a spare's power, size and dielectric yourself, and its voltage if the reading has none.**
+Each value that the marking could mean is called a *reading*. This marking has three, and `--top 1` shows only the first.
 
-Put `?` for each place that you can't read, in quotes so that the shell leaves it alone:
+- **Range** gives the values that the part could really have.
+- **Listed in** names the first list of common values that has it. The standard E series are built in.
+- **Read as** says how the marking gives this reading.
+- **Look for** gives markings that have the same value and tolerance.
+- **Same value** gives markings whose tolerance you have to check some other way. If the reading has a voltage, both kinds of marking say it too.
+- **Spare** is one of yours whose whole range lies within the reading's, with its line in your list.
+- **Can't judge** is one that might do, but too little is known about it.
 
-    out/markings resistor '4?2' --common examples/console.txt
+Only value, tolerance and a reading's voltage are compared, so **check a spare's power, size and dielectric yourself, and its voltage if the reading has none.**
+
+Type bands as their colors, and a printed voltage as a second word. Put `?` for each place that you can't read, in quotes so that the shell leaves it alone:
+
+    out/markings resistor '4?2'
     out/markings resistor yellow violet '?' gold
-    out/markings resistor brown black black red brown --first-band
-    out/markings resistor 472 --tolerance 5% --spares examples/spares.csv
-    out/markings capacitor '?A104J' --voltage 100
     out/markings capacitor '1?0' 6V
 
-- `--first-band` says that the first color is the first band. Otherwise both directions are tried.
-- `--tolerance` gives the tolerance of a marking that has no letter or band for it. It can also tighten the ±1% of an EIA-96 code and the ±20% of a resistor's three bands, if its whole range lies within that one, ends included. Otherwise the reading keeps its own. A missing tolerance is never guessed, so no spare qualifies until you give one.
-- `--voltage` gives the least voltage that you need of a capacitor, such as 16, 6V3 or 1kV. Each reading takes it, unless its own is higher.
-- `--spares` takes a CSV file with the columns kind, value, tolerance and, if you like, marking, voltage and label. A value isn't a code: 472 under value is 472 Ω. Empty rows after the header are passed over. It can be repeated.
-  - **Don't use `"` as a ditto mark,** since CSV takes it for an opening quote. A quoted cell may span lines, but it's a mistake if it starts, after any spaces, with a comma or the line's end, and isn't blank. The line where it opens is reported.
-- `--common` takes a list of values for that kind of part, one on each line, to rank ahead of the standard E series, which are built in. It can be repeated.
-- `--top N` prints only the first N readings.
+## Listing your spares
+A list of spares is a CSV file with the columns kind, value and tolerance. It may also have the columns marking, voltage and label. This is the start of examples/spares.csv:
 
-The exit code is 0 if there's a reading, 1 if there's none, 2 for a wrong argument or file, and 3 if the output couldn't be written.
+    kind,value,tolerance,label
+    resistor,4.75k,1%,drawer 3
+    resistor,4k7,10%,drawer 4
 
-| | Resistors | Capacitors |
-|-|-|-|
-| Digits | 472, 4701, 4R7, a plain number | 104, 4R7, 0R5, a plain number, in pF or µF |
-| Letters | 4K7, 472J, 01C (EIA-96), 1M5 as milliohms too | 4n7, 100nF, 4u7F, 4m7, 0.22F, 104K, 223H, 104P, 0.1uFK, A5 (EIA-198) |
-| Colors | 3 to 6 bands, or a jumper's one | 3 to 5 bands |
-| Voltage | | 107A or A107 (tantalum), 2A104J, a fifth band, or a second word as in `100 6V`, which can't have a `?` |
+A value isn't a code, so 472 under value is 472 Ω. Empty rows after the header are passed over, and a mistake is reported with its line. **Don't use `"` as a ditto mark,** since CSV takes it for an opening quote. A list whose rows are joined by such marks is usually refused, but not always (see Limits).
 
-For a reading with a voltage, a spare of a lower one isn't shown, and one whose voltage is unknown goes under "Can't judge". A letter may be a voltage or a tolerance, so 476J is first 47 µF at 6.3 V, and then 47 µF ±5%. Below 10 µF the tolerance comes first.
+For a reading with a voltage, a spare of a lower one isn't shown, and one whose voltage is unknown goes under "Can't judge".
 
-## Listing a spare by its marking
+### Listing a spare by its marking
 Leave the value empty, and copy what's on the part under `marking`, as you'd type it on the command line. This is examples/donors.csv:
 
     kind,marking,value,tolerance,voltage,label
@@ -65,18 +64,56 @@ Leave the value empty, and copy what's on the part under `marking`, as you'd typ
 - Readings that the row's tolerance or voltage differs from are dropped, but never the one that the command line lists first with no options. That one keeps its own tolerance and voltage, and the row supplies what it lacks. So a resistor's 103K with 1% is `10 kΩ ±10% or 103 kΩ ±1%`.
 - **A wrong cell that fits the first reading can't be caught.** A ±5% resistor marked 4K7 is taken for ±1% if its row says 1%.
 
+## Options
+    out/markings resistor 472 --tolerance 5% --spares examples/spares.csv
+    out/markings resistor '4?2' --common examples/console.txt
+    out/markings resistor brown black black red brown --first-band
+    out/markings capacitor '?A104J' --voltage 100
+
+- `--spares` takes a list of spares. It can be repeated.
+- `--top N` prints only the first N readings.
+- `--tolerance` gives the tolerance of a marking that has no letter or band for it. No spare qualifies for such a marking until you give one, unless it's a jumper. The option can also tighten the ±1% of an EIA-96 code and the ±20% of a resistor's three bands, if its whole range lies within that one, ends included. Otherwise the reading keeps its own.
+- `--voltage` gives the least voltage that you need of a capacitor, such as 16, 6V3 or 1kV. Each reading takes it, unless its own is higher.
+- `--first-band` says that the first color is the first band. Otherwise both directions are tried.
+- `--common` takes a list of values for that kind of part, one on each line, to rank ahead of the standard E series, which are built in. It can be repeated.
+
+The exit code is 0 if there's a reading, 1 if there's none, 2 for a wrong argument or file, and 3 if the output couldn't be written.
+
+## The markings that it reads
+| | Resistors | Capacitors |
+|-|-|-|
+| Digits | 472, 4701, 4R7, a plain number | 104, 4R7, 0R5, a plain number, in pF or µF |
+| Letters | 4K7, 472J, 01C (EIA-96), 1M5 as milliohms too | 4n7, 100nF, 4u7F, 4m7, 0.22F, 104K, 223H, 104P, 0.1uFK, A5 (EIA-198) |
+| Colors | 3 to 6 bands, or a jumper's one | 3 to 5 bands |
+| Voltage | | 107A or A107 (tantalum), 2A104J, a fifth band, or a second word as in `100 6V`, which can't have a `?` |
+
+A letter may be a voltage or a tolerance, so 476J is first 47 µF at 6.3 V, and then 47 µF ±5%. Below 10 µF the tolerance comes first. NOTES.md has the finer rules.
+
 ## Limits
-- **Voltages are DC.** An AC rating, such as 250VAC, is refused.
-- **Makers' letters differ,** so check a voltage letter against the maker's data sheet if you can. NOTES.md lists the ones that are read.
-- **Polarity isn't checked.**
-- A more common value may outrank a suggested marking when you type it back in. 18R is suggested for 18 Ω, but is first the EIA-96 code of 1.5 Ω. Without `--first-band` the other direction can win too: red-black-red-brown, for 2 kΩ ±1%, is first 12 Ω ±2%.
+These can get a wrong spare offered, or lose a right one:
+- A ditto mark with words after it, such as `" but bent`, can still join rows unnoticed.
+- A capacitor's fifth band gives no voltage unless it's brown, red, yellow or blue, so with any other color a 6.3 V spare may be offered.
+- A spare's marking from outside the schemes may have just one reading, which is wrong. `1C101M` on an electrolytic is taken for 100 pF.
+- A spare jumper with no tolerance is offered under any limit in ohms.
+- Makers' letters differ, so check a voltage letter against the maker's data sheet if you can. NOTES.md lists the ones that are read.
+- Polarity isn't checked.
+
+Some markings aren't read, or are misread:
 - A resistor's fifth band isn't read as a reliability or fuse mark, so **leave such a band off.** Yellow-violet-red-gold-yellow is only 47.2 Ω ±0.02%, and without its last band it's 4.7 kΩ ±5%.
+- A resistor's sixth band runs from black to gray, so a marking that ends in a white one is read only from the other end.
 - Four significant figures, as in 4K753 or 10K00, aren't read.
+- Voltages are DC, and an AC rating such as 250VAC is refused.
+
+The order and the suggestions may surprise you:
+- Values above 1 F are in no built-in list, so they're ranked last.
+- 499 kΩ is suggested as M499, and not as 499K.
+- A more common value may outrank a suggested marking when you type it back in. 18R is suggested for 18 Ω, but is first the EIA-96 code of 1.5 Ω. Without `--first-band` the other direction can win too: red-black-red-brown, for 2 kΩ ±1%, is first 12 Ω ±2%.
 
 ## What's proved, and what's only tested
 Each rule is about one reading at a time, and nothing proves which reading is your part. A spare that's offered under one may be wrong for another: `capacitor 104J --tolerance 20%` keeps ±5% where the J is a tolerance, but takes ±20% where it's a voltage.
 
-Proved, for runs that finish:
+### Proved
+These hold for every run that finishes.
 - **Readings.** The readings are exactly the parts whose marking, by the program's scheme tables, agrees with all that you could read, including any voltage word. No value is rounded, and no reading is listed twice. Each "Read as" marking agrees with what you could read, and gives its reading once your options are applied.
 - **Question marks.** Putting `?` in a place loses no reading, and adds only readings that some symbol there would give.
 - **Direction.** Bands are read from both ends, unless you say which is first. Printed characters are read only as given.
@@ -91,15 +128,21 @@ Proved, for runs that finish:
 - **"Can't judge".** A spare always goes there if only its unknown voltage holds it back, or if it passes with just some of its readings. It never goes there if its voltage is sure to be too low.
 - **Ranking** keeps every reading, orders them by the first list that has each value, and leaves ties in their order.
 
-Checked on every call: each suggested marking is read back, and is left out unless its most usual meaning has exactly the reading's value and voltage, and under "Look for" its tolerance. It's proved that no suggestion gets round this check. "Most usual" means the first reading before ranking, with bands read from their first. The marking may have other meanings too, and ranking may put one of those first (see Limits).
+### Checked on every call
+Each suggested marking is read back, and is left out unless its most usual meaning has exactly the reading's value and voltage, and under "Look for" its tolerance. It's proved that no suggestion gets round this check. "Most usual" means the first reading before ranking, with bands read from their first. The marking may have other meanings too, and ranking may put one of those first (see Limits).
 
-Only tested:
-- That the scheme tables have every shape of marking and the right meanings, including which tolerance codes go with which sizes, and what voltage each letter, code and band gives. A separate, plain decoder has to give the same readings, no more and no fewer, for short markings, each shape of number and each band color. It was written without a copy of the standards, so a code could be wrong or missing in both.
-- That a part gets the suggestions that it should, which meaning is the most usual, and what's in the E series.
-- Which spellings of a value, a tolerance or a voltage are accepted, and which are refused.
-- That a good spares list is accepted, and that a row with the wrong number of cells is refused.
-- That a list is refused if ditto marks join its rows. The proofs count rows as CSV does.
-- The line numbers in a spares list, and the line that's named in a list that isn't UTF-8.
-- Which other spares are shown as "Can't judge".
-- The order in which a spare's readings are shown, and that its first is the one that the command line lists first.
-- Turning the command line or a marking cell into a marking and its voltage word, passing the files and options to the proved code, and printing the results.
+### Only tested
+- **The scheme tables** are only tested to have every shape of marking and the right meanings, including which tolerance codes go with which sizes, and what voltage each letter, code and band gives. A separate, plain decoder has to give the same readings, no more and no fewer, for short markings, each shape of number and each band color. It was written without a copy of the standards, so a code could be wrong or missing in both.
+- **Suggestions and order.** Tests check that a part gets the suggestions that it should, which meaning is the most usual, and what's in the E series.
+- **Spellings.** Tests check which spellings of a value, a tolerance or a voltage are accepted, and which are refused.
+- **Refusing a list.** Tests check that a good list of spares is accepted, and that one is refused if a row has the wrong number of cells, or if lone ditto marks join its rows. The proofs count rows as CSV does.
+- **Line numbers** are only tested in a list of spares, and in a list that isn't UTF-8.
+- **Showing spares.** Tests check which other spares go under "Can't judge", the order of a spare's readings, and that its first is the one that the command line lists first.
+- **The command itself** is only tested. It turns the command line or a marking cell into a marking and its voltage word, passes the files and options to the proved code, and prints the results.
+
+## Working on it
+Run `stet prove --thorough` and `stet test --thorough --scripts` before a change lands. The code is in src/:
+- main.stet reads the command line, lookup.stet ranks what readings.stet finds, and report.stet prints it.
+- resistor_schemes.stet and capacitor_schemes.stet list the forms of marking, mostly in the short language of templates.stet. layout.stet and layout/ read and write one form.
+- spares_csv.stet reads a list of spares, with ditto.stet and spare_marking.stet, and spares.stet judges them by the rule in part.stet.
+- model.tests is the plain decoder, and main_*.tests run the whole command.
