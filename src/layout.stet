@@ -111,9 +111,7 @@ fn said_by(signs: [Sign]) -> Said {
   claim is_said_by(result, signs)
 
   var said = Said {}
-  for at, sign in signs {
-    invariant is_said_by(said, signs[..at])
-
+  for sign in signs {
     match sign.meaning {
       :digit(digit) => said.figures = said.figures * 10 + digit
       :figures(all) => said.figures = all
