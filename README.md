@@ -72,7 +72,7 @@ Leave the value empty, and copy what's on the part under `marking`, as you'd typ
 
 - `--spares` takes a list of spares. It can be repeated.
 - `--top N` prints only the first N readings.
-- `--tolerance` gives the tolerance of a marking that has no letter or band for it. No spare qualifies for such a marking until you give one, unless it's a jumper. The option can also tighten the ±1% of an EIA-96 code and the ±20% of a resistor's three bands, if its whole range lies within that one, ends included. Otherwise the reading keeps its own.
+- `--tolerance` gives the tolerance of a marking that has no letter or band for it. A missing tolerance is never guessed, so no spare qualifies until you give one. The option can also tighten the ±1% of an EIA-96 code and the ±20% of a resistor's three bands, if its whole range lies within that one, ends included. Otherwise the reading keeps its own.
 - `--voltage` gives the least voltage that you need of a capacitor, such as 16, 6V3 or 1kV. Each reading takes it, unless its own is higher.
 - `--first-band` says that the first color is the first band. Otherwise both directions are tried.
 - `--common` takes a list of values for that kind of part, one on each line, to rank ahead of the standard E series, which are built in. It can be repeated.
@@ -105,7 +105,7 @@ Some markings aren't read, or are misread:
 - Voltages are DC, and an AC rating such as 250VAC is refused.
 
 The order and the suggestions may surprise you:
-- Values above 1 F are in no built-in list, so they're ranked last.
+- Values above 1 F are in no built-in list, so even a standard one is ranked as uncommon.
 - 499 kΩ is suggested as M499, and not as 499K.
 - A more common value may outrank a suggested marking when you type it back in. 18R is suggested for 18 Ω, but is first the EIA-96 code of 1.5 Ω. Without `--first-band` the other direction can win too: red-black-red-brown, for 2 kΩ ±1%, is first 12 Ω ±2%.
 
